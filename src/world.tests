@@ -1,0 +1,46 @@
+import ./samples { ardra, ardra_json }
+
+// Returns what's wrong with the example once `before` is changed to `after`.
+fn complaint(before: Str, after: Str) -> Text {
+  _ = parse(ardra_json.replace(before, after)) catch e { return e.message }
+  "accepted"
+}
+
+test "the example is read" {
+  expect ardra().planet.name == "Ardra"
+  expect ardra().moon.orbit_days == 23.17
+  expect ardra().towns[1] == Town { name: "Oskerry", latitude: 49.0, longitude: -9.0 }
+}
+
+test "a bad value is refused with its line and its field" {
+  expect complaint("34.5", "91") == `line 21: "towns[0].latitude": must be from -90 to 90`
+  expect complaint("1850", "0") == `line 13: "moon.radius_km": must be from 0.001 to 1e13`
+  expect complaint("Oskerry", each(" ", `a\nb`))
+    == `line 22: "towns[1].name": must be one line that isn't blank`
+}
+
+test "a misspelled field is refused, and doesn't fall back on a default" {
+  expect complaint("node_degrees", "node_degree")
+    == `line 17: "moon": node_degree isn't allowed here. Did you mean node_degrees?`
+}
+
+test "bodies that would collide are refused" {
+  expect complaint("352000", "7950") == "the moon's orbit is so small that it would hit the planet"
+  expect complaint("352000", "7951") == "accepted"
+  expect complaint("158000000", "1073850")
+    == "the planet's orbit is so small that the moon could hit the sun"
+  expect complaint("158000000", "1073851") == "accepted"
+}
+
+test "two towns can't share a name, whatever its case" {
+  expect complaint("Oskerry", "VELMAR") == "two towns are named VELMAR"
+}
+
+test "a damaged file is read or refused, without a panic" (position: u16, byte: u8) {
+  var damaged = copy ardra_json.bytes
+  damaged[Int(position) % damaged.size] = byte
+  _ = parse(damaged.utf8_lossy()) catch e {
+    expect not e.message.is_empty()
+    return
+  }
+}
