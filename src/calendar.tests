@@ -1,0 +1,37 @@
+import ./samples { ardra }
+
+const day = 26 * 3600
+
+fn ardran() -> Calendar { Calendar(ardra().planet) }
+
+test "a year of 341.25 days has a leap day every fourth year" {
+  lengths = [1, 2, 3, 4, 5].map(year => ardran().years(year, year).seconds() / day)
+  expect lengths == [341, 341, 341, 342, 341]
+}
+
+test "dates and clocks follow the planet's own day" {
+  expect ardran().date_text(0) == "year 1, day 1"
+  expect ardran().date_text(341 * day - 1) == "year 1, day 341"
+  expect ardran().date_text(341 * day) == "year 2, day 1"
+  expect ardran().clock(day - 1) == "25:59:59"
+  expect ardran().clock_since(day - 1, day - 1) == "25:59:59"
+  expect ardran().clock_since(day - 1, day + 61) == "00:01:01+1d"
+}
+
+test "local time is later to the east" {
+  expect ardran().local_clock(0, 90.0) == "06:30"
+  expect ardran().local_clock(0, -90.0) == "19:30"
+}
+
+test "durations" {
+  expect [59, 60, 3599, 3600, 90_060].map(seconds => duration_text(seconds))
+    == ["59s", "1m00s", "59m59s", "1h00m", "25h01m"]
+}
+
+test "the years follow each other with no gap" (planet: Planet, year: Year) {
+  calendar = Calendar(planet)
+  span = calendar.years(year, year)
+  expect calendar.date(span.first) == Date { year, day: 1 }
+  expect calendar.date(span.last) == Date { year, day: span.seconds() / calendar.day_seconds }
+  expect calendar.date(span.last + 1) == Date { year: year + 1, day: 1 }
+}
