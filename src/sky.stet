@@ -1,0 +1,99 @@
+// Where the sun and the moon are at any second. Lengths are in kilometers and angles in radians.
+import math { pi, tau }
+import vectors { vec3 }
+import ./calendar { Calendar }
+import ./world { World }
+
+// Vectors start at the planet's center and turn with it: z points to the north pole, and x to
+// latitude 0, longitude 0. So a town is a fixed vector.
+pub type Vector = vectors.Vec3<F64>
+
+pub data Body { center: Vector, radius: F64 }
+
+// The whole system at one instant.
+pub data Snapshot { at: Int, sun: Body, moon: Body, planet_radius: F64 }
+
+// An even motion around a circle. Its period is in seconds.
+pub data Cycle { period: F64, start: F64 }
+
+// Whole turns are dropped first, which is exact, so a late year is as precise as the first.
+fn Cycle.angle(self, at: Int) -> F64 { @start + F64(at).floor_mod(@period) / @period * tau }
+
+pub fn Cycle.radians_per_second(self) -> F64 { tau / @period }
+
+pub data Orbit { body_radius: F64, radius: F64, cycle: Cycle }
+
+// A turn by a fixed angle, as its cosine and sine.
+pub data Turn { cos: F64, sin: F64 }
+
+fn Turn.new(angle: F64) -> Turn { Turn { cos: angle.cos(), sin: angle.sin() } }
+
+fn Turn.about_x(self, v: Vector) -> Vector {
+  vec3(v.x, v.y * @cos - v.z * @sin, v.y * @sin + v.z * @cos)
+}
+
+fn Turn.about_z(self, v: Vector) -> Vector {
+  vec3(v.x * @cos - v.y * @sin, v.x * @sin + v.y * @cos, v.z)
+}
+
+// The world's motions as the planet sees them, so it's the sun that has an orbit.
+pub data Sky {
+  calendar: Calendar,
+  planet_radius: F64,
+  axis_tilt: Turn,
+  day: Cycle,
+  sun: Orbit,
+  moon: Orbit,
+  moon_tilt: Turn,
+  moon_node: Turn,
+}
+
+pub fn Sky.new(setting: World) -> Sky {
+  planet = setting.planet
+  moon = setting.moon
+  calendar = Calendar(planet)
+  day = F64(calendar.day_seconds)
+  year = Cycle { period: calendar.year_seconds(), start: planet.start_degrees.to_radians() }
+  month = Cycle { period: moon.orbit_days * day, start: moon.start_degrees.to_radians() }
+
+  Sky {
+    calendar,
+    planet_radius: planet.radius_km,
+    axis_tilt: Turn(planet.tilt_degrees.to_radians()),
+    day: Cycle { period: day, start: pi },  // At midnight, longitude 0 faces away from the sun.
+    sun: Orbit { body_radius: setting.sun.radius_km, radius: planet.orbit_radius_km, cycle: year },
+    moon: Orbit { body_radius: moon.radius_km, radius: moon.orbit_radius_km, cycle: month },
+    moon_tilt: Turn(moon.tilt_degrees.to_radians()),
+    moon_node: Turn(moon.node_degrees.to_radians()),
+  }
+}
+
+pub fn Sky.snapshot(self, at: Int) -> Snapshot {
+  claim result.at == at
+
+  season = @sun.cycle.angle(at)
+  sun = Turn(season).about_z(vec3(@sun.radius, 0.0, 0.0))
+  moon_from_node = Turn(@moon.cycle.angle(at)).about_z(vec3(@moon.radius, 0.0, 0.0))
+  moon = @moon_node.about_z(@moon_tilt.about_x(moon_from_node))
+
+  // A day runs from noon to noon, so the planet also has to keep up with the sun's yearly round.
+  // That round runs backward on a planet that's tipped past 90 degrees.
+  spin = @day.angle(at) + if @axis_tilt.cos < 0.0 { -season } else { season }
+  unspin = Turn(-spin)
+
+  Snapshot {
+    at,
+    sun: Body { center: unspin.about_z(@axis_tilt.about_x(sun)), radius: @sun.body_radius },
+    moon: Body { center: unspin.about_z(@axis_tilt.about_x(moon)), radius: @moon.body_radius },
+    planet_radius: @planet_radius,
+  }
+}
+
+// A place on the ground is given by its zenith, which is the unit vector straight up from it.
+pub fn zenith_at(latitude_degrees: F64, longitude_degrees: F64) -> Vector {
+  latitude = Turn(latitude_degrees.to_radians())
+  Turn(longitude_degrees.to_radians()).about_z(vec3(latitude.cos, 0.0, latitude.sin))
+}
+
+// Unlike an arccosine, this stays precise for the tiny angles that decide an eclipse.
+pub fn angle_between(a: Vector, b: Vector) -> F64 { a.cross(b).length().atan2(a.dot(b)) }
