@@ -1,6 +1,68 @@
 // Worlds that several modules' tests share.
-import ./world { World }
+import random
+import ./world { Moon, Planet, Sun, Town, World }
 
 pub const ardra_json: Str = embed "../examples/ardra.json"
 
 pub fn ardra() -> World { world.parse(ardra_json) }
+
+fn between(edit rng: random.Rng, low: F64, high: F64) -> F64 { low + (high - low) * rng.float() }
+
+// Returns a world whose year is short enough to look at every second of it. They include huge suns,
+// close moons, moons that outrun the day, backward orbits and planets that lie on their sides.
+pub fn quick_world(seed: Int) -> World {
+  var rng = random.new(seed)
+  moon_distance = 6000.0 * between(edit rng, 1.3, 5.0).powi(2)
+  sun_distance = moon_distance * between(edit rng, 2.0, 20.0).powi(2)
+  sun_size = between(edit rng, 0.07, 0.4).powi(2)
+  moon_tilt = between(edit rng, 0.0, 3.0).powi(4)
+
+  var towns = List<Town>()
+  for index, latitude in [0.0, 25.0, -50.0, 90.0] {
+    towns.push(Town { name: "Town {index}", latitude, longitude: between(edit rng, -180.0, 180.0) })
+  }
+
+  World {
+    sun: Sun { radius_km: sun_distance * sun_size },
+    planet: Planet {
+      name: "World {seed}",
+      radius_km: 6000.0,
+      orbit_radius_km: sun_distance,
+      year_days: between(edit rng, 10.0, 20.0),
+      day_hours: 1.0,
+      tilt_degrees: between(edit rng, 0.0, 180.0),
+      start_degrees: between(edit rng, 0.0, 360.0),
+    },
+    moon: Moon {
+      radius_km: moon_distance * sun_size * between(edit rng, 0.4, 1.8),
+      orbit_radius_km: moon_distance,
+      orbit_days: between(edit rng, 0.5, 2.2).powi(2),
+      tilt_degrees: if seed % 4 == 3 { 180.0 - moon_tilt } else { moon_tilt },
+      node_degrees: between(edit rng, 0.0, 360.0),
+      start_degrees: between(edit rng, 0.0, 360.0),
+    },
+    towns,
+  }
+}
+
+// Our own sun, planet and moon, on circular orbits.
+pub fn earth() -> World {
+  World {
+    sun: Sun { radius_km: 696_000.0 },
+    planet: Planet {
+      name: "Earth",
+      radius_km: 6371.0,
+      orbit_radius_km: 149_600_000.0,
+      year_days: 365.25,
+      day_hours: 24.0,
+      tilt_degrees: 23.44,
+    },
+    moon: Moon {
+      radius_km: 1737.4,
+      orbit_radius_km: 384_400.0,
+      orbit_days: 27.3217,
+      tilt_degrees: 5.145,
+    },
+    towns: [],
+  }
+}

@@ -89,6 +89,19 @@ pub fn Sky.snapshot(self, at: Int) -> Snapshot {
   }
 }
 
+// Returns the unit vector from the sun through the moon.
+pub fn Snapshot.shadow_axis(self) -> Vector { unit(@moon.center - @sun.center) }
+
+// Returns the zenith of the place where a ray meets the ground, or of the place that it passes
+// closest to. `direction` is a unit vector.
+pub fn Snapshot.landing(self, from: Vector, direction: Vector) -> Vector {
+  closest = from - direction * from.dot(direction)
+  depth = max(@planet_radius.powi(2) - closest.length_squared(), 0.0).sqrt()
+  unit(closest - direction * depth)
+}
+
+pub fn unit(v: Vector) -> Vector { v.normalize() else panic("a direction has a length") }
+
 // A place on the ground is given by its zenith, which is the unit vector straight up from it.
 pub fn zenith_at(latitude_degrees: F64, longitude_degrees: F64) -> Vector {
   latitude = Turn(latitude_degrees.to_radians())

@@ -12,7 +12,10 @@ pub spec fn are_in_order<T>(stretches: [Stretch<T>]) -> Bool {
   }
 }
 
-// Splits the window wherever the state changes. Each stride is as long as the last reading's
+// A stride stops a little short of its promise, in case that was rounded up.
+const caution = 0.999
+
+// Splits the window wherever the state changes. Each stride follows the last reading's
 // promise, so strides shrink to one second as a change nears. No fixed step is involved, which is
 // why even a state that lasts one second is found.
 pub fn stretches<T: Equal + Copy>(window: Span, probe: fn(Int) -> Reading<T>) -> List<Stretch<T>> {
@@ -28,7 +31,7 @@ pub fn stretches<T: Equal + Copy>(window: Span, probe: fn(Int) -> Reading<T>) ->
 
   var found = List<Stretch<T>>(), first = window.first, at = window.first, reading = probe(at)
   while at < window.last {
-    next = at + reading.steady_seconds.floor().to_int_clamped(1, window.last - at)
+    next = at + (reading.steady_seconds * caution).floor().to_int_clamped(1, window.last - at)
     next_reading = probe(next)
     if next_reading.state != reading.state {
       found.push(Stretch { state: reading.state, span: Span { first, last: at } })

@@ -1,0 +1,56 @@
+// A slow, plain model that shares no code with the program. The program measures angles in the sky
+// of a planet that stands still. This puts the sun at the center, and measures distances from the
+// cones of the moon's shadow.
+import math { tau }
+import vectors { vec3 }
+import ./world { World }
+
+type Point = vectors.Vec3<F64>
+
+fn around(x: Point, y: Point, angle: F64) -> Point { x * angle.cos() + y * angle.sin() }
+
+const equinox: Point = vec3(1.0, 0.0, 0.0)
+const solstice: Point = vec3(0.0, 1.0, 0.0)
+const orbit_pole: Point = vec3(0.0, 0.0, 1.0)
+
+fn days(setting: World, at: Int) -> F64 { F64(at) / (setting.planet.day_hours * 3600.0) }
+
+fn season(setting: World, at: Int) -> F64 {
+  setting.planet.start_degrees.to_radians() + tau * days(setting, at) / setting.planet.year_days
+}
+
+fn planet_center(setting: World, at: Int) -> Point {
+  around(equinox, solstice, season(setting, at)) * -setting.planet.orbit_radius_km
+}
+
+fn moon_center(setting: World, at: Int) -> Point {
+  moon = setting.moon
+  node = around(equinox, solstice, moon.node_degrees.to_radians())
+  summit = around(orbit_pole.cross(node), orbit_pole, moon.tilt_degrees.to_radians())
+  angle = moon.start_degrees.to_radians() + tau * days(setting, at) / moon.orbit_days
+  planet_center(setting, at) + around(node, summit, angle) * moon.orbit_radius_km
+}
+
+// A point's distances behind the moon and from the shadow's axis, and the moon's from the sun.
+data InShadow { behind: F64, aside: F64, sun_to_moon: F64 }
+
+fn locate(setting: World, at: Int, point: Point) -> InShadow {
+  moon = moon_center(setting, at)
+  axis = moon / moon.length()
+  InShadow {
+    behind: (point - moon).dot(axis),
+    aside: (point - moon).cross(axis).length(),
+    sun_to_moon: moon.length(),
+  }
+}
+
+fn is_near_penumbra(setting: World, place: InShadow, reach: F64) -> Bool {
+  slope = ((setting.sun.radius_km + setting.moon.radius_km) / place.sun_to_moon).asin()
+  place.behind * slope.cos() + place.aside * slope.sin() > 0.0
+    and place.aside * slope.cos() - place.behind * slope.sin() < setting.moon.radius_km + reach
+}
+
+pub fn is_planet_shadowed(setting: World, at: Int) -> Bool {
+  center = locate(setting, at, planet_center(setting, at))
+  is_near_penumbra(setting, center, setting.planet.radius_km)
+}

@@ -1,0 +1,67 @@
+import ./model
+import ./samples { ardra, earth, quick_world }
+import ./world { World }
+
+fn find(setting: World, from: Int, to: Int) -> List<Eclipse> {
+  system = Sky(setting)
+  eclipses(system, system.calendar.years(from, to))
+}
+
+test "the search finds just what the model finds by looking at every second" {
+  setting = quick_world(each(0..40))
+  year = Sky(setting).calendar.years(1, 1)
+
+  var expected = List<Span>()
+  for first in year.first..=year.last {
+    if not model.is_planet_shadowed(setting, first) { continue }
+    if model.is_planet_shadowed(setting, first - 1) { continue }
+    var last = first
+    while model.is_planet_shadowed(setting, last + 1) { last += 1 }
+    expected.push(Span { first, last })
+  }
+
+  expect find(setting, 1, 1).map(eclipse => eclipse.span) == expected
+}
+
+test "searching year by year finds each eclipse once, even one that runs past the new year" {
+  setting = quick_world(each(0..12))
+  var one_by_one = List<Eclipse>()
+  for year in 1..=20 { one_by_one.append(find(setting, year, year)) }
+
+  expect one_by_one == find(setting, 1, 20)
+}
+
+test "Earth has as many eclipses as the textbook's eclipse limit says" {
+  // On circular orbits, a new moon eclipses the sun within 16.67 degrees of either node. That's
+  // 2,291 of the 12,368 new moons in a thousand years.
+  found = find(earth(), 1, 1000)
+  expect (found.size - 2291).abs() <= 5
+
+  // At its mean distance our moon is too small to cover the sun. About 35% are only partial.
+  expect not found.any(eclipse => eclipse.kind == :total)
+  expect 32 <= 100 * found.count(eclipse => eclipse.kind == :partial) / found.size <= 38
+}
+
+test "a moon with no tilt eclipses the sun at every new moon, in the last year as in the first" {
+  var setting = ardra()
+  setting.moon.tilt_degrees = 0.0
+  month = 26.0 * 3600.0 / (1.0 / 23.17 - 1.0 / 341.25)
+  year = each(1, 100_000)
+  found = find(setting, year, year)
+
+  expect found.size == 13 or found.size == 14
+  expect found.all(eclipse => eclipse.kind == :total)
+  for index in 1..found.size {
+    expect F64(found[index].greatest - found[index - 1].greatest).is_near(month, 1.0)
+  }
+}
+
+test "a moon that keeps pace with the sun eclipses it never or forever" {
+  var setting = earth()
+  setting.moon.tilt_degrees = 0.0
+  setting.moon.orbit_days = setting.planet.year_days
+  expect find(setting, 1, 5) fails Endless {}
+
+  setting.moon.start_degrees = 90.0
+  expect find(setting, 1, 5).is_empty()
+}
