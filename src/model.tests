@@ -3,7 +3,8 @@
 // cones of the moon's shadow.
 import math { tau }
 import vectors { vec3 }
-import ./world { World }
+import ./view { Phase }
+import ./world { Town, World }
 
 type Point = vectors.Vec3<F64>
 
@@ -53,4 +54,26 @@ fn is_near_penumbra(setting: World, place: InShadow, reach: F64) -> Bool {
 pub fn is_planet_shadowed(setting: World, at: Int) -> Bool {
   center = locate(setting, at, planet_center(setting, at))
   is_near_penumbra(setting, center, setting.planet.radius_km)
+}
+
+fn town_zenith(setting: World, town: Town, at: Int) -> Point {
+  tilt = setting.planet.tilt_degrees
+  north = around(orbit_pole, solstice, tilt.to_radians())
+  mean_sun = if tilt > 90.0 { -season(setting, at) } else { season(setting, at) }
+  meridian = mean_sun + tau * (days(setting, at) - 0.5) + town.longitude.to_radians()
+  around(around(equinox, north.cross(equinox), meridian), north, town.latitude.to_radians())
+}
+
+pub fn phase(setting: World, town: Town, at: Int) -> Phase {
+  zenith = town_zenith(setting, town, at)
+  point = planet_center(setting, at) + zenith * setting.planet.radius_km
+  if -point.dot(zenith) < setting.sun.radius_km { return :sun_down }
+
+  place = locate(setting, at, point)
+  if not is_near_penumbra(setting, place, 0.0) { return :clear }
+
+  slope = ((setting.sun.radius_km - setting.moon.radius_km) / place.sun_to_moon).asin()
+  umbra_radius = (setting.moon.radius_km - place.behind * slope.sin()) / slope.cos()
+  if place.aside > umbra_radius.abs() { return :partial }
+  if umbra_radius > 0.0 { :total } else { :annular }
 }

@@ -1,0 +1,112 @@
+import ./model
+import ./samples { ardra, quick_world }
+import ./search
+import ./world { Town, World }
+
+// Calls `check` for every town in every eclipse of the first years.
+fn each_visit(setting: World, years: Int, check: fn(Town, Span, Sighting?)) {
+  system = Sky(setting)
+  for eclipse in search.eclipses(system, system.calendar.years(1, years)) {
+    for town in setting.towns {
+      zenith = sky.zenith_at(town.latitude, town.longitude)
+      check(town, eclipse.span, follow(system, zenith, eclipse.span))
+    }
+  }
+}
+
+// Returns the contacts that the model shows, second by second, apart from the greatest.
+fn model_contacts(setting: World, town: Town, span: Span) -> List<Contact> {
+  var contacts = List<Contact>(), before = model.phase(setting, town, span.first - 1)
+  for at in span.first..=span.last + 1 {
+    now = model.phase(setting, town, at)
+    if now == before { continue }
+
+    var ending = List<Event>(), beginning = List<Event>()
+    if before == :total { ending.push(:totality_ends) }
+    if before == :annular { ending.push(:ring_ends) }
+    if before != :clear and now == :sun_down { ending.push(:sunset) }
+    if before != :sun_down and now == :clear { ending.push(:last_touch) }
+    if before == :clear and now != :sun_down { beginning.push(:first_touch) }
+    if before == :sun_down and now != :clear { beginning.push(:sunrise) }
+    if now == :total { beginning.push(:totality_begins) }
+    if now == :annular { beginning.push(:ring_begins) }
+
+    contacts.append(ending.map(event => Contact { event, at: at - 1 }))
+    contacts.append(beginning.map(event => Contact { event, at }))
+    before = now
+  }
+
+  contacts
+}
+
+fn expect_as_modeled(setting: World, town: Town, span: Span, sighting: Sighting?) {
+  expected = model_contacts(setting, town, span)
+  seen = sighting else {
+    expect expected.is_empty()
+    return
+  }
+
+  expect seen.contacts.filter(contact => contact.event != :greatest) == expected
+  expect seen.contacts.filter(contact => contact.event == :greatest)
+    == [Contact { event: :greatest, at: seen.greatest }]
+  expect (seen.kind() == :total) == expected.any(contact => contact.event == :totality_begins)
+  expect (seen.kind() == :partial)
+    == not expected.any(contact => contact.event is :totality_begins | :ring_begins)
+
+  for at in seen.climax.first..=seen.climax.last {
+    expect model.phase(setting, town, at) == seen.kind()
+  }
+}
+
+test "in odd worlds, every contact is the model's, to the second" {
+  var events = Set<Event>(), return_visits = 0
+  for seed in 0..60 {
+    setting = quick_world(seed)
+    each_visit(setting, 2, (town, span, sighting) => {
+      expect_as_modeled(setting, town, span, sighting)
+      seen = sighting else return
+      events.extend(seen.contacts.map(contact => contact.event))
+      if seen.contacts.count(contact => contact.event is :first_touch | :sunrise) > 1 {
+        return_visits += 1
+      }
+    })
+  }
+
+  // These worlds would test little if they didn't reach the rarer cases.
+  expect events.size == Event.all.size and return_visits > 0
+}
+
+test "in the example, every contact is the model's, to the second" {
+  setting = ardra()
+  each_visit(setting, 12, (town, span, seen) => expect_as_modeled(setting, town, span, seen))
+}
+
+test "no second of the climax is deeper than the greatest" {
+  setting = quick_world(each(0..20))
+  system = Sky(setting)
+  each_visit(setting, 2, (town, _, sighting) => {
+    seen = sighting else return
+    zenith = sky.zenith_at(town.latitude, town.longitude)
+    for at in seen.climax.first..=seen.climax.last {
+      expect view_at(system, zenith, at).magnitude() <= seen.view.magnitude()
+    }
+  })
+}
+
+test "a town on the night side gets nothing, though the moon covers the sun beneath its feet" {
+  var setting = ardra()
+  setting.planet.tilt_degrees = 0.0
+  setting.planet.start_degrees = 0.0
+  setting.moon.node_degrees = 0.0
+  setting.moon.start_degrees = 0.0
+  system = Sky(setting)
+  span = Span { first: -20_000, last: 20_000 }
+
+  expect view_at(system, sky.zenith_at(0.0, 0.0), 0).overlap() == :total
+  expect follow(system, sky.zenith_at(0.0, 0.0), span) is none
+
+  seen = follow(system, sky.zenith_at(0.0, 180.0), span) else panic("it's noon there")
+  expect seen.kind() == :total and seen.greatest == 0
+  expect seen.contacts.map(contact => contact.event)
+    == [:first_touch, :totality_begins, :greatest, :totality_ends, :last_touch]
+}
