@@ -12,7 +12,7 @@
   "moon": {
     "radius_km": 1850,
     "orbit_radius_km": 352000,
-    "orbit_days": 23.17,
+    "orbit_days": 23.31,
     "tilt_degrees": 4.2,
     "node_degrees": 65,
     "start_degrees": 140
@@ -24,5 +24,10 @@
     { "name": "Highfold", "latitude": 41, "longitude": 47 },
     { "name": "Saltgate", "latitude": 22, "longitude": -27 },
     { "name": "Far Anselm", "latitude": -33, "longitude": 151 }
+  ],
+  "wishes": [
+    { "town": "Velmar", "sees": "total", "min_minutes": 5, "min_sun_degrees": 15, "weight": 3 },
+    { "town": "Oskerry", "sees": "partial", "min_cover_percent": 60, "weight": 2 },
+    { "town": "Far Anselm", "sees": "nothing" }
   ]
 }

@@ -2,14 +2,19 @@
 import cli
 import io
 import system
+import ./almanac
+import ./calendar { Calendar, Year }
+import ./report
 import ./world { World }
 
 // Finds the eclipses of an invented world.
 data Options {
   world: cli.File,  // the JSON file that describes the world
-}
+  from: Year = 1,   // the first year to search
+  to: Year,         // the last year to search
+} where from <= to, "--from is after --to"
 
-Options is cli.Cli { world as "WORLD" }
+Options is cli.Cli { world as "WORLD", from as "--from YEAR", to as "--to YEAR" }
 
 type Failure = bad_input(Text) | lost_output(Text)
 
@@ -20,7 +25,17 @@ fn read_world(path: Path) -> World {
 
 fn run(options: Options) {
   setting = read_world(options.world.path())
-  Console.print("{setting.planet.name} has {setting.towns.size.with_noun("town", "towns")}.")
+  years = Calendar(setting.planet).years(options.from, options.to)
+  entries = almanac.compile(setting, years) catch _ {
+    fail Failure.bad_input("the moon stays in front of the sun for over a year: check orbit_days")
+  }
+
+  io.with_stdout(add => {
+    add(report.heading(setting, entries.size, options.from, options.to))
+    for entry in entries { add(report.entry_text(setting, entry)) }
+  }) catch e {
+    fail Failure.lost_output("the list is incomplete: {e}")
+  }
 }
 
 fn report_error(exit_code: u8, message: Str) -> u8 {

@@ -45,7 +45,7 @@ test "Earth has as many eclipses as the textbook's eclipse limit says" {
 test "a moon with no tilt eclipses the sun at every new moon, in the last year as in the first" {
   var setting = ardra()
   setting.moon.tilt_degrees = 0.0
-  month = 26.0 * 3600.0 / (1.0 / 23.17 - 1.0 / 341.25)
+  month = 26.0 * 3600.0 / (1.0 / 23.31 - 1.0 / 341.25)
   year = each(1, 100_000)
   found = find(setting, year, year)
 

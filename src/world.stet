@@ -7,6 +7,10 @@ pub type Kilometers = F64 where 0.001 <= it <= 1e13, "must be from 0.001 to 1e13
 pub type Tilt = F64 where 0.0 <= it <= 180.0, "must be from 0 to 180"
 pub type Degrees = F64 where -360.0 <= it <= 360.0, "must be from -360 to 360"
 pub type Latitude = F64 where -90.0 <= it <= 90.0, "must be from -90 to 90"
+pub type Altitude = F64 where 0.0 <= it <= 90.0, "must be from 0 to 90"
+pub type Percent = F64 where 0.0 <= it <= 100.0, "must be from 0 to 100"
+pub type Minutes = F64 where 0.0 <= it, "can't be negative"
+pub type Weight = Int where 1 <= it <= 1_000_000, "must be from 1 to 1000000"
 
 // With calendar.Year, these keep every time below 2^53 seconds, where a float holds it exactly.
 pub type DayHours = F64 where 1.0 <= it <= 1000.0, "must be from 1 to 1000"
@@ -43,7 +47,21 @@ pub data Moon {
 
 pub data Town { name: Name, latitude: Latitude, longitude: Degrees }
 
-pub data World { sun: Sun, planet: Planet, moon: Moon, towns: List<Town> }
+// `partial` means no more than partial, and `something` is an eclipse of any kind.
+pub type Sight = total | annular | partial | something | nothing
+
+pub data Wish {
+  town: Name,
+  sees: Sight,
+  min_cover_percent: Percent = 0.0,
+  min_minutes: Minutes = 0.0,
+  min_sun_degrees: Altitude = 0.0,
+  weight: Weight = 1,
+}
+  where sees != :nothing or min_cover_percent + min_minutes + min_sun_degrees == 0.0,
+    "a wish to see nothing can't have a minimum"
+
+pub data World { sun: Sun, planet: Planet, moon: Moon, towns: List<Town>, wishes: List<Wish> = [] }
 
 pub World is Json
 
@@ -86,4 +104,15 @@ fn World.check_towns(self) {
     if seen.has(key) { fail Invalid { message: "two towns are named {town.name}" } }
     seen.add(key)
   }
+
+  for wish in @wishes {
+    if @find_town(wish.town) is none {
+      fail Invalid { message: "a wish names {wish.town}, which isn't one of the towns" }
+    }
+  }
+}
+
+pub fn World.find_town(self, name: Str) -> Size? {
+  key = unicode.name_key(name)
+  @towns.find_where(town => unicode.name_key(town.name) == key)
 }

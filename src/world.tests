@@ -8,7 +8,7 @@ fn complaint(before: Str, after: Str) -> Text {
 
 test "the example is read" {
   expect ardra().planet.name == "Ardra"
-  expect ardra().moon.orbit_days == 23.17
+  expect ardra().moon.orbit_days == 23.31
   expect ardra().towns[1] == Town { name: "Oskerry", latitude: 49.0, longitude: -9.0 }
 }
 
@@ -34,6 +34,13 @@ test "bodies that would collide are refused" {
 
 test "two towns can't share a name, whatever its case" {
   expect complaint("Oskerry", "VELMAR") == "two towns are named VELMAR"
+}
+
+test "a wish that can't be judged is refused" {
+  expect complaint(`"town": "Velmar"`, `"town": "Velmor"`)
+    == "a wish names Velmor, which isn't one of the towns"
+  expect complaint(`"town": "Velmar"`, `"town": "velmar"`) == "accepted"
+  expect complaint(`"total"`, `"nothing"`).ends_with("a wish to see nothing can't have a minimum")
 }
 
 test "a damaged file is read or refused, without a panic" (position: u16, byte: u8) {

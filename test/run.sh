@@ -19,10 +19,10 @@ expect_text() {
 }
 
 cp "$(dirname "$0")/../examples/ardra.json" .
-expect_exit 0 "$PROGRAM" ardra.json
+expect_exit 0 "$PROGRAM" ardra.json --to 1
 expect_text out Ardra
 
-expect_exit 2 "$PROGRAM" missing
+expect_exit 2 "$PROGRAM" missing --to 1
 expect_text err 'no such file or folder'
 
 expect_exit 0 "$PROGRAM" --help

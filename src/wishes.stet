@@ -1,0 +1,73 @@
+// Judges eclipses by the author's wishes, and ranks them.
+import ./sighting { Sighting }
+import ./view { Cover, Phase }
+import ./world { Wish }
+
+// The facts about one town's eclipse that a wish can ask for.
+pub data Outcome { kind: Phase, cover: Cover, seconds: Int, sun_degrees: F64 }
+
+pub fn Outcome.new(sighting: Sighting?) -> Outcome {
+  seen = sighting else return Outcome { kind: :clear, cover: 0, seconds: 0, sun_degrees: 0.0 }
+  Outcome {
+    kind: seen.kind(),
+    cover: seen.view.cover(),
+    seconds: seen.climax.seconds(),
+    sun_degrees: seen.view.altitude.to_degrees(),
+  }
+}
+
+pub fn is_granted(wish: Wish, outcome: Outcome) -> Bool {
+  // Nothing but totality will do for a wish for it, and totality spoils a wish for a partial.
+  claim if result and wish.sees == :total { outcome.kind == :total }
+  claim if result and wish.sees == :partial { outcome.kind == :partial }
+
+  is_right_kind = match wish.sees {
+    :total => outcome.kind == :total
+    :annular => outcome.kind == :annular
+    :partial => outcome.kind == :partial
+    :something => outcome.kind.is_eclipse()
+    :nothing => not outcome.kind.is_eclipse()
+  }
+
+  is_right_kind
+    and F64(outcome.cover) / 10.0 >= wish.min_cover_percent
+    and F64(outcome.seconds) / 60.0 >= wish.min_minutes
+    and outcome.sun_degrees >= wish.min_sun_degrees
+}
+
+// `granted` adds up the weights of the wishes that come true. `closeness` breaks ties, in favor of
+// darker skies where an eclipse is wished for and brighter ones where it isn't.
+pub data Score { granted: Int = 0, closeness: Int = 0 }
+
+pub fn Score.add(edit self, wish: Wish, outcome: Outcome) {
+  claim @granted == old @granted + if is_granted(wish, outcome) { wish.weight } else { 0 }
+
+  if is_granted(wish, outcome) { @granted += wish.weight }
+  @closeness += wish.weight
+    * if wish.sees == :nothing { 1000 - outcome.cover } else { outcome.cover }
+}
+
+// Returns the rank of each score, from 1 for the best. Of two equal scores, the earlier wins.
+pub fn ranks(scores: [Score]) -> List<Int> {
+  claim result.size == scores.size
+  claim every rank in result { 1 <= rank <= scores.size }
+  claim every a in 0..scores.size {
+    every b in 0..scores.size {
+      (a == b or result[a] != result[b])
+        and (scores[a].granted <= scores[b].granted or result[a] < result[b])
+    }
+  }
+
+  best_first = List
+    .filled_by(scores.size, index => index)
+    .sorted_by(index => (-scores[index].granted, -scores[index].closeness))
+
+  var ranked = List.filled(scores.size, 0)
+  for place, index in best_first {
+    invariant every done in 0..place { ranked[best_first[done]] == done + 1 }
+
+    ranked[index] = place + 1
+  }
+
+  ranked
+}

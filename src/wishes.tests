@@ -1,0 +1,52 @@
+import ./world { Sight }
+
+fn outcome(kind: Phase, cover: Cover = 600) -> Outcome {
+  Outcome { kind, cover, seconds: 120, sun_degrees: 30.0 }
+}
+
+fn kinds_that_grant(sees: Sight) -> List<Phase> {
+  Phase.all.filter(kind => is_granted(Wish { town: "A", sees }, outcome(kind)))
+}
+
+test "each sight is granted by its own kinds of eclipse" {
+  expect kinds_that_grant(:total) == [:total]
+  expect kinds_that_grant(:annular) == [:annular]
+  expect kinds_that_grant(:partial) == [:partial]
+  expect kinds_that_grant(:something) == [:partial, :annular, :total]
+  expect kinds_that_grant(:nothing) == [:sun_down, :clear]
+  expect is_granted(Wish { town: "A", sees: :nothing }, Outcome(none))
+}
+
+test "every minimum has to be met, and meeting it exactly is enough" {
+  exact = Wish {
+    town: "A",
+    sees: :partial,
+    min_cover_percent: 60.0,
+    min_minutes: 2.0,
+    min_sun_degrees: 30.0,
+  }
+
+  expect is_granted(exact, outcome(:partial))
+  expect not is_granted(Wish { ..exact, min_cover_percent: 60.1 }, outcome(:partial))
+  expect not is_granted(Wish { ..exact, min_minutes: 2.01 }, outcome(:partial))
+  expect not is_granted(Wish { ..exact, min_sun_degrees: 30.1 }, outcome(:partial))
+}
+
+test "a near miss scores closeness but no weight" {
+  var score = Score {}
+  score.add(Wish { town: "A", sees: :total, weight: 3 }, outcome(:partial, 999))
+  expect score == Score { granted: 0, closeness: 2997 }
+
+  score.add(Wish { town: "B", sees: :nothing, weight: 2 }, Outcome(none))
+  expect score == Score { granted: 2, closeness: 4997 }
+}
+
+type Small = Int where 0 <= it <= 2
+
+test "a rank is one more than the number of eclipses that beat it" (pairs: List<(Small, Small)>) {
+  found = ranks(pairs.map(((granted, closeness)) => Score { granted, closeness }))
+  for index, pair in pairs {
+    better = pairs.count(other => other > pair) + pairs[..index].count(other => other == pair)
+    expect found[index] == better + 1
+  }
+}
