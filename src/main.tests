@@ -19,6 +19,17 @@ test "a year's eclipses are listed with what each town sees" with scenarios {
   })
 }
 
+test "--top lists the best, in date order" with scenarios {
+  with_tool(() => {
+    lines = run_command("ardra.json --to 200 --top 3").stdout.lines()
+    expect lines.filter(line => line.starts_with("Year ")) == [
+      "Year 91, day 142: total eclipse, rank 2 (6 of 6 wish points)",
+      "Year 125, day 298: total eclipse, rank 1 (6 of 6 wish points)",
+      "Year 175, day 299: total eclipse, rank 3 (4 of 6 wish points)",
+    ]
+  })
+}
+
 test "a missing or invalid world is refused" with scenarios {
   with_tool(() => {
     expect run_command("x --to 1") == refusal("x: no such file or folder")

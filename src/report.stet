@@ -17,8 +17,12 @@ pub fn entry_text(setting: World, entry: Entry) -> Text {
   start = eclipse.span.first
   date = dates.date(start)
 
-  var text = "\nYear {date.year}, day {date.day}: {eclipse.kind.name} eclipse\n"
-  text.add("  shadow arrives {dates.clock(start)}, ")
+  var text = "\nYear {date.year}, day {date.day}: {eclipse.kind.name} eclipse, rank {entry.rank}"
+  if not setting.wishes.is_empty() {
+    text.add(" ({entry.score.granted} of {setting.wishes.sum(wish => wish.weight)} wish points)")
+  }
+
+  text.add("\n  shadow arrives {dates.clock(start)}, ")
   text.add("greatest {dates.clock_since(start, eclipse.greatest)}, ")
   text.add("shadow leaves {dates.clock_since(start, eclipse.span.last)}\n")
 

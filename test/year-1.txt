@@ -1,12 +1,12 @@
 Ardra has 3 eclipses in year 1. Times are at longitude 0, on a 26-hour clock.
 
-Year 1, day 131: total eclipse
+Year 1, day 131: total eclipse, rank 2 (1 of 6 wish points)
   shadow arrives 05:24:21, greatest 08:01:46, shadow leaves 10:39:12
 
-Year 1, day 156: partial eclipse
+Year 1, day 156: partial eclipse, rank 3 (1 of 6 wish points)
   shadow arrives 07:01:04, greatest 08:23:04, shadow leaves 09:45:03
 
-Year 1, day 306: total eclipse
+Year 1, day 306: total eclipse, rank 1 (1 of 6 wish points)
   shadow arrives 08:40:42, greatest 11:27:35, shadow leaves 14:14:28
   Velmar: partial, 8.2% covered, at 11:17 local time, sun 33° up
     first touch 09:39:42, greatest 10:25:01, last touch 11:12:34

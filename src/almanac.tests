@@ -1,0 +1,40 @@
+import ./calendar { Calendar }
+import ./samples { ardra }
+
+fn two_centuries(setting: World) -> List<Entry> {
+  compile(setting, Calendar(setting.planet).years(1, 200))
+}
+
+fn kind_in(entry: Entry, town: Int) -> Str { entry.sightings[town]?.kind().name else "nothing" }
+
+test "the best eclipse is total in one city and partial in the other" {
+  best = two_centuries(ardra()).first_where(entry => entry.rank == 1) else panic("there's a best")
+  expect best.score.granted == 6
+  expect [0, 1, 5].map(town => kind_in(best, town)) == ["total", "partial", "nothing"]
+}
+
+test "each wish is judged in its own town, with its own weight" {
+  var setting = ardra()
+  setting.wishes = [
+    Wish { town: "saltgate", sees: :total, weight: 10 },
+    Wish { town: "Velmar", sees: :partial },
+  ]
+
+  for entry in two_centuries(setting) {
+    expect (entry.score.granted / 10 == 1) == (kind_in(entry, 4) == "total")
+    expect (entry.score.granted % 10 == 1) == (kind_in(entry, 0) == "partial")
+  }
+}
+
+test "with no wishes, the earlier eclipse ranks higher" {
+  for index, entry in two_centuries(World { ..ardra(), wishes: [] }) {
+    expect entry.rank == index + 1
+  }
+}
+
+test "the best few stay in date order" {
+  var entries = two_centuries(ardra())
+  keep_best(edit entries, 5)
+  expect entries.map(entry => entry.rank).sorted() == [1, 2, 3, 4, 5]
+  expect entries.map(entry => entry.eclipse.span.first).is_sorted()
+}
