@@ -1,0 +1,105 @@
+// The outlines of daylight and of the moon's shadow on the ground, at one instant.
+import math { tau }
+import ./sky { Snapshot, Vector, angle_between, unit }
+import ./view { angular_radius }
+
+// The zeniths around a region that's no larger than a hemisphere, counterclockwise as seen from
+// above. It's empty if the region is.
+pub type Outline = List<Vector>
+
+// Returns the region where the sun's lower edge is at least `altitude` above the horizon.
+pub fn daylight(now: Snapshot, altitude: F64) -> Outline {
+  noon = unit(now.sun.center)
+  (across, up) = frame_around(noon)
+  radius = day_radius(now) - altitude
+  if radius <= 0.0 { return [] }
+  trace_ring(angle => toward(noon, toward(across, up, angle), radius))
+}
+
+// Returns the angle from the place with the sun overhead to where the horizon starts to cut it.
+fn day_radius(now: Snapshot) -> F64 {
+  ((now.planet_radius + now.sun.radius) / now.sun.center.length()).acos()
+}
+
+// Returns the part of the day side that's inside one cone of the shadow. `reach` says how far the
+// moon's edge has come across the sun there: 0 is the penumbra's rim, and 1 is the rim of totality
+// or of the ring.
+pub fn footprint(now: Snapshot, reach: F64) -> Outline {
+  axis = now.shadow_axis()
+  (across, up) = frame_around(-axis)
+
+  // The cone's rays graze the moon, and come from this far out on the opposite side of the sun.
+  sun_offset = now.sun.radius * (1.0 - 2.0 * reach)
+  spread = angular_radius(now.moon.radius + sun_offset, (now.moon.center - now.sun.center).length())
+
+  noon = unit(now.sun.center)
+  day = day_radius(now)
+  var crosses_day = false
+  outline = trace_ring(angle => {
+    side = toward(across, up, angle)
+    graze = now.moon.center + toward(side, -axis, spread) * now.moon.radius
+    ray = toward(axis, side, spread)
+    place = now.landing(graze, ray)
+
+    // Where the cone leaves the day side, the outline follows the edge of the day instead.
+    if graze.cross(ray).length() > now.planet_radius or angle_between(place, noon) > day {
+      return toward(noon, away_from(noon, place), day)
+    }
+
+    crosses_day = true
+    place
+  })
+
+  // A rim that never enters the day side has either all of it inside or none.
+  if crosses_day or is_inside(now, noon, sun_offset) { outline } else { [] }
+}
+
+fn is_inside(now: Snapshot, zenith: Vector, sun_offset: F64) -> Bool {
+  to_sun = now.sun.center - zenith * now.planet_radius
+  to_moon = now.moon.center - zenith * now.planet_radius
+  width =
+    angular_radius(now.moon.radius, to_moon.length()) + angular_radius(sun_offset, to_sun.length())
+
+  angle_between(to_sun, to_moon) <= width.abs()
+}
+
+// Turns the unit vector `from` by an angle, toward a unit vector that's at right angles to it.
+fn toward(from: Vector, to: Vector, angle: F64) -> Vector { from * angle.cos() + to * angle.sin() }
+
+// Returns the direction in which `place` lies from `pole`. Every direction leads to its antipode.
+pub fn away_from(pole: Vector, place: Vector) -> Vector {
+  pole.cross(place).cross(pole).normalize() else frame_around(pole).0
+}
+
+// Returns two unit vectors that point right and up, for someone whom `pole` points at.
+fn frame_around(pole: Vector) -> (Vector, Vector) {
+  across = pole.unit_perpendicular() else panic("a pole is a unit vector")
+  (across, pole.cross(across))
+}
+
+const first_sides = 16
+const max_halvings = 10
+const tolerance = 0.002  // This is in planet radii, and comes to about half a pixel.
+
+// Follows a closed curve, with more points where it bends or hurries.
+fn trace_ring(point_at: fn(F64) -> Vector) -> Outline {
+  steps = first_sides << max_halvings
+  var here = point_at(0.0), outline = List<Vector>(), step = 0
+  while step < steps {
+    // Each side starts as long as it can be without passing a coarser side's end.
+    var stride = step.gcd(1 << max_halvings)
+    var next = point_at(tau * F64(step + stride) / F64(steps))
+    while stride > 1 {
+      middle = point_at(tau * F64(step + stride / 2) / F64(steps))
+      if (middle - here.mix(next, 0.5)).length() <= tolerance { break }
+      stride /= 2
+      next = middle
+    }
+
+    outline.push(here)
+    here = next
+    step += stride
+  }
+
+  outline
+}
