@@ -2,23 +2,31 @@
 import cli
 import io
 import system
-import ./almanac
+import ./almanac { Entry }
 import ./calendar { Calendar, Year }
+import ./picture
 import ./report
 import ./world { World }
 
 type Rank = Int where it >= 1, "must be at least 1"
 
-// Finds the eclipses of an invented world, and ranks them by your wishes.
+// Finds the eclipses of an invented world, ranks them by your wishes, and draws one.
 data Options {
   world: cli.File,  // the JSON file that describes the world
   from: Year = 1,   // the first year to search
   to: Year,         // the last year to search
   top: Rank?,       // list only the best N eclipses
+  draw: Rank = 1,   // draw the eclipse of this rank
+  out: cli.File?,   // where to save the picture (eclipse.svg by default)
 } where from <= to, "--from is after --to"
 
 Options is cli.Cli {
-  world as "WORLD", from as "--from YEAR", to as "--to YEAR", top as "--top N"
+  world as "WORLD",
+  from as "--from YEAR",
+  to as "--to YEAR",
+  top as "--top N",
+  draw as "--draw RANK",
+  out as "-o --out FILE"
 }
 
 type Failure = bad_input(Text) | lost_output(Text)
@@ -26,6 +34,28 @@ type Failure = bad_input(Text) | lost_output(Text)
 fn read_world(path: Path) -> World {
   source = io.read_text(path) catch e { fail Failure.bad_input(e.unquoted()) }
   world.parse(source) catch e { fail Failure.bad_input("{path}: {e.message}") }
+}
+
+fn save_picture(world_path: Path, out: Path, svg: Str) {
+  {
+    if io.is_same_file(world_path, out) {
+      fail Failure.bad_input("the picture would overwrite the world file: choose another --out")
+    }
+
+    io.save_or_print(out, add => add(svg))
+  } catch io.Error(e) {
+    fail Failure.lost_output("the picture wasn't saved: {e.unquoted()}")
+  }
+}
+
+fn print_list(setting: World, heading: Str, entries: [Entry], ending: Str) {
+  io.with_stdout(add => {
+    add(heading)
+    for entry in entries { add(report.entry_text(setting, entry)) }
+    add(ending)
+  }) catch e {
+    fail Failure.lost_output("the list is incomplete: {e}")
+  }
 }
 
 fn run(options: Options) {
@@ -36,13 +66,21 @@ fn run(options: Options) {
   }
 
   heading = report.heading(setting, entries.size, options.from, options.to)
-  if options.top is some(count) { almanac.keep_best(edit entries, count) }
-  io.with_stdout(add => {
-    add(heading)
-    for entry in entries { add(report.entry_text(setting, entry)) }
-  }) catch e {
-    fail Failure.lost_output("the list is incomplete: {e}")
+  if entries.is_empty() {
+    return print_list(setting, heading, [], "There's nothing to draw.\n")
   }
+
+  chosen = entries.first_where(entry => entry.rank == options.draw)
+    else fail Failure.bad_input("--draw is {options.draw}, but the last rank is {entries.size}")
+
+  // The picture comes first, so that it's saved even if the list is piped to `head`.
+  out: Path = if options.out is some(file) { file.path() } else { "eclipse.svg" }
+  save_picture(options.world.path(), out, picture.draw(setting, chosen))
+  date = Calendar(setting.planet).date_text(chosen.eclipse.span.first)
+  ending = "\nDrew rank {options.draw} ({date}) in {out}.\n"
+
+  if options.top is some(count) { almanac.keep_best(edit entries, count) }
+  print_list(setting, heading, entries, ending)
 }
 
 fn report_error(exit_code: u8, message: Str) -> u8 {

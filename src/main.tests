@@ -1,5 +1,5 @@
 // These tests run the real main on a simulated machine.
-import server/scenarios { CommandResult, run_command }
+import server/scenarios { CommandResult, read_file, run_command }
 import ./samples { ardra_json }
 
 const year_1_list: Str = embed "../test/year-1.txt"
@@ -56,5 +56,42 @@ test "an eclipse that never ends is reported" with scenarios {
     scenarios.write_file("locked.json", locked)
     expect run_command("locked.json --to 1")
       == refusal("the moon stays in front of the sun for over a year: check orbit_days")
+  })
+}
+
+test "the best eclipse is drawn, unless --draw names another" with scenarios {
+  with_tool(() => {
+    _ = run_command("ardra.json --to 1")
+    expect (read_file("eclipse.svg") else "").contains("year 1, day 306")
+
+    listed = run_command("ardra.json --to 1 --top 1 --draw 3 -o third.svg").stdout
+    expect listed.ends_with("Drew rank 3 (year 1, day 156) in third.svg.\n")
+    expect (read_file("third.svg") else "").contains("The partial eclipse over Ardra")
+    expect run_command("ardra.json --to 1 --draw 4")
+      == refusal("--draw is 4, but the last rank is 3")
+  })
+}
+
+test "with no eclipse there's no picture" with scenarios {
+  with_tool(() => {
+    scenarios.write_file("none.json", ardra_json.replace("23.31", "341.25"))
+    expect run_command("none.json --to 3").stdout.ends_with("clock.\nThere's nothing to draw.\n")
+    expect read_file("eclipse.svg") is none
+  })
+}
+
+test "the world file is never overwritten" with scenarios {
+  with_tool(() => {
+    scenarios.write_file("eclipse.svg", ardra_json)
+    expect run_command(each("ardra.json --to 1 -o ./ardra.json", "eclipse.svg --to 1"))
+      == refusal("the picture would overwrite the world file: choose another --out")
+    expect read_file("ardra.json") == ardra_json and read_file("eclipse.svg") == ardra_json
+  })
+}
+
+test "a picture that can't be saved is reported" with scenarios {
+  with_tool(() => {
+    outcome = run_command("ardra.json --to 1 -o missing/a.svg")
+    expect outcome.exit_code == 3 and outcome.stderr.contains("the picture wasn't saved")
   })
 }

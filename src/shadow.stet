@@ -42,7 +42,7 @@ pub fn footprint(now: Snapshot, reach: F64) -> Outline {
     place = now.landing(graze, ray)
 
     // Where the cone leaves the day side, the outline follows the edge of the day instead.
-    if graze.cross(ray).length() > now.planet_radius or angle_between(place, noon) > day {
+    if not now.is_hit(graze, ray) or angle_between(place, noon) > day {
       return toward(noon, away_from(noon, place), day)
     }
 

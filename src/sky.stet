@@ -92,8 +92,12 @@ pub fn Sky.snapshot(self, at: Int) -> Snapshot {
 // Returns the unit vector from the sun through the moon.
 pub fn Snapshot.shadow_axis(self) -> Vector { unit(@moon.center - @sun.center) }
 
-// Returns the zenith of the place where a ray meets the ground, or of the place that it passes
-// closest to. `direction` is a unit vector.
+// Says whether a ray meets the ground. `direction` is a unit vector.
+pub fn Snapshot.is_hit(self, from: Vector, direction: Vector) -> Bool {
+  from.cross(direction).length() <= @planet_radius
+}
+
+// Returns the zenith of the place where a ray meets the ground, or else that it passes closest to.
 pub fn Snapshot.landing(self, from: Vector, direction: Vector) -> Vector {
   closest = from - direction * from.dot(direction)
   depth = max(@planet_radius.powi(2) - closest.length_squared(), 0.0).sqrt()

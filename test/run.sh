@@ -21,6 +21,7 @@ expect_text() {
 cp "$(dirname "$0")/../examples/ardra.json" .
 expect_exit 0 "$PROGRAM" ardra.json --to 1
 expect_text out Ardra
+expect_text eclipse.svg "</svg>"
 
 expect_exit 2 "$PROGRAM" missing --to 1
 expect_text err 'no such file or folder'

@@ -16,3 +16,5 @@ Year 1, day 306: total eclipse, rank 1 (1 of 6 wish points)
     first touch 10:32:40, greatest 11:54:51, last touch 13:11:59
   Saltgate: total for 9m16s, at 07:47 local time, sun 10° up
     sunrise 08:54:44, totality begins 09:39:38, greatest 09:44:14, totality ends 09:48:53, last touch 10:54:32
+
+Drew rank 1 (year 1, day 306) in eclipse.svg.

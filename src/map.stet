@@ -1,0 +1,126 @@
+// Draws the globe, around (0, 0): what moves on it, and the marks that stay put.
+import markup
+import unicode
+import ./calendar { Span }
+import ./globe { Globe }
+import ./search
+import ./shadow { Outline }
+import ./sky { Sky, Snapshot, Vector, zenith_at }
+import ./svg { Point, px }
+import ./timeline
+import ./world { Town }
+
+// The ground that totality or the ring sweeps over, and the lines along its middle.
+pub data Track { footprints: List<Outline>, center_lines: List<List<Vector>> }
+
+const track_steps = 400
+
+pub fn Track.new(system: Sky, eclipse: Span) -> Track {
+  var track = Track { footprints: [], center_lines: [] }, line = List<Vector>()
+  for step in 0..=track_steps {
+    now = system.snapshot(timeline.part_way(eclipse, step, track_steps))
+    footprint = shadow.footprint(now, 1.0)
+    is_central = not footprint.is_empty() and now.is_hit(now.moon.center, now.shadow_axis())
+    if not footprint.is_empty() { track.footprints.push(footprint) }
+    if is_central {
+      line.push(search.under_shadow(now))
+    } else if not line.is_empty() {
+      track.center_lines.push(replace(edit line, []))
+    }
+  }
+
+  if not line.is_empty() { track.center_lines.push(line) }
+  track
+}
+
+// Returns nothing if none of the region is in view.
+fn region(view: Globe, outline: Outline, class: Str) -> Html {
+  corners = view.region(outline)
+  if corners.is_empty() { "" } else { "<path class='{class}' d='{svg.polygon(corners)}'/>" }
+}
+
+fn lines(view: Globe, places: [List<Vector>], class: Str) -> Html {
+  pieces = places.flat_map(line => view.line(line)).map(piece => svg.line(piece))
+  "<path class='{class}' d='{pieces.join("")}'/>"
+}
+
+// Draws day, night and the shadow. The layers are translucent, so they add up to a gradual change.
+pub fn light(view: Globe, now: Snapshot) -> Html {
+  days = [0.0, 4.0, 10.0, 20.0].map(degrees => {
+    region(view, shadow.daylight(now, degrees.to_radians()), "day")
+  })
+
+  penumbras = [0.0, 0.2, 0.4, 0.6, 0.8].map(reach => {
+    region(view, shadow.footprint(now, reach), "penumbra")
+  })
+
+  core = region(view, shadow.footprint(now, 1.0), "core")
+
+  "<g clip-path='url(#disk)'><circle class='night' r='{globe.radius}'/>{days}{penumbras}{core}</g>"
+}
+
+// Draws the grid, the track and the towns' dots.
+pub fn marks(view: Globe, track: Track, towns: [Town]) -> Html {
+  meridians = List.filled_by(12, index => {
+    List.filled_by(61, step => zenith_at(F64(step * 3 - 90), F64(index * 30)))
+  })
+
+  parallels = [-60.0, -30.0, 30.0, 60.0].map(latitude => parallel(latitude))
+  band = track.footprints.map(outline => svg.polygon(view.region(outline))).join("")
+  dots: List<Html> = towns.filter_map(town => {
+    spot = try find(view, town)
+    "<circle class='town' cx='{px(spot.x)}' cy='{px(spot.y)}' r='4'><title>{town.name}</title></circle>"
+  })
+
+  """
+    <g clip-path="url(#disk)">
+    {lines(view, meridians + parallels, "grid")}{lines(view, [parallel(0.0)], "equator")}
+    <path class="band" d="{band}"/>{lines(view, track.center_lines, "center-line")}
+    </g>
+    <circle r="{globe.radius}" fill="url(#limb)" class="rim"/>{dots}
+    """
+}
+
+fn parallel(latitude: F64) -> List<Vector> {
+  List.filled_by(121, step => zenith_at(latitude, F64(step * 3)))
+}
+
+fn find(view: Globe, town: Town) -> Point? {
+  place = zenith_at(town.latitude, town.longitude)
+  if view.shows(place) { view.project(place) } else { none }
+}
+
+// A name's place on the page, by its middle.
+data Label { x: F64, y: F64, width: F64 }
+
+fn Label.collides(self, other: Label, height: F64) -> Bool {
+  (@x - other.x).abs() < (@width + other.width) / 2.0 and (@y - other.y).abs() < height
+}
+
+// Writes each visible town's name beside its dot, on the first side that's still free.
+pub fn names(view: Globe, towns: [Town], font_size: F64) -> Html {
+  var taken = towns
+    .filter_map(town => find(view, town))
+    .map(dot => Label { x: dot.x, y: dot.y, width: font_size / 2.0 })
+
+  var texts = List<Html>()
+  for town in towns {
+    spot = find(view, town) else continue
+    width = F64(unicode.display_width(town.name)) * font_size * 0.56
+    outward = (width / 2.0 + font_size * 0.6).copysign(spot.x)
+    aside = if (spot.x + outward).abs() + width / 2.0 > globe.radius { -outward } else { outward }
+    line = font_size * 1.15
+    sides = [(aside, 0.0), (-aside, 0.0), (0.0, -line), (0.0, line)].map(((x, y)) => Label {
+      x: spot.x + x,
+      y: spot.y + y,
+      width,
+    })
+
+    label = sides.min_by(side => taken.count(other => side.collides(other, font_size)))
+      else panic("there are four sides")
+    texts.push("<text x='{px(label.x)}' y='{px(label.y + font_size / 3.0)}'>{town.name}</text>")
+    taken.push(label)
+  }
+
+  "<g class='names' font-size='{font_size}' stroke-width='{px(font_size / 5.0)}'>{texts}</g>"
+}
