@@ -2,7 +2,7 @@
 import math { pi, tau }
 import vectors { vec2, vec3 }
 import ./shadow { Outline }
-import ./sky { Vector, unit }
+import ./sky { Vector, away_from, unit }
 import ./svg { Point }
 
 // The disk's center is at (0, 0), and y runs down the page.
@@ -12,7 +12,7 @@ pub type Globe { facing: Vector, right: Vector, up: Vector }
 
 // `facing` is the zenith of the place in the middle of the disk.
 pub fn Globe.new(facing: Vector) -> Globe {
-  up = shadow.away_from(facing, vec3(0.0, 0.0, 1.0))
+  up = away_from(facing, vec3(0.0, 0.0, 1.0))
   Globe { facing, right: up.cross(facing), up }
 }
 

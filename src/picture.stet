@@ -1,11 +1,13 @@
 // Lays out the picture of one eclipse.
 import markup
+import vectors { vec2 }
 import ./almanac { Entry }
 import ./globe { Globe }
 import ./map { Track }
+import ./panel
 import ./search
 import ./sky { Sky, Vector, zenith_at }
-import ./svg
+import ./svg { Point, px }
 import ./world { World }
 
 const style: Html = embed "style.html"
@@ -55,15 +57,53 @@ fn on_globes(near: Html, far: Html) -> Html {
     """
 }
 
+// The panels fill a grid to the right of the globe. A few are enlarged to fill it, and many make
+// the picture larger.
+data Grid { columns: Int, rows: Int, scale: F64 }
+
+const globe_width = 700.0
+const least_height = 780.0
+const grid_top = 92.0
+
+fn Grid.new(count: Int) -> Grid {
+  columns = if count <= 3 { 1 } else { max(2, count.isqrt()) }
+  rows = count.ceil_div(columns)
+  Grid { columns, rows, scale: if rows <= 2 { 1.45 } else { 1.0 } }
+}
+
+fn Grid.size(self) -> Point {
+  if @rows == 0 { return vec2(globe_width, least_height) }
+  vec2(
+    globe_width + F64(@columns) * panel.cell.x * @scale + 12.0,
+    max(least_height, grid_top + F64(@rows) * panel.cell.y * @scale),
+  )
+}
+
+fn Scene.on_panels(self, content: fn(Int) -> Html) -> List<Html> {
+  grid = Grid(@zeniths.size)
+  cell = panel.cell * grid.scale
+  top = grid_top + (grid.size().y - grid_top - F64(grid.rows) * cell.y) / 2.0
+  List.filled_by(@zeniths.size, index => {
+    x = px(globe_width + F64(index % grid.columns) * cell.x)
+    y = px(top + F64(index / grid.columns) * cell.y)
+    "<g transform='translate({x} {y}) scale({grid.scale})'>{content(index)}</g>"
+  })
+}
+
 fn Scene.backdrop(self) -> Html {
   eclipse = @entry.eclipse
-  air: Html = "<circle r='{svg.px(globe.radius * 1.1)}' fill='url(#air)'/>"
+  air: Html = "<circle r='{px(globe.radius * 1.1)}' fill='url(#air)'/>"
+  captions = @on_panels(index => {
+    panel.caption(@setting.towns[index].name, @entry.sightings[index], eclipse.span)
+  })
+
   """
     <rect width="100%" height="100%" fill="#070a18"/>
     <text x="28" y="48" font-size="27">{@title()}</text>
     <text x="28" y="75" font-size="15" class="muted">{@system.calendar.date_text(eclipse.span.first)}</text>
     <text x="78" y="762" font-size="12" class="muted" text-anchor="middle">far side</text>
     {on_globes(air, air)}
+    {captions}
     """
 }
 
@@ -75,9 +115,15 @@ fn Scene.title(self) -> Text {
 fn Scene.frame(self, at: Int) -> Html {
   now = @system.snapshot(at)
   clock = @system.calendar.clock_since(@entry.eclipse.span.first, now.at)
+  skies = @on_panels(index => {
+    local_time = @system.calendar.local_clock(now.at, @setting.towns[index].longitude)
+    "{panel.sky(now, @zeniths[index], index, local_time)}{panel.cursor(@entry.eclipse.span, now.at)}"
+  })
+
   """
     {on_globes(map.light(@globe, now), map.light(@globe.far_side(), now))}
     <text x="668" y="740" font-size="28" text-anchor="end" class="clock gold">{clock}</text>
+    {skies}
     """
 }
 
@@ -98,10 +144,12 @@ fn Scene.foreground(self) -> Html {
 
 pub fn draw(setting: World, entry: Entry) -> Text {
   scene = Scene(setting, entry)
+  size = Grid(setting.towns.size).size()
   picture: Html = """
-    <svg xmlns="http://www.w3.org/2000/svg" viewBox="0 0 700 780">
+    <svg xmlns="http://www.w3.org/2000/svg" viewBox="0 0 {px(size.x)} {px(size.y)}">
     <title>{scene.title()}</title>
-    <defs>{style}<clipPath id="disk"><circle r="{globe.radius}"/></clipPath></defs>
+    <defs>{style}<clipPath id="disk"><circle r="{globe.radius}"/></clipPath>
+    {panel.definitions(setting.towns.size)}</defs>
     {scene.backdrop()}
     {scene.frame(scene.highlight())}
     {scene.foreground()}

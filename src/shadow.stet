@@ -1,6 +1,6 @@
 // The outlines of daylight and of the moon's shadow on the ground, at one instant.
 import math { tau }
-import ./sky { Snapshot, Vector, angle_between, unit }
+import ./sky { Snapshot, Vector, angle_between, away_from, frame_around, unit }
 import ./view { angular_radius }
 
 // The zeniths around a region that's no larger than a hemisphere, counterclockwise as seen from
@@ -65,17 +65,6 @@ fn is_inside(now: Snapshot, zenith: Vector, sun_offset: F64) -> Bool {
 
 // Turns the unit vector `from` by an angle, toward a unit vector that's at right angles to it.
 fn toward(from: Vector, to: Vector, angle: F64) -> Vector { from * angle.cos() + to * angle.sin() }
-
-// Returns the direction in which `place` lies from `pole`. Every direction leads to its antipode.
-pub fn away_from(pole: Vector, place: Vector) -> Vector {
-  pole.cross(place).cross(pole).normalize() else frame_around(pole).0
-}
-
-// Returns two unit vectors that point right and up, for someone whom `pole` points at.
-fn frame_around(pole: Vector) -> (Vector, Vector) {
-  across = pole.unit_perpendicular() else panic("a pole is a unit vector")
-  (across, pole.cross(across))
-}
 
 const first_sides = 16
 const max_halvings = 10

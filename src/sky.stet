@@ -114,3 +114,14 @@ pub fn zenith_at(latitude_degrees: F64, longitude_degrees: F64) -> Vector {
 
 // Unlike an arccosine, this stays precise for the tiny angles that decide an eclipse.
 pub fn angle_between(a: Vector, b: Vector) -> F64 { a.cross(b).length().atan2(a.dot(b)) }
+
+// Returns the direction in which `place` lies from `pole`. Every direction leads to its antipode.
+pub fn away_from(pole: Vector, place: Vector) -> Vector {
+  pole.cross(place).cross(pole).normalize() else frame_around(pole).0
+}
+
+// Returns two unit vectors that point right and up, for someone whom `pole` points at.
+pub fn frame_around(pole: Vector) -> (Vector, Vector) {
+  across = pole.unit_perpendicular() else panic("a pole is a unit vector")
+  (across, pole.cross(across))
+}

@@ -16,6 +16,11 @@ text { font-family: Georgia, "DejaVu Serif", serif; fill: #e9e6dc }
 .names { text-anchor: middle; stroke: #0a1024; stroke-opacity: .75; stroke-linejoin: round; paint-order: stroke }
 .far .town { stroke: #fff; stroke-width: 14 }
 .far .grid, .far .equator, .far .center-line, .far .rim { stroke-width: 4 }
+.sun { fill: #fff6d5 }
+.moon { stroke: #fff; stroke-opacity: .13 }
+.status { font-size: 12px }
+.local { font-size: 12px; text-anchor: end; fill: #94a0bd }
+.cursor { fill: #fff }
 </style>
 <radialGradient id="limb">
 <stop offset=".7" stop-color="#06102e" stop-opacity="0"/>
@@ -26,3 +31,24 @@ text { font-family: Georgia, "DejaVu Serif", serif; fill: #e9e6dc }
 <stop offset=".94" stop-color="#5aa8e6" stop-opacity=".12"/>
 <stop offset="1" stop-color="#5aa8e6" stop-opacity="0"/>
 </radialGradient>
+<radialGradient id="glare">
+<stop offset=".25" stop-color="#fff3c4" stop-opacity=".55"/>
+<stop offset=".5" stop-color="#fff3c4" stop-opacity=".16"/>
+<stop offset="1" stop-color="#fff3c4" stop-opacity="0"/>
+</radialGradient>
+<radialGradient id="pearl">
+<stop offset=".42" stop-color="#fff"/>
+<stop offset=".54" stop-color="#dfe9ff" stop-opacity=".45"/>
+<stop offset=".72" stop-color="#b9cbff" stop-opacity=".13"/>
+<stop offset="1" stop-color="#b9cbff" stop-opacity="0"/>
+</radialGradient>
+<linearGradient id="dusk" x2="0" y2="1">
+<stop offset=".45" stop-color="#c2527a" stop-opacity="0"/>
+<stop offset=".8" stop-color="#e8705a" stop-opacity=".4"/>
+<stop offset="1" stop-color="#ffb45c" stop-opacity=".9"/>
+</linearGradient>
+<g id="corona" fill="url(#pearl)">
+<circle r="64"/>
+<ellipse rx="92" ry="46" transform="rotate(-24)" opacity=".5"/>
+<ellipse rx="78" ry="36" transform="rotate(31)" opacity=".35"/>
+</g>
