@@ -17,6 +17,7 @@ data Options {
   to: Year,         // the last year to search
   top: Rank?,       // list only the best N eclipses
   draw: Rank = 1,   // draw the eclipse of this rank
+  still: Bool,      // draw one moment, and not an animation
   out: cli.File?,   // where to save the picture (eclipse.svg by default)
 } where from <= to, "--from is after --to"
 
@@ -75,7 +76,7 @@ fn run(options: Options) {
 
   // The picture comes first, so that it's saved even if the list is piped to `head`.
   out: Path = if options.out is some(file) { file.path() } else { "eclipse.svg" }
-  save_picture(options.world.path(), out, picture.draw(setting, chosen))
+  save_picture(options.world.path(), out, picture.draw(setting, chosen, options.still))
   date = Calendar(setting.planet).date_text(chosen.eclipse.span.first)
   ending = "\nDrew rank {options.draw} ({date}) in {out}.\n"
 

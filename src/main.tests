@@ -72,6 +72,19 @@ test "the best eclipse is drawn, unless --draw names another" with scenarios {
   })
 }
 
+test "the picture is an animation with one poster frame, unless it's --still" with scenarios {
+  with_tool(() => {
+    _ = run_command("ardra.json --to 1 -o moving.svg")
+    moving = read_file("moving.svg") else ""
+    expect moving.count(`class="clock`) == 200 and moving.count(`class="frame poster"`) == 1
+
+    // This is the height of Velmar's eclipse, since that town has the weightiest wish.
+    _ = run_command("ardra.json --to 1 --still -o still.svg")
+    still = read_file("still.svg") else ""
+    expect still.count(`class="clock`) == 1 and still.contains(">10:25:01<")
+  })
+}
+
 test "with no eclipse there's no picture" with scenarios {
   with_tool(() => {
     scenarios.write_file("none.json", ardra_json.replace("23.31", "341.25"))

@@ -2,6 +2,7 @@
 import markup
 import vectors { vec2 }
 import ./almanac { Entry }
+import ./film
 import ./globe { Globe }
 import ./map { Track }
 import ./panel
@@ -113,6 +114,9 @@ fn Scene.title(self) -> Text {
 
 // Draws all that changes, as it is at one instant.
 fn Scene.frame(self, at: Int) -> Html {
+  claim before map.light(_, drawn) { identical(drawn, @system.snapshot(at)) }
+  claim before panel.sky(drawn, _, _, _) { identical(drawn, @system.snapshot(at)) }
+
   now = @system.snapshot(at)
   clock = @system.calendar.clock_since(@entry.eclipse.span.first, now.at)
   skies = @on_panels(index => {
@@ -125,6 +129,24 @@ fn Scene.frame(self, at: Int) -> Html {
     <text x="668" y="740" font-size="28" text-anchor="end" class="clock gold">{clock}</text>
     {skies}
     """
+}
+
+// The animation is a flip book. One group holds a frame's map and its panels, and is shown or
+// hidden as a whole, so the two can't drift apart. A viewer that doesn't animate shows the poster.
+fn Scene.flip_book(self) -> List<Html> {
+  highlight = @highlight()
+  times = film.instants(@entry.eclipse.span, @entry.sightings, highlight)
+  poster = times.find(highlight) else panic("the film includes the highlight")
+  length = film.frame_count * film.frame_milliseconds
+
+  List.filled_by(times.size, index => {
+    class = if index == poster { "frame poster" } else { "frame" }
+    delay = index * film.frame_milliseconds - length
+    """
+      <g class="{class}" style="animation-duration:{length}ms;animation-delay:{delay}ms">{@frame(times[index])}</g>
+
+      """
+  })
 }
 
 fn Scene.foreground(self) -> Html {
@@ -142,16 +164,17 @@ fn Scene.foreground(self) -> Html {
     """
 }
 
-pub fn draw(setting: World, entry: Entry) -> Text {
+pub fn draw(setting: World, entry: Entry, is_still: Bool) -> Text {
   scene = Scene(setting, entry)
   size = Grid(setting.towns.size).size()
+  frames: List<Html> = if is_still { [scene.frame(scene.highlight())] } else { scene.flip_book() }
   picture: Html = """
     <svg xmlns="http://www.w3.org/2000/svg" viewBox="0 0 {px(size.x)} {px(size.y)}">
     <title>{scene.title()}</title>
     <defs>{style}<clipPath id="disk"><circle r="{globe.radius}"/></clipPath>
     {panel.definitions(setting.towns.size)}</defs>
     {scene.backdrop()}
-    {scene.frame(scene.highlight())}
+    {frames}
     {scene.foreground()}
     </svg>
 

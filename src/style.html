@@ -21,6 +21,10 @@ text { font-family: Georgia, "DejaVu Serif", serif; fill: #e9e6dc }
 .status { font-size: 12px }
 .local { font-size: 12px; text-anchor: end; fill: #94a0bd }
 .cursor { fill: #fff }
+.frame { visibility: hidden; animation: flip step-end infinite }
+.poster { visibility: visible }
+@keyframes flip { 0% { visibility: visible } 0.5%, 100% { visibility: hidden } }
+@media print { .frame { animation-name: none } }
 </style>
 <radialGradient id="limb">
 <stop offset=".7" stop-color="#06102e" stop-opacity="0"/>
