@@ -141,7 +141,10 @@ fn Scene.flip_book(self) -> List<Html> {
 
   List.filled_by(times.size, index => {
     class = if index == poster { "frame poster" } else { "frame" }
-    delay = index * film.frame_milliseconds - length
+
+    // A browser that paints exactly on a change of frame may show both, so changes fall between
+    // ticks.
+    delay = (F64(index * film.frame_milliseconds - length) - 0.37).round_to(2)
     """
       <g class="{class}" style="animation-duration:{length}ms;animation-delay:{delay}ms">{@frame(times[index])}</g>
 
