@@ -1,4 +1,5 @@
 // Puts each eclipse together with what every town sees of it, and with its rank.
+import parallel
 import ./calendar { Span }
 import ./search { Eclipse }
 import ./sighting { Sighting }
@@ -34,7 +35,7 @@ pub fn compile(setting: World, years: Span) -> List<Entry> {
   })
 
   eclipses = search.eclipses(system, years)
-  sightings = eclipses.map(eclipse => {
+  sightings = parallel.map(eclipses, eclipse => {
     zeniths.map(zenith => sighting.follow(system, zenith, eclipse.span))
   })
 
