@@ -44,8 +44,17 @@ fn lines(view: Globe, places: [List<Vector>], class: Str) -> Html {
   "<path class='{class}' d='{pieces.join("")}'/>"
 }
 
+// The near and the far globe each have their own band.
+pub type Side = near | far
+
+// Defines the track's band once, for `light` to lay under the dark core in every frame.
+pub fn band(view: Globe, side: Side, track: Track) -> Html {
+  outlines = track.footprints.map(outline => svg.polygon(view.region(outline)))
+  "<path id='band-{side}' class='band' d='{outlines.join("")}'/>"
+}
+
 // Draws day, night and the shadow. The layers are translucent, so they add up to a gradual change.
-pub fn light(view: Globe, now: Snapshot) -> Html {
+pub fn light(view: Globe, side: Side, now: Snapshot) -> Html {
   days = [0.0, 4.0, 10.0, 20.0].map(degrees => {
     region(view, shadow.daylight(now, degrees.to_radians()), "day")
   })
@@ -56,17 +65,19 @@ pub fn light(view: Globe, now: Snapshot) -> Html {
 
   core = region(view, shadow.footprint(now, 1.0), "core")
 
-  "<g clip-path='url(#disk)'><circle class='night' r='{globe.radius}'/>{days}{penumbras}{core}</g>"
+  """
+    <g clip-path="url(#disk)"><circle class="night" r="{globe.radius}"/>{days}{penumbras}
+    <use href="#band-{side}"/>{core}</g>
+    """
 }
 
-// Draws the grid, the track and the towns' dots.
+// Draws the grid, the center line and the towns' dots.
 pub fn marks(view: Globe, track: Track, towns: [Town]) -> Html {
   meridians = List.filled_by(12, index => {
     List.filled_by(61, step => zenith_at(F64(step * 3 - 90), F64(index * 30)))
   })
 
   parallels = [-60.0, -30.0, 30.0, 60.0].map(latitude => parallel(latitude))
-  band = track.footprints.map(outline => svg.polygon(view.region(outline))).join("")
   dots: List<Html> = towns.filter_map(town => {
     spot = try find(view, town)
     "<circle class='town' cx='{px(spot.x)}' cy='{px(spot.y)}' r='4'><title>{town.name}</title></circle>"
@@ -75,7 +86,7 @@ pub fn marks(view: Globe, track: Track, towns: [Town]) -> Html {
   """
     <g clip-path="url(#disk)">
     {lines(view, meridians + parallels, "grid")}{lines(view, [parallel(0.0)], "equator")}
-    <path class="band" d="{band}"/>{lines(view, track.center_lines, "center-line")}
+    {lines(view, track.center_lines, "center-line")}
     </g>
     <circle r="{globe.radius}" fill="url(#limb)" class="rim"/>{dots}
     """

@@ -134,7 +134,7 @@ pub fn caption(name: Str, sighting: Sighting?, eclipse: Span) -> Html {
   var cores = List<Html>()
   var verdict = "sees no eclipse", class = "muted"
   if sighting is some(seen) {
-    verdict = report.verdict(seen) + if seen.kind() == :total { "" } else { " at most" }
+    verdict = report.verdict(seen) + if seen.kind() == :partial { " at most" } else { "" }
     if seen.kind() != :partial { class = "gold" }
 
     var visit_start = 0, core_start = 0

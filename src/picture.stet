@@ -1,6 +1,5 @@
 // Lays out the picture of one eclipse.
 import markup
-import vectors { vec2 }
 import ./almanac { Entry }
 import ./film
 import ./globe { Globe }
@@ -8,7 +7,7 @@ import ./map { Track }
 import ./panel
 import ./search
 import ./sky { Sky, Vector, zenith_at }
-import ./svg { Point, px }
+import ./svg { px }
 import ./world { World }
 
 const style: Html = embed "style.html"
@@ -58,32 +57,33 @@ fn on_globes(near: Html, far: Html) -> Html {
     """
 }
 
-// The panels fill a grid to the right of the globe. A few are enlarged to fill it, and many make
-// the picture larger.
+// The panels fill a grid to the right of the globe, and are scaled to fit its height.
 data Grid { columns: Int, rows: Int, scale: F64 }
 
 const globe_width = 700.0
-const least_height = 780.0
+const height = 780.0
 const grid_top = 92.0
 
 fn Grid.new(count: Int) -> Grid {
-  columns = if count <= 3 { 1 } else { max(2, count.isqrt()) }
-  rows = count.ceil_div(columns)
-  Grid { columns, rows, scale: if rows <= 2 { 1.45 } else { 1.0 } }
+  columns = if count <= 3 {
+    min(count, 1)
+  } else if count <= 6 {
+    2
+  } else {
+    (count - 1).isqrt() + 1
+  }
+
+  rows = if count == 0 { 0 } else { count.ceil_div(columns) }
+  fit = (height - grid_top) / (F64(max(rows, 2)) * panel.cell.y)
+  Grid { columns, rows, scale: fit.round_to(4) }
 }
 
-fn Grid.size(self) -> Point {
-  if @rows == 0 { return vec2(globe_width, least_height) }
-  vec2(
-    globe_width + F64(@columns) * panel.cell.x * @scale + 12.0,
-    max(least_height, grid_top + F64(@rows) * panel.cell.y * @scale),
-  )
-}
+fn Grid.right_edge(self) -> F64 { globe_width + F64(@columns) * panel.cell.x * @scale + 12.0 }
 
 fn Scene.on_panels(self, content: fn(Int) -> Html) -> List<Html> {
   grid = Grid(@zeniths.size)
   cell = panel.cell * grid.scale
-  top = grid_top + (grid.size().y - grid_top - F64(grid.rows) * cell.y) / 2.0
+  top = (grid_top + height - F64(grid.rows) * cell.y) / 2.0
   List.filled_by(@zeniths.size, index => {
     x = px(globe_width + F64(index % grid.columns) * cell.x)
     y = px(top + F64(index / grid.columns) * cell.y)
@@ -114,7 +114,7 @@ fn Scene.title(self) -> Text {
 
 // Draws all that changes, as it is at one instant.
 fn Scene.frame(self, at: Int) -> Html {
-  claim before map.light(_, drawn) { identical(drawn, @system.snapshot(at)) }
+  claim before map.light(_, _, drawn) { identical(drawn, @system.snapshot(at)) }
   claim before panel.sky(drawn, _, _, _) { identical(drawn, @system.snapshot(at)) }
 
   now = @system.snapshot(at)
@@ -125,7 +125,7 @@ fn Scene.frame(self, at: Int) -> Html {
   })
 
   """
-    {on_globes(map.light(@globe, now), map.light(@globe.far_side(), now))}
+    {on_globes(map.light(@globe, :near, now), map.light(@globe.far_side(), :far, now))}
     <text x="668" y="740" font-size="28" text-anchor="end" class="clock gold">{clock}</text>
     {skies}
     """
@@ -162,6 +162,7 @@ fn Scene.foreground(self) -> Html {
   )
 
   """
+    <defs>{map.band(@globe, :near, track)}{map.band(far, :far, track)}</defs>
     {globes}
     <text x="668" y="762" font-size="12" text-anchor="end" class="muted">at longitude 0</text>
     """
@@ -169,10 +170,10 @@ fn Scene.foreground(self) -> Html {
 
 pub fn draw(setting: World, entry: Entry, is_still: Bool) -> Text {
   scene = Scene(setting, entry)
-  size = Grid(setting.towns.size).size()
+  width = Grid(setting.towns.size).right_edge()
   frames: List<Html> = if is_still { [scene.frame(scene.highlight())] } else { scene.flip_book() }
   picture: Html = """
-    <svg xmlns="http://www.w3.org/2000/svg" viewBox="0 0 {px(size.x)} {px(size.y)}">
+    <svg xmlns="http://www.w3.org/2000/svg" viewBox="0 0 {px(width)} {height}">
     <title>{scene.title()}</title>
     <defs>{style}<clipPath id="disk"><circle r="{globe.radius}"/></clipPath>
     {panel.definitions(setting.towns.size)}</defs>
