@@ -52,9 +52,20 @@ fn Eclipse.new(system: Sky, span: Span) -> Eclipse {
   claim result.span == span
 
   greatest = timeline.peak(span, at => -misalignment(system.snapshot(at)))
-  now = system.snapshot(greatest)
+  Eclipse { span, greatest, kind: best_phase(system.snapshot(greatest)) }
+}
+
+fn best_phase(now: Snapshot) -> Phase {
+  // The umbra's side can reach the planet though its axis passes by. It first does so at a place
+  // where both disks rest on the horizon, provided that the moon looks the larger from there.
+  sun_rise = angular_radius(now.sun.radius + now.planet_radius, now.sun.center.length())
+  moon_rise = angular_radius(now.moon.radius + now.planet_radius, now.moon.center.length())
+  sun_size = now.sun.radius / (now.sun.center.length() * sun_rise.cos())
+  moon_size = now.moon.radius / (now.moon.center.length() * moon_rise.cos())
+  if moon_size >= sun_size and misalignment(now) <= moon_rise - sun_rise { return :total }
+
   overlap = View(now, under_shadow(now)).overlap()
-  Eclipse { span, greatest, kind: if overlap is :total | :annular { overlap } else { :partial } }
+  if overlap is :total | :annular { overlap } else { :partial }
 }
 
 // Returns the angle between the sun and the moon, from the planet's center.

@@ -65,3 +65,28 @@ test "a moon that keeps pace with the sun eclipses it never or forever" {
   setting.moon.start_degrees = 90.0
   expect find(setting, 1, 5).is_empty()
 }
+
+test "a totality that only grazes the planet still makes the eclipse total" {
+  var setting = ardra()
+  setting.sun.radius_km = 4e7
+  setting.moon.radius_km = 9000.0
+  setting.moon.orbit_radius_km = 30_000.0
+  setting.moon.tilt_degrees = 40.0
+  system = Sky(setting)
+
+  var totalities = 0
+  for eclipse in find(setting, 1, 100) {
+    // The best place lies somewhere between the shadow's middle and the place under the sun.
+    now = system.snapshot(eclipse.greatest)
+    places = List.filled_by(500, step => {
+      sky.unit(under_shadow(now).mix(sky.unit(now.sun.center), F64(step) / 500.0))
+    })
+
+    if places.any(place => View(now, place).phase() == :total) {
+      expect eclipse.kind == :total
+      totalities += 1
+    }
+  }
+
+  expect totalities > 100
+}
