@@ -58,6 +58,8 @@ fn score(wish_list: [Wish], wished_towns: [Size], sightings: [Sighting?]) -> Sco
 
 // Keeps the best `count` entries, without reordering them.
 pub fn keep_best(edit entries: List<Entry>, count: Int) {
+  claim entries.all(entry => entry.rank <= count)
+  claim entries.size == (old entries).count(entry => entry.rank <= count)
   claim if are_in_date_order(old entries) { are_in_date_order(entries) }
 
   entries.retain(entry => entry.rank <= count)

@@ -38,6 +38,10 @@ fn read_world(path: Path) -> World {
 }
 
 fn save_picture(world_path: Path, out: Path, svg: Str) {
+  claim before io.save_or_print(target, _) {
+    target is some(path) and io.is_same_file(world_path, path) returned false
+  }
+
   {
     if io.is_same_file(world_path, out) {
       fail Failure.bad_input("the picture would overwrite the world file: choose another --out")
@@ -50,6 +54,8 @@ fn save_picture(world_path: Path, out: Path, svg: Str) {
 }
 
 fn print_list(setting: World, heading: Str, entries: [Entry], ending: Str) {
+  proved require almanac.are_in_date_order(entries)
+
   io.with_stdout(add => {
     add(heading)
     for entry in entries { add(report.entry_text(setting, entry)) }
@@ -60,6 +66,8 @@ fn print_list(setting: World, heading: Str, entries: [Entry], ending: Str) {
 }
 
 fn run(options: Options) {
+  claim never uses files except [io.read_text, save_picture]
+
   setting = read_world(options.world.path())
   years = Calendar(setting.planet).years(options.from, options.to)
   var entries = almanac.compile(setting, years) catch _ {
