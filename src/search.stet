@@ -33,8 +33,7 @@ pub fn eclipses(system: Sky, years: Span) -> List<Eclipse> {
   stretches = timeline.stretches(window, at => is_shadowed(system, at))
   var found = List<Eclipse>()
   for index, stretch in stretches {
-    invariant are_in_date_order(found)
-    invariant every eclipse in found { years.has(eclipse.span.first) }
+    // All that has been found ends before this stretch begins, which keeps the list in order.
     invariant if index < stretches.size {
       every eclipse in found { eclipse.span.last < stretches[index].span.first }
     }

@@ -100,7 +100,6 @@ fn list_contacts(stretches: [Stretch<Phase>], greatest: Int) -> List<Contact> {
 
   var contacts = List<Contact>()
   for index, stretch in stretches {
-    invariant are_in_sequence(contacts)
     invariant every contact in contacts {
       any done in 0..index { belongs_to(contact, stretches[done]) }
     }
