@@ -13,3 +13,22 @@
 5. No eclipse in my span of years is missed, however slight, and no town's view of one.
 6. An eclipse that grants more of my wishes, by weight, never ranks below one that grants less.
 7. My world file is never overwritten.
+
+## Other rules that a user would notice
+- Orbits and spin never change: the moon's node doesn't drift, light takes no time, and the periods needn't obey gravity.
+- Time is counted in whole seconds, and a day is rounded to one. A phase that falls between two seconds isn't seen.
+- Every year starts at midnight at longitude 0, so a fraction in `year_days` gives leap days.
+- An eclipse is dated by the shadow's arrival, and belongs to the search only if that's within its years. A time on a later day is marked, as in `00:12:40+1d`.
+- Local time is mean time, so the sun is highest at about half the day's length.
+- A beginning is the first second of its phase, and an end is the last.
+- "Sunrise" and "sunset" are when the sun's lower edge is on the horizon. They stand in for a first or last touch that the horizon hides.
+- North is the pole from which the planet spins counterclockwise, so the sun always rises in the east.
+- An eclipse as a whole is called total, annular or partial by the best place at its greatest moment. So a town near the end of a total eclipse's track may see a ring.
+- A town that the shadow visits more than once gets contacts for each visit, and is judged by the deepest. Towns that see nothing are left out of the list, but keep their panels.
+- Cover is a share of the sun's area, taking the disks as flat, and is rounded down to 0.1%.
+- Town names are matched whatever their case, and two towns can't share one.
+- A search in which the moon stays in front of the sun for more than a year is refused.
+- If there's no eclipse, no picture is written, and the command still succeeds.
+- The animation loops in 24 seconds, and slows around each town's totality or ring. With more than 39 towns, only the 39 darkest are sure of a frame at their greatest moment.
+- A still shows the greatest moment in the town with the most points wished on it, of those that see the eclipse, or else in the darkest town.
+- A panel is a close-up with the zenith at the top. The disks are true to scale, but the sun's height is only true when it's near the horizon. The roofs and the stars are made up.
