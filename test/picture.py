@@ -1,19 +1,14 @@
 #!/usr/bin/env python3
-"""Reads the built program's SVG as XML, and checks that each frame's map and panels agree."""
-import json
+"""Checks that in every frame of the built program's SVG, the map, the panels and the list agree."""
 import math
-import os
 import pathlib
 import re
-import subprocess
-import xml.etree.ElementTree as tree
 
-EXAMPLE = pathlib.Path(__file__).parent.parent / "examples" / "ardra.json"
+from reading import Drawing, ardra, children, numbers, of_class
+
 EDGE = 1.0  # An outline has straight sides, so a dot within a pixel of it may be on either side.
-
-
-def of_class(parent, name):
-    return [node for node in parent.iter() if name in node.get("class", "").split()]
+ROUNDING = 0.051  # Lengths are written to a tenth of a pixel.
+BAR_WIDTH = 270
 
 
 def corners(path):
@@ -33,55 +28,92 @@ def is_inside(polygon, x, y):
     return abs(turned) > math.pi
 
 
+def along_bar(drawing, at):
+    return BAR_WIDTH * (at - drawing.first) / (drawing.last + 1 - drawing.first)
+
+
+def check_captions(drawing):
+    """Under each town's name are the list's verdict for that town, and a bar of its contacts."""
+    captions = drawing.captions()
+    assert list(captions) == drawing.names
+    for name, caption in captions.items():
+        seen = drawing.sightings[name]
+        verdict = children(caption, "text")[1]
+        assert verdict.text == seen.verdict + (" at most" if seen.visits and not seen.cores else ""), name
+        assert (verdict.get("class") == "gold") == bool(seen.cores), name
+
+        for color, spans in [("#5679b5", seen.visits), ("#ffd27a", seen.cores)]:
+            bars = [numbers(bar, "x", "width") for bar in children(caption, "rect") if bar.get("fill") == color]
+            assert len(bars) == len(spans), f"{name} has {bars} for {spans}"
+            for (x, width), (first, last) in zip(bars, spans):
+                left, right = along_bar(drawing, first), along_bar(drawing, last + 1)
+                assert abs(x - left) < ROUNDING and abs(width - max(right - left, 1.5)) < ROUNDING, name
+
+
+def check_instant(drawing, town, panel, at):
+    """A panel's words, its local time and its cursor are all for the instant on the map's clock."""
+    where = f"{town['name']} at second {at}"
+    status = of_class(panel, "status")[0].text
+    phase = drawing.sightings[town["name"]].phase(at)
+    wording = {
+        "total": "totality",
+        "ring": r"ring, (under )?[\d.]+% covered",
+        "partial": r"(under )?[\d.]+% covered",
+        "none": "full sun|sun on the horizon|sun is down",
+    }
+    assert re.fullmatch(wording[phase], status), f"{where}: '{status}', but the list says {phase}"
+
+    ahead = town["longitude"] / 360 * drawing.day
+    local = (at + int(ahead + math.copysign(0.5, ahead))) % drawing.day  # Python's round takes halves to even.
+    assert of_class(panel, "local")[0].text == f"{local // 3600:02}:{local // 60 % 60:02} local", where
+
+    x, width = numbers(of_class(panel, "cursor")[0], "x", "width")
+    assert abs(x + width / 2 - along_bar(drawing, at)) < ROUNDING, f"{where}: the cursor is at {x}"
+
+
+def check_map(frame, dot, status, where):
+    """A town's dot is in the daylight and in the shadow just when its panel says so."""
+    side, x, y = dot
+    is_up = not status.startswith("sun ")
+    for layer, expected in [
+        ("day", is_up),
+        ("penumbra", is_up and status != "full sun"),
+        ("core", status == "totality" or status.startswith("ring")),
+    ]:
+        outermost = of_class(of_class(frame, side)[0], layer)[:1]
+        found = is_inside(corners(outermost[0]), x, y) if outermost else False
+        assert found in (expected, None), f"{where}: '{status}', {layer} is {found}"
+
+
 def check(world, *options):
     """Draws an eclipse, checks every frame, and returns what the panels ever said."""
-    pathlib.Path("world.json").write_text(json.dumps(world))
-    command = [os.environ["PROGRAM"], "world.json", *options]
-    listing = subprocess.run(command, check=True, capture_output=True, text=True).stdout
-    svg = tree.parse("eclipse.svg").getroot()
-    names = [town["name"] for town in world["towns"]]
-    dots = {
-        dot[0].text: (side, float(dot.get("cx")), float(dot.get("cy")))
-        for side in ("near", "far")
-        for group in of_class(svg, side)
-        for dot in of_class(group, "town")
-    }
-    assert sorted(dots) == sorted(names), "every town is on one of the globes"
+    drawing = Drawing(world, *options)
+    title, date = [text.text for text in children(drawing.svg, "text")[:2]]
+    assert (title, date) == (f"The {drawing.kind} eclipse over {world['planet']['name']}", drawing.date)
+    check_captions(drawing)
+    dots = drawing.dots()
+    assert sorted(dots) == sorted(drawing.names), "every town is on one of the globes"
 
-    frames = of_class(svg, "frame")
-    assert len(frames) == 200
+    instants = [drawing.instant(frame) for frame in drawing.frames]
+    assert len(instants) == 200 and instants == sorted(instants)
+    assert (instants[0], instants[-1]) == (drawing.first, drawing.last)
+
     said, saw_totality = set(), set()
-    for frame in frames:
-        clock = of_class(frame, "clock")[0].text
-        statuses = [node.text for node in of_class(frame, "status")]
-        assert len(statuses) == len(names)
-        for name, status in zip(names, statuses):
-            side, x, y = dots[name]
-            is_central = status == "totality" or status.startswith("ring")
-            is_up = not status.startswith("sun ")
-            for layer, expected in [
-                ("day", is_up),
-                ("penumbra", is_up and status != "full sun"),
-                ("core", is_central),
-            ]:
-                outermost = of_class(of_class(frame, side)[0], layer)[:1]
-                found = is_inside(corners(outermost[0]), x, y) if outermost else False
-                assert found in (expected, None), f"{clock}, {name}: '{status}', {layer} is {found}"
-
+    for frame, at in zip(drawing.frames, instants):
+        panels = drawing.panels(frame)
+        assert list(panels) == drawing.names and len(of_class(frame, "status")) == len(panels)
+        for town in world["towns"]:
+            name = town["name"]
+            status = of_class(panels[name], "status")[0].text
+            check_instant(drawing, town, panels[name], at)
+            check_map(frame, dots[name], status, f"{name} at second {at}")
             said.add(re.sub(r"(under )?[\d.]+% ", "", status))
             if status == "totality":
                 saw_totality.add(name)
 
-    credited = {name for name in names if f"\n  {name}: total for" in listing}
+    credited = {name for name, seen in drawing.sightings.items() if seen.verdict.startswith("total for")}
     assert saw_totality == credited, "the list and the picture credit the same towns"
     return said
-
-
-def ardra(**changes):
-    world = json.loads(EXAMPLE.read_text())
-    for part, fields in changes.items():
-        world[part].update(fields)
-    return world
 
 
 said = check(ardra(), "--to", "200", "--top", "1")
@@ -93,6 +125,9 @@ assert "ring, covered" in said and "totality" not in said
 # The track wraps around a planet that spins fast, and a vast moon darkens all of the day side.
 for world in [ardra(planet={"day_hours": 4}, moon={"orbit_days": 150}), ardra(moon={"radius_km": 30000})]:
     assert "totality" in check(world, "--to", "200", "--top", "1")
+
+# A slow moon's eclipse lasts for days, so the towns go in and out of it. This is the runner-up, too.
+check(ardra(planet={"day_hours": 5.55}, moon={"orbit_days": 250}), "--from", "99000", "--to", "100000", "--draw", "2")
 
 # A name is only ever text.
 world = ardra(planet={"name": "</title><script>"})

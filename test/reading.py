@@ -1,0 +1,106 @@
+"""Runs the built program, and reads its list and its picture back, for the scripts beside this.
+
+A time is a count of seconds from the midnight before the shadow arrives.
+"""
+import json
+import os
+import pathlib
+import re
+import subprocess
+import xml.etree.ElementTree as tree
+
+EXAMPLE = pathlib.Path(__file__).parent.parent / "examples" / "ardra.json"
+
+
+def ardra(**changes):
+    world = json.loads(EXAMPLE.read_text())
+    for part, fields in changes.items():
+        world[part].update(fields)
+    return world
+
+
+def of_class(parent, name):
+    return [node for node in parent.iter() if name in node.get("class", "").split()]
+
+
+def children(parent, tag):
+    return parent.findall("{*}" + tag)
+
+
+def numbers(node, *names):
+    return [float(node.get(name)) for name in names]
+
+
+class Sighting:
+    """What the list says of one town. A visit or a core is its first second and its last."""
+
+    def __init__(self, verdict, contacts):
+        def times(*labels):
+            return [at for label, at in contacts if label in labels]
+
+        self.verdict = verdict
+        self.visits = list(zip(times("first touch", "sunrise"), times("last touch", "sunset")))
+        self.totalities = list(zip(times("totality begins"), times("totality ends")))
+        self.rings = list(zip(times("ring begins"), times("ring ends")))
+        self.cores = sorted(self.totalities + self.rings)
+
+    def phase(self, at):
+        for phase, spans in [("total", self.totalities), ("ring", self.rings), ("partial", self.visits)]:
+            if any(first <= at <= last for first, last in spans):
+                return phase
+        return "none"
+
+
+class Drawing:
+    """A picture in eclipse.svg, and the list's entry for the eclipse that it shows."""
+
+    def __init__(self, world, *options):
+        pathlib.Path("world.json").write_text(json.dumps(world))
+        command = [os.environ["PROGRAM"], "world.json", *options]
+        listing = subprocess.run(command, check=True, capture_output=True, text=True).stdout
+        self.world = world
+        self.names = [town["name"] for town in world["towns"]]
+        self.day = round(world["planet"]["day_hours"] * 3600)
+        self.svg = tree.parse("eclipse.svg").getroot()
+        self.frames = of_class(self.svg, "frame")
+
+        rank = re.search(r"^Drew rank (\d+)", listing, re.M)[1]
+        (entry,) = [part for part in listing.split("\n\n") if re.match(rf"Year .*, rank {rank}\b", part)]
+        heading, shadow, *lines = entry.splitlines()
+        self.date, self.kind = re.match(r"(.*): (\w+) eclipse", heading.lower()).groups()
+        self.first, _, self.last = [at for _, at in self.events(shadow)]
+        self.sightings = {name: Sighting("sees no eclipse", []) for name in self.names}
+        for summary, contacts in zip(lines[::2], lines[1::2]):
+            name, verdict = re.match(r"  (.*): (.*), at \S+ local time", summary).groups()
+            self.sightings[name] = Sighting(verdict, self.events(contacts))
+
+    def seconds(self, clock):
+        hours, minutes, seconds, days = re.fullmatch(r"(\d+):(\d\d):(\d\d)(?:\+(\d+)d)?", clock).groups(0)
+        return int(days) * self.day + int(hours) * 3600 + int(minutes) * 60 + int(seconds)
+
+    def events(self, line):
+        parts = [part.rsplit(" ", 1) for part in line.strip().split(", ")]
+        return [(label, self.seconds(clock)) for label, clock in parts]
+
+    def instant(self, frame):
+        (clock,) = of_class(frame, "clock")
+        return self.seconds(clock.text)
+
+    def captions(self):
+        """Returns each panel's caption, by the name that's written in it."""
+        groups = [group for group in children(self.svg, "g") if not group.get("class") and children(group, "text")]
+        return {children(group, "text")[0].text: group for group in groups}
+
+    def panels(self, frame):
+        """Returns a frame's panels, by the name in the caption that each is drawn over."""
+        names = {group.get("transform"): name for name, group in self.captions().items()}
+        return {names[group.get("transform")]: group for group in frame if of_class(group, "sky")}
+
+    def dots(self):
+        """Returns each town's globe, and its place on it."""
+        return {
+            dot[0].text: (side, *numbers(dot, "cx", "cy"))
+            for side in ("near", "far")
+            for group in of_class(self.svg, side)
+            for dot in of_class(group, "town")
+        }
