@@ -13,6 +13,7 @@
 5. No eclipse in my span of years is missed, however slight, and no town's view of one.
 6. An eclipse that grants more of my wishes, by weight, never ranks below one that grants less.
 7. My world file is never overwritten.
+8. A town that's credited with totality or a ring lies in the band on the map.
 
 ## Other rules that a user would notice
 - Orbits and spin never change: the moon's node doesn't drift, light takes no time, and the periods needn't obey gravity.
@@ -30,5 +31,6 @@
 - A search in which the moon stays in front of the sun for more than a year is refused.
 - If there's no eclipse, no picture is written, and the command still succeeds.
 - The animation loops in 24 seconds, and slows around each town's totality or ring. With more than 39 towns, only the 39 darkest are sure of a frame at their greatest moment.
+- The band and its center line stop where the horizon starts to cut the sun. A track that winds around the planet many times is drawn coarsely, and may have gaps between the towns.
 - A still shows the greatest moment in the town with the most points wished on it, of those that see the eclipse, or else in the darkest town.
 - A panel is a close-up with the zenith at the top. The disks are true to scale, but the sun's height is only true when it's near the horizon. The roofs and the stars are made up.

@@ -1,37 +1,12 @@
 // Draws the globe, around (0, 0): what moves on it, and the marks that stay put.
 import markup
 import unicode
-import ./calendar { Span }
 import ./globe { Globe }
-import ./search
 import ./shadow { Outline }
-import ./sky { Sky, Snapshot, Vector, zenith_at }
+import ./sky { Snapshot, Vector, zenith_at }
 import ./svg { Point, px }
-import ./timeline
+import ./track { Track }
 import ./world { Town }
-
-// The ground that totality or the ring sweeps over, and the lines along its middle.
-pub data Track { footprints: List<Outline>, center_lines: List<List<Vector>> }
-
-const track_steps = 400
-
-pub fn Track.new(system: Sky, eclipse: Span) -> Track {
-  var track = Track { footprints: [], center_lines: [] }, line = List<Vector>()
-  for step in 0..=track_steps {
-    now = system.snapshot(timeline.part_way(eclipse, step, track_steps))
-    footprint = shadow.footprint(now, 1.0)
-    is_central = not footprint.is_empty() and now.is_hit(now.moon.center, now.shadow_axis())
-    if not footprint.is_empty() { track.footprints.push(footprint) }
-    if is_central {
-      line.push(search.under_shadow(now))
-    } else if not line.is_empty() {
-      track.center_lines.push(replace(edit line, []))
-    }
-  }
-
-  if not line.is_empty() { track.center_lines.push(line) }
-  track
-}
 
 // Returns nothing if none of the region is in view.
 fn region(view: Globe, outline: Outline, class: Str) -> Html {

@@ -3,11 +3,12 @@ import markup
 import ./almanac { Entry }
 import ./film
 import ./globe { Globe }
-import ./map { Track }
+import ./map
 import ./panel
 import ./search
 import ./sky { Sky, Vector, zenith_at }
 import ./svg { px }
+import ./track { Track }
 import ./world { World }
 
 const style: Html = embed "style.html"
@@ -153,16 +154,16 @@ fn Scene.flip_book(self) -> List<Html> {
 }
 
 fn Scene.foreground(self) -> Html {
-  track = Track(@system, @entry.eclipse.span)
+  swept = Track(@system, @entry.eclipse.span, @entry.sightings)
   towns = @setting.towns
   far = @globe.far_side()
   globes = on_globes(
-    "{map.marks(@globe, track, towns)}{map.names(@globe, towns, 14.0)}",
-    "{map.marks(far, track, towns)}{map.names(far, towns, 56.0)}",
+    "{map.marks(@globe, swept, towns)}{map.names(@globe, towns, 14.0)}",
+    "{map.marks(far, swept, towns)}{map.names(far, towns, 56.0)}",
   )
 
   """
-    <defs>{map.band(@globe, :near, track)}{map.band(far, :far, track)}</defs>
+    <defs>{map.band(@globe, :near, swept)}{map.band(far, :far, swept)}</defs>
     {globes}
     <text x="668" y="762" font-size="12" text-anchor="end" class="muted">at longitude 0</text>
     """

@@ -68,7 +68,7 @@ fn toward(from: Vector, to: Vector, angle: F64) -> Vector { from * angle.cos() +
 
 const first_sides = 16
 const max_halvings = 10
-const tolerance = 0.002  // This is in planet radii, and comes to about half a pixel.
+pub const tolerance = 0.002  // This is in planet radii, and comes to about half a pixel.
 
 // Follows a closed curve, with more points where it bends or hurries.
 fn trace_ring(point_at: fn(F64) -> Vector) -> Outline {

@@ -4,28 +4,10 @@ import math
 import pathlib
 import re
 
-from reading import Drawing, ardra, children, numbers, of_class
+from reading import Drawing, Shape, ardra, children, numbers, of_class
 
-EDGE = 1.0  # An outline has straight sides, so a dot within a pixel of it may be on either side.
 ROUNDING = 0.051  # Lengths are written to a tenth of a pixel.
 BAR_WIDTH = 270
-
-
-def corners(path):
-    return [(float(x), float(y)) for x, y in re.findall(r"(-?[\d.]+),(-?[\d.]+)", path.get("d"))]
-
-
-def is_inside(polygon, x, y):
-    """Returns None for a point that's too near the edge to tell."""
-    turned = 0
-    for (ax, ay), (bx, by) in zip(polygon, polygon[1:] + polygon[:1]):
-        ax, ay, bx, by = ax - x, ay - y, bx - x, by - y
-        dx, dy = bx - ax, by - ay
-        along = min(1, max(0, -(ax * dx + ay * dy) / (dx * dx + dy * dy or 1)))
-        if math.hypot(ax + dx * along, ay + dy * along) < EDGE:
-            return None
-        turned += math.atan2(ax * by - ay * bx, ax * bx + ay * by)
-    return abs(turned) > math.pi
 
 
 def along_bar(drawing, at):
@@ -81,7 +63,7 @@ def check_map(frame, dot, status, where):
         ("core", status == "totality" or status.startswith("ring")),
     ]:
         outermost = of_class(of_class(frame, side)[0], layer)[:1]
-        found = is_inside(corners(outermost[0]), x, y) if outermost else False
+        found = Shape(outermost[0]).has(x, y) if outermost else False
         assert found in (expected, None), f"{where}: '{status}', {layer} is {found}"
 
 

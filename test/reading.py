@@ -3,6 +3,7 @@
 A time is a count of seconds from the midnight before the shadow arrives.
 """
 import json
+import math
 import os
 import pathlib
 import re
@@ -10,6 +11,7 @@ import subprocess
 import xml.etree.ElementTree as tree
 
 EXAMPLE = pathlib.Path(__file__).parent.parent / "examples" / "ardra.json"
+EDGE = 1.0  # An outline has straight sides, so a dot within a pixel of it may be on either side.
 
 
 def ardra(**changes):
@@ -29,6 +31,42 @@ def children(parent, tag):
 
 def numbers(node, *names):
     return [float(node.get(name)) for name in names]
+
+
+def distance_to_line(points, x, y):
+    nearest = math.dist(points[0], (x, y))
+    for (ax, ay), (bx, by) in zip(points, points[1:]):
+        dx, dy = bx - ax, by - ay
+        along = min(1, max(0, ((x - ax) * dx + (y - ay) * dy) / (dx * dx + dy * dy or 1)))
+        nearest = min(nearest, math.hypot(ax + dx * along - x, ay + dy * along - y))
+    return nearest
+
+
+def turns_around(polygon, x, y):
+    angles = [math.atan2(corner_y - y, corner_x - x) for corner_x, corner_y in polygon]
+    return round(sum(math.remainder(b - a, math.tau) for a, b in zip(angles, angles[1:] + angles[:1])) / math.tau)
+
+
+class Shape:
+    """The pieces of a path, which SVG fills by its nonzero rule."""
+
+    def __init__(self, path):
+        self.pieces = [
+            [(float(x), float(y)) for x, y in re.findall(r"(-?[\d.]+),(-?[\d.]+)", piece)]
+            for piece in path.get("d").split("M")[1:]
+        ]
+        self.boxes = [(min(xs), max(xs), min(ys), max(ys)) for xs, ys in (zip(*piece) for piece in self.pieces)]
+
+    def has(self, x, y):
+        """Returns None for a point that's too near the edge to tell."""
+        near = [
+            (turns_around(piece, x, y), distance_to_line(piece + piece[:1], x, y) < EDGE)
+            for piece, (left, right, top, bottom) in zip(self.pieces, self.boxes)
+            if left - EDGE < x < right + EDGE and top - EDGE < y < bottom + EDGE
+        ]
+        if sum(turns for turns, _ in near) and any(turns and not is_on_edge for turns, is_on_edge in near):
+            return True
+        return None if any(is_on_edge for _, is_on_edge in near) else False
 
 
 class Sighting:

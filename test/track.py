@@ -1,0 +1,84 @@
+#!/usr/bin/env python3
+"""Checks that the band and the center line in the built program's SVG are where totality goes."""
+import math
+
+from reading import EDGE, Drawing, Shape, ardra, distance_to_line, of_class
+
+GLOBE_RADIUS = 290
+
+
+def with_towns_everywhere(world, count):
+    """Spreads towns evenly over the planet, and wishes each of them a totality and a ring."""
+    world["towns"] = [
+        {"name": f"Town {n}", "latitude": math.degrees(math.asin((2 * n + 1) / count - 1)), "longitude": n * 137.508 % 360}
+        for n in range(count)
+    ]
+    world["wishes"] = [{"town": town["name"], "sees": sight} for town in world["towns"] for sight in ("total", "annular")]
+    return world
+
+
+def band(drawing, side):
+    """Returns the band that a globe shows, which has to be the same one in every frame."""
+    (link,) = {use.get("href") for group in of_class(drawing.svg, side) for use in group.findall(".//{*}use")}
+    (path,) = [path for path in of_class(drawing.svg, "band") if "#" + path.get("id") == link]
+    return Shape(path)
+
+
+def check_towns(world, *options):
+    """A town is in the band just when it's credited with totality or a ring."""
+    drawing = Drawing(world, "--still", *options)
+    bands = {side: band(drawing, side) for side in ("near", "far")}
+    for name, (side, x, y) in drawing.dots().items():
+        seen = drawing.sightings[name]
+        found = bands[side].has(x, y)
+        assert found in (bool(seen.cores), None), f"{name}: '{seen.verdict}', but in the band is {found}"
+    assert any(seen.cores for seen in drawing.sightings.values()), "this world tests nothing"
+
+
+def check_frames(world, *options):
+    """The dark core never leaves the band, and the center line runs through it from end to end."""
+    drawing = Drawing(world, *options)
+    checked = 0
+    for side in ("near", "far"):
+        swept = band(drawing, side)
+        (center_line,) = [Shape(path) for group in of_class(drawing.svg, side) for path in of_class(group, "center-line")]
+        for frame in drawing.frames:
+            where = f"on the {side} side at second {drawing.instant(frame)}"
+            for core in of_class(of_class(frame, side)[0], "core"):
+                (corners,) = Shape(core).pieces
+                if any(math.hypot(x, y) > GLOBE_RADIUS - EDGE for x, y in corners):
+                    continue
+
+                # The edge of the day can cut a core to a crescent, which doesn't hold its own middle.
+                x, y = [sum(values) / len(corners) for values in zip(*corners)]
+                assert swept.has(x, y) is not False or Shape(core).has(x, y) is False, f"the core is off the band {where}"
+                day = Shape(of_class(of_class(frame, side)[0], "day")[0])
+                if all(day.has(*corner) for corner in corners):
+                    gap = min((distance_to_line(piece, x, y) for piece in center_line.pieces), default=math.inf)
+                    size = max(math.dist(corner, (x, y)) for corner in corners)
+                    assert gap < size / 3 + EDGE, f"the center line is {gap} from the core {where}"
+                    checked += 1
+
+        for x, y in (point for piece in center_line.pieces for point in piece[::10]):
+            assert swept.has(x, y) is not False, f"the center line leaves the band at {x}, {y}"
+    assert checked, "this world tests nothing"
+
+
+WORLDS = {
+    "the example": ardra(),
+    "a ring": ardra(moon={"radius_km": 1100}),
+    "a core that's a few kilometers wide": ardra(moon={"radius_km": 1600}),
+    "a small core in a vast penumbra": ardra(sun={"radius_km": 2e7}, moon={"radius_km": 44_000}),
+    "a track that winds around the planet": ardra(planet={"day_hours": 4}, moon={"orbit_days": 270}),
+}
+
+for name, world in WORLDS.items():
+    print(name, flush=True)
+    check_frames(world, "--to", "200")
+    check_towns(with_towns_everywhere(world, 400), "--to", "10")
+
+print("a core that covers the day side", flush=True)
+check_towns(with_towns_everywhere(ardra(moon={"radius_km": 30_000}), 100), "--to", "10")
+
+print("a track that's too long to draw without gaps", flush=True)
+check_towns(with_towns_everywhere(ardra(planet={"day_hours": 1}, moon={"radius_km": 1620, "orbit_days": 338}), 400), "--to", "300")
