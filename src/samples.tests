@@ -45,6 +45,32 @@ pub fn quick_world(seed: Int) -> World {
   }
 }
 
+fn scaled(edit rng: random.Rng, low: F64, high: F64) -> F64 {
+  between(edit rng, low.ln(), high.ln()).exp()
+}
+
+// Returns a world whose sizes and periods range too widely to look at every second of it. They
+// include suns that are smaller than the planet, and moons that are slower than the year.
+pub fn wide_world(seed: Int) -> World {
+  var rng = random.new(seed), setting = quick_world(seed)
+  radius = scaled(edit rng, 10.0, 1e5)
+  moon_distance = radius * scaled(edit rng, 1.05, 300.0)
+  sun_distance = moon_distance * scaled(edit rng, 5.0, 1000.0)
+  sun_size = scaled(edit rng, 0.001, 0.5)
+  year_days = scaled(edit rng, 1.0, 5000.0)
+
+  setting.sun.radius_km = sun_distance * sun_size
+  setting.planet.radius_km = radius
+  setting.planet.orbit_radius_km = sun_distance
+  setting.planet.year_days = year_days
+  setting.planet.day_hours = scaled(edit rng, 1.0, 1000.0).round()
+  setting.moon.radius_km =
+    min(moon_distance * sun_size * scaled(edit rng, 0.3, 3.0), (moon_distance - radius) * 0.9)
+  setting.moon.orbit_radius_km = moon_distance
+  setting.moon.orbit_days = year_days * scaled(edit rng, 0.02, 3.0)
+  setting
+}
+
 // Our own sun, planet and moon, on circular orbits.
 pub fn earth() -> World {
   World {

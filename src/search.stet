@@ -19,6 +19,32 @@ pub spec fn are_in_date_order(eclipses: [Eclipse]) -> Bool {
   }
 }
 
+// Looking a year further each way shows both ends of any eclipse that isn't endless.
+fn window_around(system: Sky, years: Span) -> Span {
+  year = longest_eclipse(system)
+  Span { first: years.first - year, last: years.last + year }
+}
+
+fn longest_eclipse(system: Sky) -> Int {
+  system.calendar.year_seconds().ceil().to_int(1, Int.max_value()) else panic("a year has a length")
+}
+
+// The shadow never comes or goes faster than `is_shadowed` allows for.
+pub spec fn keeps_speed_limit(system: Sky, years: Span) -> Bool {
+  timeline.keeps_promises(window_around(system, years), at => is_shadowed(system, at))
+}
+
+pub spec fn shadow_arrives(system: Sky, at: Int) -> Bool {
+  is_shadowed(system, at).state and not is_shadowed(system, at - 1).state
+}
+
+// The shadow is on the planet for every second of the span, and for none on either side of it.
+pub spec fn is_whole_eclipse(system: Sky, span: Span) -> Bool {
+  shadow_arrives(system, span.first)
+    and not is_shadowed(system, span.last + 1).state
+    and every at in span.first..=span.last { is_shadowed(system, at).state }
+}
+
 // Returns the eclipses that begin in `years`. The last may end after them.
 pub fn eclipses(system: Sky, years: Span) -> List<Eclipse> {
   claim if succeeds { are_in_date_order(result) }
@@ -26,11 +52,35 @@ pub fn eclipses(system: Sky, years: Span) -> List<Eclipse> {
     every eclipse in result { years.has(eclipse.span.first) }
   }
 
-  // Looking a year further each way shows both ends of any eclipse that isn't endless.
-  year = system.calendar.year_seconds().ceil().to_int() else panic("a year's length is finite")
-  window = Span { first: years.first - year, last: years.last + year }
+  // None is missed, and none is made up, cut short or run together with another.
+  claim if succeeds and keeps_speed_limit(system, years) {
+    every at in years.first..=years.last {
+      if shadow_arrives(system, at) {
+        any eclipse in result { eclipse.span.first == at }
+      }
+    }
+  }
 
-  stretches = timeline.stretches(window, at => is_shadowed(system, at))
+  claim if succeeds and keeps_speed_limit(system, years) {
+    every eclipse in result { is_whole_eclipse(system, eclipse.span) }
+  }
+
+  claim if fails and keeps_speed_limit(system, years) {
+    any span: Span {
+      span.last - span.first >= longest_eclipse(system)
+        and every at in span.first..=span.last { is_shadowed(system, at).state }
+    }
+  }
+
+  stretches = timeline.stretches(window_around(system, years), at => is_shadowed(system, at))
+  prove if keeps_speed_limit(system, years) {
+    every at in years.first..=years.last {
+      if shadow_arrives(system, at) {
+        any stretch in stretches { stretch.state and stretch.span.first == at }
+      }
+    }
+  }
+
   var found = List<Eclipse>()
   for index, stretch in stretches {
     // All that has been found ends before this stretch begins, which keeps the list in order.
@@ -38,9 +88,15 @@ pub fn eclipses(system: Sky, years: Span) -> List<Eclipse> {
       every eclipse in found { eclipse.span.last < stretches[index].span.first }
     }
 
+    invariant every done in stretches[..index] {
+      if done.state and years.has(done.span.first) {
+        any eclipse in found { eclipse.span == done.span }
+      }
+    }
+
     span = stretch.span
     if not stretch.state or span.last < years.first or span.first > years.last { continue }
-    if span.seconds() > year { fail Endless {} }
+    if span.seconds() > longest_eclipse(system) { fail Endless {} }
     if years.has(span.first) { found.push(Eclipse(system, span)) }
   }
 

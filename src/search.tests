@@ -1,5 +1,6 @@
+import random
 import ./model
-import ./samples { ardra, earth, quick_world }
+import ./samples { ardra, earth, quick_world, wide_world }
 import ./world { World }
 
 fn find(setting: World, from: Int, to: Int) -> List<Eclipse> {
@@ -21,6 +22,59 @@ test "the search finds just what the model finds by looking at every second" {
   }
 
   expect find(setting, 1, 1).map(eclipse => eclipse.span) == expected
+}
+
+// The proof that no eclipse is missed assumes this.
+test "the shadow never nears the planet or leaves it faster than the search allows for" {
+  seed = each(0..300)
+  system = Sky(wide_world(seed))
+  var rng = random.new(seed)
+  for _ in 0..100 {
+    at = rng.below(system.calendar.years(1, 100_000).last)
+    reading = is_shadowed(system, at)
+    stride = 1 + rng.below(reading.sure_seconds() + 1)
+    later = is_shadowed(system, at + stride)
+
+    // A promise is a distance from the edge, in seconds at the top speed.
+    side = if later.state == reading.state { 1.0 } else { -1.0 }
+    expect (later.steady_seconds * side - reading.steady_seconds).abs() <= F64(stride) * 1.0001
+  }
+}
+
+// Asks the model a hundred times a year, from the year before `year` until the third year after it.
+fn is_shadowed_for_a_year(setting: World, year: Int) -> Bool {
+  length = Sky(setting).calendar.year_seconds()
+  var in_a_row = 0
+  for step in -100..=300 {
+    at = (length * (F64(year - 1) + F64(step) / 100.0)).round().to_int() else panic("it's a time")
+    in_a_row = if model.is_planet_shadowed(setting, at) { in_a_row + 1 } else { 0 }
+    if in_a_row >= 100 { return true }
+  }
+
+  false
+}
+
+test "in worlds of all sizes, early and late, the eclipses are the model's" {
+  seed = each(0..100)
+  year = each(1, 1000)
+  setting = wide_world(seed)
+  found = find(setting, year, year + 1) catch _ {
+    expect is_shadowed_for_a_year(setting, year)
+    return
+  }
+
+  for eclipse in found {
+    Span { first, last } = eclipse.span
+    expect [first - 1, first, last, last + 1].map(at => model.is_planet_shadowed(setting, at))
+      == [false, true, true, false]
+  }
+
+  // The second year is past the end of any eclipse that began before the search.
+  second_year = Sky(setting).calendar.years(year + 1, year + 1)
+  for step in 0..=2000 {
+    at = timeline.part_way(second_year, step, 2000)
+    expect model.is_planet_shadowed(setting, at) == found.any(eclipse => eclipse.span.has(at))
+  }
 }
 
 test "searching year by year finds each eclipse once, even one that runs past the new year" {

@@ -15,6 +15,20 @@ pub spec fn are_in_order<T>(stretches: [Stretch<T>]) -> Bool {
 // A stride stops a little short of its promise, in case that was rounded up.
 const caution = 0.999
 
+pub fn Reading.sure_seconds(self) -> Int {
+  (@steady_seconds * caution).floor().to_int_clamped(0, Int.max_value())
+}
+
+// The state never changes sooner than a reading said that it could. That rests on the geometry, so
+// the proofs take it as given, and the tests check it.
+pub spec fn keeps_promises<T: Equal + Copy>(window: Span, probe: fn(Int) -> Reading<T>) -> Bool {
+  every at in window.first..=window.last {
+    every later in at..=window.last {
+      if later - at <= probe(at).sure_seconds() { probe(later).state == probe(at).state }
+    }
+  }
+}
+
 // Splits the window wherever the state changes. Each stride follows the last reading's
 // promise, so strides shrink to one second as a change nears. No fixed step is involved, which is
 // why even a state that lasts one second is found.
@@ -29,9 +43,35 @@ pub fn stretches<T: Equal + Copy>(window: Span, probe: fn(Int) -> Reading<T>) ->
       and probe(stretch.span.last).state == stretch.state
   }
 
+  // Nothing is missed: the stretches fill the window, each has one state throughout, and the state
+  // changes from one to the next.
+  claim result.size > 0 and result[0].span.first == window.first
+  claim result[result.size - 1].span.last == window.last
+  claim every index in 1..result.size { result[index - 1].state != result[index].state }
+  claim if keeps_promises(window, probe) {
+    every index in 1..result.size { result[index - 1].span.last + 1 == result[index].span.first }
+  }
+
+  claim if keeps_promises(window, probe) {
+    every at in window.first..=window.last {
+      any stretch in result { stretch.span.has(at) }
+    }
+  }
+
+  claim if keeps_promises(window, probe) {
+    every stretch in result {
+      every at in stretch.span.first..=stretch.span.last { probe(at).state == stretch.state }
+    }
+  }
+
   var found = List<Stretch<T>>(), first = window.first, at = window.first, reading = probe(at)
   while at < window.last {
-    next = at + (reading.steady_seconds * caution).floor().to_int_clamped(1, window.last - at)
+    invariant identical(reading, probe(at))
+    invariant if keeps_promises(window, probe) {
+      every second in first..=at { probe(second).state == reading.state }
+    }
+
+    next = at + reading.sure_seconds().clamp(1, window.last - at)
     next_reading = probe(next)
     if next_reading.state != reading.state {
       found.push(Stretch { state: reading.state, span: Span { first, last: at } })
