@@ -1,4 +1,6 @@
 // Follows one eclipse from one town.
+part proofs/sighting
+
 import ./calendar { Span }
 import ./sky { Orbit, Sky, Vector }
 import ./timeline { Reading, Stretch }
@@ -40,6 +42,51 @@ pub fn Sighting.kind(self) -> Phase { @view.phase() }
 
 pub fn view_at(system: Sky, zenith: Vector, at: Int) -> View { View(system.snapshot(at), zenith) }
 
+// The town's sky never changes faster than its `Rates` allow for.
+pub spec fn keeps_speed_limit(system: Sky, zenith: Vector, eclipse: Span) -> Bool {
+  timeline.keeps_promises(eclipse, at => Rates(system, zenith).reading(view_at(system, zenith, at)))
+}
+
+// The sky counts as clear before the shadow reaches the planet, and after it has left.
+pub spec fn phase_at(system: Sky, zenith: Vector, eclipse: Span, at: Int) -> Phase {
+  if eclipse.first <= at <= eclipse.last { view_at(system, zenith, at).phase() } else { :clear }
+}
+
+// No second of the eclipse is deeper than `kind`, which lasts for all of the span and no longer.
+pub spec fn is_climax(system: Sky, zenith: Vector, eclipse: Span, span: Span, kind: Phase) -> Bool {
+  kind.is_eclipse()
+    and (every at in eclipse.first..=eclipse.last {
+      phase_at(system, zenith, eclipse, at).depth <= kind.depth
+    })
+    and (every at in span.first..=span.last { phase_at(system, zenith, eclipse, at) == kind })
+    and phase_at(system, zenith, eclipse, span.first - 1) != kind
+    and phase_at(system, zenith, eclipse, span.last + 1) != kind
+}
+
+// Says whether an event belongs to a second, from its phase and those a second before and after.
+pub spec fn happens(event: Event, before: Phase, now: Phase, after: Phase) -> Bool {
+  match event {
+    :first_touch => before == :clear and now.is_eclipse()
+    :sunrise => before == :sun_down and now.is_eclipse()
+    :totality_begins => before != :total and now == :total
+    :ring_begins => before != :annular and now == :annular
+    :greatest => false
+    :ring_ends => now == :annular and after != :annular
+    :totality_ends => now == :total and after != :total
+    :sunset => now.is_eclipse() and after == :sun_down
+    :last_touch => now.is_eclipse() and after == :clear
+  }
+}
+
+pub spec fn happens_at(system: Sky, zenith: Vector, eclipse: Span, contact: Contact) -> Bool {
+  happens(
+    contact.event,
+    phase_at(system, zenith, eclipse, contact.at - 1),
+    phase_at(system, zenith, eclipse, contact.at),
+    phase_at(system, zenith, eclipse, contact.at + 1),
+  )
+}
+
 // Returns what the town at `zenith` sees during an eclipse, or none if it sees nothing of it.
 pub fn follow(system: Sky, zenith: Vector, eclipse: Span) -> Sighting? {
   claim if result is some(seen) and seen.kind() == :total {
@@ -60,20 +107,70 @@ pub fn follow(system: Sky, zenith: Vector, eclipse: Span) -> Sighting? {
     every contact in seen.contacts { eclipse.has(contact.at) }
   }
 
+  claim if result is some(seen) { identical(seen.view, view_at(system, zenith, seen.greatest)) }
+
+  // No view is missed, and the town is judged by the deepest phase that it sees at any second.
+  claim if keeps_speed_limit(system, zenith, eclipse) {
+    if result is some(seen) {
+      is_climax(system, zenith, eclipse, seen.climax, seen.kind())
+    } else {
+      every at in eclipse.first..=eclipse.last {
+        not phase_at(system, zenith, eclipse, at).is_eclipse()
+      }
+    }
+  }
+
+  // Each contact is listed at the very second at which it happens, and at no other.
+  claim if keeps_speed_limit(system, zenith, eclipse) and result is some(seen) {
+    every contact in seen.contacts {
+      if contact.event == :greatest {
+        contact.at == seen.greatest
+      } else {
+        happens_at(system, zenith, eclipse, contact)
+      }
+    }
+  }
+
+  claim if keeps_speed_limit(system, zenith, eclipse) and result is some(seen) {
+    every contact: Contact {
+      if happens_at(system, zenith, eclipse, contact) { seen.contacts.has(contact) }
+    }
+  }
+
   rates = Rates(system, zenith)
   stretches = timeline.stretches(eclipse, at => rates.reading(view_at(system, zenith, at)))
-  best = try stretches.filter(stretch => stretch.state.is_eclipse()).max_by(stretch => {
-    cover = view_at(system, zenith, deepest(system, zenith, stretch.span)).cover()
-    (stretch.state.depth, cover, stretch.span.seconds())
-  })
+  spec is_exact = keeps_speed_limit(system, zenith, eclipse)
+  prove if is_exact { is_sky(system, zenith, eclipse, stretches) }
+  proof stretches_tell_all(system, zenith, eclipse, stretches)
+
+  best = try find_climax(system, zenith, stretches)
+  proof climax_is_deepest(system, zenith, eclipse, stretches, best)
 
   greatest = deepest(system, zenith, best.span)
+  prove if is_exact { view_at(system, zenith, greatest).phase() == best.state }
+
   Sighting {
     greatest,
     view: view_at(system, zenith, greatest),
     climax: best.span,
     contacts: list_contacts(stretches, greatest),
   }
+}
+
+// Returns the deepest stretch, or none if no stretch is an eclipse.
+fn find_climax(system: Sky, zenith: Vector, stretches: [Stretch<Phase>]) -> Stretch<Phase>? {
+  claim if result is some(best) {
+    stretches.has(best)
+      and best.state.is_eclipse()
+      and every stretch in stretches { stretch.state.depth <= best.state.depth }
+  } else {
+    every stretch in stretches { not stretch.state.is_eclipse() }
+  }
+
+  stretches.filter(stretch => stretch.state.is_eclipse()).max_by(stretch => {
+    cover = view_at(system, zenith, deepest(system, zenith, stretch.span)).cover()
+    (stretch.state.depth, cover, stretch.span.seconds())
+  })
 }
 
 fn deepest(system: Sky, zenith: Vector, span: Span) -> Int {
@@ -91,11 +188,53 @@ spec fn belongs_to(contact: Contact, stretch: Stretch<Phase>) -> Bool {
   }
 }
 
+spec fn marks(contact: Contact, stretch: Stretch<Phase>, before: Phase, after: Phase) -> Bool {
+  stretch.span.has(contact.at)
+    and happens(
+      contact.event,
+      if contact.at == stretch.span.first { before } else { stretch.state },
+      stretch.state,
+      if contact.at == stretch.span.last { after } else { stretch.state },
+    )
+}
+
+spec fn state_of(stretches: [Stretch<Phase>], index: Int) -> Phase {
+  if 0 <= index < stretches.size { stretches[index].state } else { :clear }
+}
+
+spec fn marks_stretch(contact: Contact, stretches: [Stretch<Phase>], index: Int) -> Bool {
+  0 <= index < stretches.size
+    and marks(
+      contact,
+      stretches[index],
+      state_of(stretches, index - 1),
+      state_of(stretches, index + 1),
+    )
+}
+
 fn list_contacts(stretches: [Stretch<Phase>], greatest: Int) -> List<Contact> {
   proved require timeline.are_in_order(stretches)
   claim are_in_sequence(result)
   claim every contact in result {
     any stretch in stretches { belongs_to(contact, stretch) }
+  }
+
+  proved require every index in 1..stretches.size {
+    stretches[index - 1].state != stretches[index].state
+  }
+
+  claim every contact in result {
+    if contact.event == :greatest {
+      contact.at == greatest
+    } else {
+      any index in 0..stretches.size { marks_stretch(contact, stretches, index) }
+    }
+  }
+
+  claim every index in 0..stretches.size {
+    every contact: Contact {
+      if marks_stretch(contact, stretches, index) { result.has(contact) }
+    }
   }
 
   var contacts = List<Contact>()
@@ -121,6 +260,18 @@ fn contacts_of(
 ) -> List<Contact> {
   claim are_in_sequence(result)
   claim every contact in result { belongs_to(contact, stretch) }
+  proved require stretch.state.is_eclipse() and before != stretch.state and after != stretch.state
+  claim every contact in result {
+    if contact.event == :greatest {
+      contact.at == greatest
+    } else {
+      marks(contact, stretch, before, after)
+    }
+  }
+
+  claim every contact: Contact {
+    if marks(contact, stretch, before, after) { result.has(contact) }
+  }
 
   Span { first, last } = stretch.span
   var contacts = List<Contact>()

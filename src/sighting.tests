@@ -1,5 +1,6 @@
+import random
 import ./model
-import ./samples { ardra, quick_world }
+import ./samples { ardra, quick_world, wide_world }
 import ./search
 import ./world { Town, World }
 
@@ -79,6 +80,46 @@ test "in odd worlds, every contact is the model's, to the second" {
 test "in the example, every contact is the model's, to the second" {
   setting = ardra()
   each_visit(setting, 12, (town, span, seen) => expect_as_modeled(setting, town, span, seen))
+}
+
+// The proofs that no view and no contact is missed assume this, and the next test.
+test "no edge in a town's sky moves faster than its rates allow for" {
+  seed = each(0..300)
+  system = Sky(wide_world(seed))
+  var rng = random.new(seed)
+  for _ in 0..200 {
+    zenith = sky.zenith_at(rng.float() * 180.0 - 90.0, rng.float() * 360.0)
+    rates = Rates(system, zenith)
+    at = rng.below(system.calendar.years(1, 100_000).last)
+    (now, next) = (view_at(system, zenith, at), view_at(system, zenith, at + 1))
+    (sun, moon) = (next.sun_radius - now.sun_radius, next.moon_radius - now.moon_radius)
+
+    expect (next.separation - now.separation).abs() + sun.abs() + moon.abs() <= rates.disks
+    expect (next.altitude - now.altitude).abs() + sun.abs() <= rates.horizon
+  }
+}
+
+test "a reading promises no more than the time to the nearest edge" {
+  seen = View {
+    sun_radius: 1.0,
+    moon_radius: each(0.4, 1.0, 1.7),
+    separation: F64(each(0..30)) / 10.0 + 0.03,
+    altitude: each(-3.0, 0.9, 1.2, 9.0),
+  }
+
+  rates = Rates { disks: 0.002, horizon: 0.005 }
+  reading = rates.reading(seen)
+  seconds = F64(reading.sure_seconds())
+  expect reading.state == seen.phase() and seconds > 0.0
+  for (apart, higher) in [(1.0, 1.0), (1.0, -1.0), (-1.0, 1.0), (-1.0, -1.0)] {
+    later = View {
+      ..seen,
+      separation: max(seen.separation + apart * rates.disks * seconds, 0.0),
+      altitude: seen.altitude + higher * rates.horizon * seconds,
+    }
+
+    expect later.phase() == reading.state
+  }
 }
 
 test "no second of the climax is deeper than the greatest" {
