@@ -176,7 +176,24 @@ fn find_climax(system: Sky, zenith: Vector, stretches: [Stretch<Phase>]) -> Stre
 fn deepest(system: Sky, zenith: Vector, span: Span) -> Int {
   claim span.has(result)
 
-  timeline.peak(span, at => view_at(system, zenith, at).magnitude())
+  // Where the sun doesn't set, a long eclipse has a hump each day, which is more than `peak` can
+  // tell apart. So it's given half a day at a time.
+  half_day = system.calendar.day_seconds.ceil_div(2)
+  var best = span.first
+  for first in span.first..=span.last by half_day {
+    piece = Span { first, last: min(first + half_day - 1, span.last) }
+    top = timeline.peak(piece, at => magnitude_at(system, zenith, at))
+    if first == span.first
+        or magnitude_at(system, zenith, top) > magnitude_at(system, zenith, best) {
+      best = top
+    }
+  }
+
+  best
+}
+
+fn magnitude_at(system: Sky, zenith: Vector, at: Int) -> F64 {
+  view_at(system, zenith, at).magnitude()
 }
 
 spec fn belongs_to(contact: Contact, stretch: Stretch<Phase>) -> Bool {

@@ -134,6 +134,47 @@ test "no second of the climax is deeper than the greatest" {
   })
 }
 
+test "in a polar day that lasts for weeks, the greatest is on the darkest of its days" {
+  // In each of these, a town's eclipse swells and fades once a day, for up to a month on end.
+  setting = wide_world(each(791, 828, 1248, 1343, 1347))
+  system = Sky(setting)
+  var longest = 0
+  each_visit(setting, 1, (town, _, sighting) => {
+    seen = sighting else return
+    longest = max(longest, seen.climax.seconds())
+    zenith = sky.zenith_at(town.latitude, town.longitude)
+    for step in 0..=2000 {
+      at = timeline.part_way(seen.climax, step, 2000)
+      expect view_at(system, zenith, at).magnitude() <= seen.view.magnitude()
+    }
+  })
+
+  expect longest > 5 * system.calendar.day_seconds
+}
+
+test "a town that the shadow visits more than once is judged by its deepest visit" {
+  var later_visits_chosen = 0
+  for seed in 0..60 {
+    setting = quick_world(seed)
+    system = Sky(setting)
+    each_visit(setting, 2, (town, span, sighting) => {
+      seen = sighting else return
+      zenith = sky.zenith_at(town.latitude, town.longitude)
+      views = List.filled_by(span.seconds(), second => view_at(system, zenith, span.first + second))
+      var covers = List<Int>()
+      for run in views.chunks_by(sight => sight.phase()) {
+        greatest = run.max_by(sight => sight.magnitude()) else panic("a run isn't empty")
+        if greatest.phase() == seen.kind() { covers.push(greatest.cover()) }
+      }
+
+      expect covers.max() == seen.view.cover()
+      if covers[0] < seen.view.cover() { later_visits_chosen += 1 }
+    })
+  }
+
+  expect later_visits_chosen > 0
+}
+
 test "a town on the night side gets nothing, though the moon covers the sun beneath its feet" {
   var setting = ardra()
   setting.planet.tilt_degrees = 0.0
