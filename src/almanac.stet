@@ -5,7 +5,7 @@ import ./search { Eclipse }
 import ./sighting { Sighting }
 import ./sky { Sky }
 import ./wishes { Outcome, Score }
-import ./world { Wish, World }
+import ./world { Town, Wish, World }
 
 // `sightings` has one item for each of the world's towns, in the same order.
 pub data Entry { eclipse: Eclipse, sightings: List<Sighting?>, score: Score, rank: Int }
@@ -18,6 +18,24 @@ pub spec fn are_in_date_order(entries: [Entry]) -> Bool {
   }
 }
 
+// Each sighting is that of its own town, in this eclipse.
+pub spec fn is_true_to(setting: World, entry: Entry) -> Bool {
+  entry.sightings.size == setting.towns.size and every index, town in setting.towns {
+    identical(entry.sightings[index], seen_from(Sky(setting), town, entry.eclipse))
+  }
+}
+
+pub spec fn seen_from(system: Sky, town: Town, eclipse: Eclipse) -> Sighting? {
+  sighting.follow(system, sky.zenith_at(town.latitude, town.longitude), eclipse.span)
+}
+
+// A wish earns its weight if it comes true in the town that it names.
+spec fn points(setting: World, wish: Wish, sightings: [Sighting?]) -> Int {
+  town = setting.find_town(wish.town) else return 0
+  seen = sightings.get(town) else return 0
+  if wishes.is_granted(wish, Outcome(seen)) { wish.weight } else { 0 }
+}
+
 pub fn compile(setting: World, years: Span) -> List<Entry> {
   claim if succeeds { are_in_date_order(result) }
   claim if succeeds {
@@ -25,6 +43,23 @@ pub fn compile(setting: World, years: Span) -> List<Entry> {
       every b in result {
         if a.score.granted > b.score.granted { a.rank < b.rank }
       }
+    }
+  }
+
+  // There's an entry for each eclipse that the search finds, and for nothing else.
+  claim if search.eclipses(Sky(setting), years) returns found {
+    succeeds
+      and result.size == found.size
+      and every index, entry in result { entry.eclipse == found[index] }
+  }
+
+  claim if succeeds {
+    every entry in result { is_true_to(setting, entry) }
+  }
+
+  claim if succeeds {
+    every entry in result {
+      entry.score.granted == setting.wishes.sum(wish => points(setting, wish, entry.sightings))
     }
   }
 
@@ -39,7 +74,7 @@ pub fn compile(setting: World, years: Span) -> List<Entry> {
     zeniths.map(zenith => sighting.follow(system, zenith, eclipse.span))
   })
 
-  scores = sightings.map(seen => score(setting.wishes, wished_towns, seen))
+  scores = sightings.map(seen => score(setting, wished_towns, seen))
   ranks = wishes.ranks(scores)
 
   List.filled_by(eclipses.size, index => Entry {
@@ -50,9 +85,16 @@ pub fn compile(setting: World, years: Span) -> List<Entry> {
   })
 }
 
-fn score(wish_list: [Wish], wished_towns: [Size], sightings: [Sighting?]) -> Score {
+fn score(setting: World, wished_towns: [Size], sightings: [Sighting?]) -> Score {
+  proved require wished_towns.size == setting.wishes.size
+  proved require every index, wish in setting.wishes {
+    setting.find_town(wish.town) == wished_towns[index]
+  }
+
+  claim result.granted == setting.wishes.sum(wish => points(setting, wish, sightings))
+
   var total = Score {}
-  for index, wish in wish_list { total.add(wish, Outcome(sightings[wished_towns[index]])) }
+  for index, wish in setting.wishes { total.add(wish, Outcome(sightings[wished_towns[index]])) }
   total
 }
 
@@ -60,6 +102,7 @@ fn score(wish_list: [Wish], wished_towns: [Size], sightings: [Sighting?]) -> Sco
 pub fn keep_best(edit entries: List<Entry>, count: Int) {
   claim entries.all(entry => entry.rank <= count)
   claim entries.size == (old entries).count(entry => entry.rank <= count)
+  claim identical(entries, (old entries).filter(entry => entry.rank <= count))
   claim if are_in_date_order(old entries) { are_in_date_order(entries) }
 
   entries.retain(entry => entry.rank <= count)

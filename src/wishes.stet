@@ -20,6 +20,9 @@ pub fn is_granted(wish: Wish, outcome: Outcome) -> Bool {
   // Nothing but totality will do for a wish for it, and totality spoils a wish for a partial.
   claim if result and wish.sees == :total { outcome.kind == :total }
   claim if result and wish.sees == :partial { outcome.kind == :partial }
+  claim if result and wish.sees == :annular { outcome.kind == :annular }
+  claim if result and wish.sees == :something { outcome.kind is :partial | :annular | :total }
+  claim if result and wish.sees == :nothing { outcome.kind is :clear | :sun_down }
 
   is_right_kind = match wish.sees {
     :total => outcome.kind == :total
@@ -55,6 +58,15 @@ pub fn ranks(scores: [Score]) -> List<Int> {
     every b in 0..scores.size {
       (a == b or result[a] != result[b])
         and (scores[a].granted <= scores[b].granted or result[a] < result[b])
+    }
+  }
+
+  // Ties go by closeness, and then by date.
+  claim every later in 0..scores.size {
+    every earlier in 0..later {
+      if scores[earlier].granted == scores[later].granted {
+        (result[earlier] < result[later]) == (scores[earlier].closeness >= scores[later].closeness)
+      }
     }
   }
 
