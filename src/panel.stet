@@ -8,7 +8,7 @@ import ./report
 import ./sighting { Sighting }
 import ./sky { Snapshot, Vector, away_from, unit }
 import ./svg { Point, px }
-import ./view { View, cover_text }
+import ./view { View, cover_text, is_wholly_covered, is_wholly_risen }
 
 // The room that a panel takes, with its caption and margins.
 pub const cell: Point = vec2(286.0, 226.0)
@@ -55,6 +55,8 @@ fn blend(dark: Color, bright: Color, light: F64) -> Text {
 }
 
 fn status(seen: View) -> Text {
+  claim (result == "totality") == (is_wholly_covered(seen) and is_wholly_risen(seen))
+
   match seen.phase() {
     :total => "totality"
     :annular => "ring, {cover_text(seen.cover())} covered"
@@ -66,6 +68,8 @@ fn status(seen: View) -> Text {
 
 // `skyline` is the town's position in the world's list.
 pub fn sky(now: Snapshot, zenith: Vector, skyline: Int, local_time: Str) -> Html {
+  claim before status(described) { identical(described, View(now, zenith)) }
+
   seen = View(now, zenith)
   light = brightness(seen)
   color = blend(vec3(9.0, 13.0, 40.0), vec3(88.0, 160.0, 228.0), light)

@@ -1,6 +1,7 @@
 // Lays out the picture of one eclipse.
 import markup
 import ./almanac { Entry }
+import ./calendar
 import ./film
 import ./globe { Globe }
 import ./map
@@ -14,9 +15,16 @@ import ./world { World }
 const style: Html = embed "style.html"
 
 // What stays the same through the eclipse.
-data Scene { setting: World, system: Sky, entry: Entry, zeniths: List<Vector>, globe: Globe }
+type Scene { setting: World, system: Sky, entry: Entry, zeniths: List<Vector>, globe: Globe }
+  claim almanac.is_true_to(@setting, @entry) and identical(@system, Sky(@setting))
+  claim @zeniths.size == @setting.towns.size and every index, town in @setting.towns {
+    identical(@zeniths[index], zenith_at(town.latitude, town.longitude))
+  }
 
 fn Scene.new(setting: World, entry: Entry) -> Scene {
+  proved require almanac.is_true_to(setting, entry)
+  claim identical(result.setting, setting) and identical(result.entry, entry)
+
   system = Sky(setting)
   zeniths = setting.towns.map(town => zenith_at(town.latitude, town.longitude))
 
@@ -93,6 +101,13 @@ fn Scene.on_panels(self, content: fn(Int) -> Html) -> List<Html> {
 }
 
 fn Scene.backdrop(self) -> Html {
+  // A town's name is only ever written with what that town sees.
+  claim before panel.caption(name, sighting, span) {
+    span == @entry.eclipse.span and any town in @setting.towns {
+      town.name == name and identical(sighting, almanac.seen_from(@system, town, @entry.eclipse))
+    }
+  }
+
   eclipse = @entry.eclipse
   air: Html = "<circle r='{px(globe.radius * 1.1)}' fill='url(#air)'/>"
   captions = @on_panels(index => {
@@ -117,6 +132,16 @@ fn Scene.title(self) -> Text {
 fn Scene.frame(self, at: Int) -> Html {
   claim before map.light(_, _, drawn) { identical(drawn, @system.snapshot(at)) }
   claim before panel.sky(drawn, _, _, _) { identical(drawn, @system.snapshot(at)) }
+  claim before panel.sky(_, zenith, index, local_time) {
+    @setting.towns.get(index) is some(town)
+      and identical(zenith, zenith_at(town.latitude, town.longitude))
+      and local_time == @system.calendar.local_clock(at, town.longitude)
+  }
+
+  claim before panel.cursor(span, shown) { span == @entry.eclipse.span and shown == at }
+  claim before calendar.Calendar.clock_since(_, start, shown) {
+    start == @entry.eclipse.span.first and shown == at
+  }
 
   now = @system.snapshot(at)
   clock = @system.calendar.clock_since(@entry.eclipse.span.first, now.at)
@@ -154,6 +179,10 @@ fn Scene.flip_book(self) -> List<Html> {
 }
 
 fn Scene.foreground(self) -> Html {
+  claim before Track.new(_, span, sightings) {
+    span == @entry.eclipse.span and identical(sightings, @entry.sightings)
+  }
+
   swept = Track(@system, @entry.eclipse.span, @entry.sightings)
   towns = @setting.towns
   far = @globe.far_side()
@@ -170,6 +199,8 @@ fn Scene.foreground(self) -> Html {
 }
 
 pub fn draw(setting: World, entry: Entry, is_still: Bool) -> Text {
+  proved require almanac.is_true_to(setting, entry)
+
   scene = Scene(setting, entry)
   width = Grid(setting.towns.size).right_edge()
   frames: List<Html> = if is_still { [scene.frame(scene.highlight())] } else { scene.flip_book() }

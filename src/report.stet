@@ -2,7 +2,7 @@
 import ./almanac { Entry }
 import ./calendar { Calendar, duration_text }
 import ./sighting { Sighting }
-import ./view { cover_text }
+import ./view { cover_text, is_wholly_covered, is_wholly_risen }
 import ./world { World }
 
 pub fn heading(setting: World, count: Int, from: Int, to: Int) -> Text {
@@ -39,6 +39,8 @@ pub fn entry_text(setting: World, entry: Entry) -> Text {
 }
 
 pub fn verdict(seen: Sighting) -> Text {
+  claim result.starts_with("total") == (is_wholly_covered(seen.view) and is_wholly_risen(seen.view))
+
   duration = duration_text(seen.climax.seconds())
   cover = cover_text(seen.view.cover())
   match seen.kind() {
