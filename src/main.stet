@@ -30,6 +30,14 @@ Options is cli.Cli {
   out as "-o --out FILE"
 }
 
+// The program writes no file but the picture, and never writes that over a file that it has read.
+claim never uses files except [io.read_text, io.is_same_file, io.save_or_print]
+
+claim before io.save_or_print(target, _) {
+  target is some(path)
+    and every io.read_text(source) returned _ { io.is_same_file(source, path) returned false }
+}
+
 type Failure = bad_input(Text) | lost_output(Text)
 
 fn read_world(path: Path) -> World {
@@ -55,6 +63,7 @@ fn save_picture(world_path: Path, out: Path, svg: Str) {
 
 fn print_list(setting: World, heading: Str, entries: [Entry], ending: Str) {
   proved require almanac.are_in_date_order(entries)
+  proved require every entry in entries { almanac.is_true_to(setting, entry) }
 
   io.with_stdout(add => {
     add(heading)
@@ -67,6 +76,18 @@ fn print_list(setting: World, heading: Str, entries: [Entry], ending: Str) {
 
 fn run(options: Options) {
   claim never uses files except [io.read_text, save_picture]
+  claim before picture.draw(_, entry, _) { entry.rank == options.draw }
+
+  // Only --top keeps an eclipse off the list.
+  claim before print_list(_, _, listed, _) {
+    any almanac.compile(_, _) returned all {
+      if options.top is some(count) {
+        identical(listed, all.filter(entry => entry.rank <= count))
+      } else {
+        identical(listed, all)
+      }
+    }
+  }
 
   setting = read_world(options.world.path())
   years = Calendar(setting.planet).years(options.from, options.to)

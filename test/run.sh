@@ -23,6 +23,22 @@ expect_exit 0 "$PROGRAM" ardra.json --to 1
 expect_text out Ardra
 expect_text eclipse.svg "</svg>"
 
+# The world file is spared under any other name that it has.
+cp ardra.json original
+ln -s ardra.json soft.svg
+ln ardra.json hard.svg
+for arguments in "ardra.json -o soft.svg" "ardra.json -o hard.svg" "soft.svg -o ardra.json"; do
+  expect_exit 2 "$PROGRAM" $arguments --to 1
+  expect_text err 'would overwrite the world file'
+  cmp ardra.json original
+done
+
+# A list that's lost doesn't pass for a whole one.
+if [ -w /dev/full ]; then
+  expect_exit 3 sh -c '"$PROGRAM" ardra.json --to 1 > /dev/full'
+  expect_text err 'the list is incomplete'
+fi
+
 expect_exit 2 "$PROGRAM" missing --to 1
 expect_text err 'no such file or folder'
 
