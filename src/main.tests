@@ -1,6 +1,10 @@
 // These tests run the real main on a simulated machine.
+import json
 import server/scenarios { CommandResult, read_file, run_command }
-import ./samples { ardra_json }
+import ./calendar { Span, duration_text }
+import ./model
+import ./samples { ardra_json, quick_world }
+import ./world { Town }
 
 const year_1_list: Str = embed "../test/year-1.txt"
 
@@ -16,6 +20,81 @@ fn refusal(message: Str) -> CommandResult {
 test "a year's eclipses are listed with what each town sees" with scenarios {
   with_tool(() => {
     expect run_command("ardra.json --to 1") == CommandResult { stdout: year_1_list }
+  })
+}
+
+// A day is an hour long in the quick worlds, so their clocks are simple.
+const quick_day = 3600
+
+fn quick_clock(eclipse: Span, at: Int) -> Text {
+  days = at / quick_day - eclipse.first / quick_day
+  "00:{(at / 60 % 60).zero_pad(2)}:{(at % 60).zero_pad(2)}" + if days > 0 { "+{days}d" } else { "" }
+}
+
+fn year_start(setting: World, year: Int) -> Int {
+  days = (F64(year - 1) * setting.planet.year_days).floor().to_int() else panic("it's finite")
+  days * quick_day
+}
+
+// Returns the second that a line gives as the greatest, which the model doesn't look for.
+fn greatest_in(line: Str, eclipse: Span) -> Int {
+  for at in eclipse.first..=eclipse.last {
+    if "{line},".contains("greatest {quick_clock(eclipse, at)},") { return at }
+  }
+
+  panic("the greatest moment is within the eclipse")
+}
+
+// Checks a town's two lines in the list, and returns its verdict's first word.
+fn expect_town(setting: World, town: Town, eclipse: Span, summary: Str, times: Str) -> Text {
+  contacts = model.contacts(setting, town, eclipse)
+  expect times.trim().split_text(", ").filter(part => not part.starts_with("greatest")).join(", ")
+    == contacts.map(c => "{c.event.name.replace("_", " ")} {quick_clock(eclipse, c.at)}").join(", ")
+
+  greatest = greatest_in(times, eclipse)
+  phase = model.phase(setting, town, greatest)
+  var first = greatest, last = greatest
+  while model.phase(setting, town, first - 1) == phase { first -= 1 }
+  while model.phase(setting, town, last + 1) == phase { last += 1 }
+  length = if phase == :partial { "" } else { " for {duration_text(last - first + 1)}" }
+  expect summary.starts_with("  {town.name}: {phase.name}{length}, ")
+
+  local = greatest + ((town.longitude * 10.0).round().to_int() else panic("it's an angle"))
+  height = model.sun_degrees(setting, town, greatest).to_fixed(0)
+  expect summary.ends_with(", at 00:{(local / 60 % 60).zero_pad(2)} local time, sun {height}° up")
+  phase.name
+}
+
+test "in odd worlds, the printed list has the model's eclipses, towns and times" with scenarios {
+  with_tool(() => {
+    var verdicts = Set<Text>()
+    for seed in 0..16 {
+      setting = quick_world(seed)
+      year = [2, 77, 100_000][seed % 3]
+      scenarios.write_file("odd.json", json.encode(setting))
+      outcome = run_command("odd.json --from {year} --to {year} --still")
+      entries = outcome.stdout.split_text("\n\n").filter(part => part.starts_with("Year "))
+      start = year_start(setting, year)
+      eclipses =
+        model.eclipses(setting, Span { first: start, last: year_start(setting, year + 1) - 1 })
+      expect outcome.exit_code == 0 and entries.size == eclipses.size
+
+      for index, eclipse in eclipses {
+        lines = entries[index].lines()
+        expect lines[0].starts_with("Year {year}, day {(eclipse.first - start) / quick_day + 1}: ")
+        expect lines[1].starts_with("  shadow arrives {quick_clock(eclipse, eclipse.first)}, ")
+        expect lines[1].ends_with(", shadow leaves {quick_clock(eclipse, eclipse.last)}")
+
+        towns = setting.towns.filter(town => not model.contacts(setting, town, eclipse).is_empty())
+        expect lines.size == 2 + 2 * towns.size
+        for place, town in towns {
+          (summary, times) = (lines[2 + 2 * place], lines[3 + 2 * place])
+          verdicts.add(expect_town(setting, town, eclipse, summary, times))
+        }
+      }
+    }
+
+    expect verdicts.size == 3
   })
 }
 

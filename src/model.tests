@@ -3,6 +3,8 @@
 // cones of the moon's shadow.
 import math { tau }
 import vectors { vec3 }
+import ./calendar { Span }
+import ./sighting { Contact, Event }
 import ./view { Phase }
 import ./world { Town, World }
 
@@ -56,12 +58,32 @@ pub fn is_planet_shadowed(setting: World, at: Int) -> Bool {
   is_near_penumbra(setting, center, setting.planet.radius_km)
 }
 
+// Returns the eclipses that begin in `years`, by looking at every second.
+pub fn eclipses(setting: World, years: Span) -> List<Span> {
+  var found = List<Span>()
+  for first in years.first..=years.last {
+    if not is_planet_shadowed(setting, first) { continue }
+    if is_planet_shadowed(setting, first - 1) { continue }
+    var last = first
+    while is_planet_shadowed(setting, last + 1) { last += 1 }
+    found.push(Span { first, last })
+  }
+
+  found
+}
+
 fn town_zenith(setting: World, town: Town, at: Int) -> Point {
   tilt = setting.planet.tilt_degrees
   north = around(orbit_pole, solstice, tilt.to_radians())
   mean_sun = if tilt > 90.0 { -season(setting, at) } else { season(setting, at) }
   meridian = mean_sun + tau * (days(setting, at) - 0.5) + town.longitude.to_radians()
   around(around(equinox, north.cross(equinox), meridian), north, town.latitude.to_radians())
+}
+
+pub fn sun_degrees(setting: World, town: Town, at: Int) -> F64 {
+  zenith = town_zenith(setting, town, at)
+  point = planet_center(setting, at) + zenith * setting.planet.radius_km
+  (-point.dot(zenith) / point.length()).asin().to_degrees()
 }
 
 pub fn phase(setting: World, town: Town, at: Int) -> Phase {
@@ -76,4 +98,29 @@ pub fn phase(setting: World, town: Town, at: Int) -> Phase {
   umbra_radius = (setting.moon.radius_km - place.behind * slope.sin()) / slope.cos()
   if place.aside > umbra_radius.abs() { return :partial }
   if umbra_radius > 0.0 { :total } else { :annular }
+}
+
+// Returns a town's contacts, second by second, apart from the greatest.
+pub fn contacts(setting: World, town: Town, span: Span) -> List<Contact> {
+  var found = List<Contact>(), before = phase(setting, town, span.first - 1)
+  for at in span.first..=span.last + 1 {
+    now = phase(setting, town, at)
+    if now == before { continue }
+
+    var ending = List<Event>(), beginning = List<Event>()
+    if before == :total { ending.push(:totality_ends) }
+    if before == :annular { ending.push(:ring_ends) }
+    if before != :clear and now == :sun_down { ending.push(:sunset) }
+    if before != :sun_down and now == :clear { ending.push(:last_touch) }
+    if before == :clear and now != :sun_down { beginning.push(:first_touch) }
+    if before == :sun_down and now != :clear { beginning.push(:sunrise) }
+    if now == :total { beginning.push(:totality_begins) }
+    if now == :annular { beginning.push(:ring_begins) }
+
+    found.append(ending.map(event => Contact { event, at: at - 1 }))
+    found.append(beginning.map(event => Contact { event, at }))
+    before = now
+  }
+
+  found
 }

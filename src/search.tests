@@ -11,17 +11,7 @@ fn find(setting: World, from: Int, to: Int) -> List<Eclipse> {
 test "the search finds just what the model finds by looking at every second" {
   setting = quick_world(each(0..40))
   year = Sky(setting).calendar.years(1, 1)
-
-  var expected = List<Span>()
-  for first in year.first..=year.last {
-    if not model.is_planet_shadowed(setting, first) { continue }
-    if model.is_planet_shadowed(setting, first - 1) { continue }
-    var last = first
-    while model.is_planet_shadowed(setting, last + 1) { last += 1 }
-    expected.push(Span { first, last })
-  }
-
-  expect find(setting, 1, 1).map(eclipse => eclipse.span) == expected
+  expect find(setting, 1, 1).map(eclipse => eclipse.span) == model.eclipses(setting, year)
 }
 
 // The proof that no eclipse is missed assumes this.

@@ -15,33 +15,8 @@ fn each_visit(setting: World, years: Int, check: fn(Town, Span, Sighting?)) {
   }
 }
 
-// Returns the contacts that the model shows, second by second, apart from the greatest.
-fn model_contacts(setting: World, town: Town, span: Span) -> List<Contact> {
-  var contacts = List<Contact>(), before = model.phase(setting, town, span.first - 1)
-  for at in span.first..=span.last + 1 {
-    now = model.phase(setting, town, at)
-    if now == before { continue }
-
-    var ending = List<Event>(), beginning = List<Event>()
-    if before == :total { ending.push(:totality_ends) }
-    if before == :annular { ending.push(:ring_ends) }
-    if before != :clear and now == :sun_down { ending.push(:sunset) }
-    if before != :sun_down and now == :clear { ending.push(:last_touch) }
-    if before == :clear and now != :sun_down { beginning.push(:first_touch) }
-    if before == :sun_down and now != :clear { beginning.push(:sunrise) }
-    if now == :total { beginning.push(:totality_begins) }
-    if now == :annular { beginning.push(:ring_begins) }
-
-    contacts.append(ending.map(event => Contact { event, at: at - 1 }))
-    contacts.append(beginning.map(event => Contact { event, at }))
-    before = now
-  }
-
-  contacts
-}
-
 fn expect_as_modeled(setting: World, town: Town, span: Span, sighting: Sighting?) {
-  expected = model_contacts(setting, town, span)
+  expected = model.contacts(setting, town, span)
   seen = sighting else {
     expect expected.is_empty()
     return
