@@ -1,6 +1,7 @@
 import ./almanac
 import ./calendar { Calendar }
-import ./samples { quick_world }
+import ./samples { ardra, quick_world }
+import ./world { Wish }
 
 test "any number of panels fits beside the globe" {
   count = each(0..=120)
@@ -17,4 +18,28 @@ test "odd worlds are drawn with sound numbers, and a panel for each town" {
     expect not picture.contains("NaN") and not picture.contains("Infinity")
     expect picture.count(`class="sky"`) == setting.towns.size
   }
+}
+
+// In the last eclipse of year 1, Saltgate sees totality, and Highfold sees nothing.
+fn highlighted_towns(take wishes: List<Wish>) -> List<Text> {
+  setting = World { ..ardra(), wishes }
+  entry = almanac.compile(setting, Calendar(setting.planet).years(1, 1))[2]
+  at = Scene(setting, entry).highlight()
+  var names = List<Text>()
+  for index, town in setting.towns {
+    if entry.sightings[index]?.greatest == at { names.push(town.name) }
+  }
+
+  names
+}
+
+test "a still is for the most wished-on town that sees the eclipse, or else for the darkest" {
+  oskerry = Wish { town: "Oskerry", sees: :total, weight: 2 }
+  velmar = Wish { town: "Velmar", sees: :partial, weight: 3 }
+
+  expect highlighted_towns([]) == ["Saltgate"]
+  expect highlighted_towns([oskerry, velmar]) == ["Velmar"]
+  expect highlighted_towns([oskerry, velmar, oskerry]) == ["Oskerry"]
+  expect highlighted_towns([oskerry, Wish { ..velmar, town: "Highfold" }]) == ["Oskerry"]
+  expect highlighted_towns([oskerry, Wish { ..velmar, sees: :nothing }]) == ["Oskerry"]
 }

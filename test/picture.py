@@ -8,6 +8,8 @@ from reading import Drawing, Shape, ardra, children, numbers, of_class
 
 ROUNDING = 0.051  # Lengths are written to a tenth of a pixel.
 BAR_WIDTH = 270
+PANEL_HEIGHT = 212
+HORIZON = 138
 
 
 def along_bar(drawing, at):
@@ -53,6 +55,60 @@ def check_instant(drawing, town, panel, at):
     assert abs(x + width / 2 - along_bar(drawing, at)) < ROUNDING, f"{where}: the cursor is at {x}"
 
 
+def hidden_share(sun, moon):
+    """Measures how much of the drawn sun the drawn moon hides, in strips across both."""
+    (sun_x, sun_y, sun_r), (moon_x, moon_y, moon_r) = sun, moon
+    apart = math.dist((sun_x, sun_y), (moon_x, moon_y))
+    whole = hidden = 0
+    for step in range(100):
+        y = sun_r * (step + 0.5) / 100
+        half, moon_half = math.sqrt(sun_r**2 - y**2), math.sqrt(max(moon_r**2 - y**2, 0))
+        whole += 2 * half
+        hidden += max(min(half, apart + moon_half) - max(-half, apart - moon_half), 0)
+    return hidden / whole
+
+
+def check_sky(panel, status, where):
+    """The sun is drawn as bitten as the words under it say, and the sky is dark to match."""
+    if status.startswith("sun "):
+        return
+
+    percent = re.search(r"([\d.]+)%", status)
+    said = 1 if status == "totality" else float(percent[1]) / 100 if percent else 0
+    (sun,), moons = [[numbers(disk, "cx", "cy", "r") for disk in of_class(panel, body)] for body in ("sun", "moon")]
+    drawn = sum(hidden_share(sun, moon) for moon in moons)
+    assert abs(drawn - said) < 0.006, f"{where}: '{status}', but the drawn moon hides {drawn:.1%}"
+    assert sun[1] + sun[2] < HORIZON + ROUNDING, f"{where}: '{status}', but the horizon cuts the drawn sun"
+
+    (sky,) = of_class(panel, "sky")
+    has_corona = any(use.get("href") == "#corona" for use in children(sky, "use"))
+    assert has_corona == (status == "totality"), where
+    blue = int(children(sky, "rect")[0].get("fill")[5:], 16)
+    assert blue < 50 if said == 1 else blue < 120 if said > 0.9 else blue > 120 or said > 0.3, f"{where}: blue is {blue}"
+
+
+def check_layout(drawing):
+    """The layers of each globe lie on each other, a name is by its dot, and no panel hides another."""
+    for side in ("near", "far"):
+        groups = of_class(drawing.svg, side)
+        assert len({group.get("transform") for group in groups}) == 1
+        (names,) = [names for group in groups for names in of_class(group, "names")]
+        dots = {name: (x, y) for name, (on, x, y) in drawing.dots().items() if on == side}
+        assert [text.text for text in names] == list(dots)
+        for text in names:
+            (x, y), (dot_x, dot_y), size = numbers(text, "x", "y"), dots[text.text], float(names.get("font-size"))
+            assert abs(x - dot_x) < size * (len(text.text) / 2 + 1) and abs(y - dot_y) < size * 2, text.text
+
+    _, _, width, height = map(float, drawing.svg.get("viewBox").split())
+    boxes = []
+    for caption in drawing.captions().values():
+        x, y, scale = map(float, re.findall(r"[\d.]+", caption.get("transform")))
+        right, bottom = x + BAR_WIDTH * scale, y + PANEL_HEIGHT * scale
+        assert right <= width and bottom <= height
+        assert not any(x < box[2] and box[0] < right and y < box[3] and box[1] < bottom for box in boxes)
+        boxes.append((x, y, right, bottom))
+
+
 def check_map(frame, dot, status, where):
     """A town's dot is in the daylight and in the shadow just when its panel says so."""
     side, x, y = dot
@@ -73,6 +129,7 @@ def check(world, *options):
     title, date = [text.text for text in children(drawing.svg, "text")[:2]]
     assert (title, date) == (f"The {drawing.kind} eclipse over {world['planet']['name']}", drawing.date)
     check_captions(drawing)
+    check_layout(drawing)
     dots = drawing.dots()
     assert sorted(dots) == sorted(drawing.names), "every town is on one of the globes"
 
@@ -88,6 +145,7 @@ def check(world, *options):
             name = town["name"]
             status = of_class(panels[name], "status")[0].text
             check_instant(drawing, town, panels[name], at)
+            check_sky(panels[name], status, f"{name} at second {at}")
             check_map(frame, dots[name], status, f"{name} at second {at}")
             said.add(re.sub(r"(under )?[\d.]+% ", "", status))
             if status == "totality":
@@ -95,6 +153,13 @@ def check(world, *options):
 
     credited = {name for name, seen in drawing.sightings.items() if seen.verdict.startswith("total for")}
     assert saw_totality == credited, "the list and the picture credit the same towns"
+
+    # All of that goes for a still too, since it's the animation's poster frame by itself.
+    animation = pathlib.Path("eclipse.svg").read_text()
+    Drawing(world, "--still", *options)
+    frames = list(re.finditer(r'^<g class="frame( poster)?"[^>]*>(.*?)</g>\n(?=<g class="frame|\n)', animation, re.M | re.S))
+    (poster,) = [frame[2] for frame in frames if frame[1]]
+    assert pathlib.Path("eclipse.svg").read_text() == animation[: frames[0].start()] + poster + animation[frames[-1].end() :]
     return said
 
 
@@ -110,6 +175,11 @@ for world in [ardra(planet={"day_hours": 4}, moon={"orbit_days": 150}), ardra(mo
 
 # A slow moon's eclipse lasts for days, so the towns go in and out of it. This is the runner-up, too.
 check(ardra(planet={"day_hours": 5.55}, moon={"orbit_days": 250}), "--from", "99000", "--to", "100000", "--draw", "2")
+
+# Two dozen towns fill a grid of panels, and see the eclipse from all sides.
+world = ardra()
+world["towns"] += [{"name": f"Town {n}", "latitude": n * 9 - 80, "longitude": n * 47 % 180 - 80} for n in range(18)]
+check(world, "--to", "200")
 
 # A name is only ever text.
 world = ardra(planet={"name": "</title><script>"})
