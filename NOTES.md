@@ -24,7 +24,7 @@
 - A beginning is the first second of its phase, and an end is the last.
 - "Sunrise" and "sunset" are when the sun's lower edge is on the horizon. They stand in for a first or last touch that the horizon hides.
 - North is the pole from which the planet spins counterclockwise, so the sun always rises in the east.
-- An eclipse as a whole is called total, annular or partial by the best place at its greatest moment. So a town near the end of a total eclipse's track may see a ring.
+- An eclipse as a whole is called total, annular or partial by the best place at its greatest moment, of those where the whole sun is up. So a town near the end of a total eclipse's track may see a ring.
 - A town's greatest moment is when the moon's edge has come farthest across the sun, within its deepest phase. Its cover is given for that moment, though a near moon may hide a little more at another.
 - A town that the shadow visits more than once gets contacts for each visit, and is judged by the deepest. Towns that see nothing are left out of the list, but keep their panels.
 - Cover is a share of the sun's area, taking the disks as flat, and is rounded down to 0.1%.

@@ -1,5 +1,5 @@
 import ./calendar { Calendar }
-import ./samples { ardra }
+import ./samples { ardra, quick_world }
 
 fn two_centuries(setting: World) -> List<Entry> {
   compile(setting, Calendar(setting.planet).years(1, 200))
@@ -37,4 +37,13 @@ test "the best few stay in date order" {
   keep_best(edit entries, 5)
   expect entries.map(entry => entry.rank).sorted() == [1, 2, 3, 4, 5]
   expect entries.map(entry => entry.eclipse.span.first).is_sorted()
+}
+
+test "no town sees a deeper eclipse than the list's heading calls it" {
+  setting = quick_world(each(0..100))
+  for entry in compile(setting, Calendar(setting.planet).years(1, 20)) {
+    for seen in entry.sightings.filter_map(sighting => sighting) {
+      expect seen.kind().depth <= entry.eclipse.kind.depth
+    }
+  }
 }

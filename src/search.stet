@@ -1,5 +1,6 @@
 // Finds the eclipses in a span of time, for the planet as a whole.
 import ./calendar { Span }
+import ./shadow
 import ./sky { Sky, Snapshot, Vector, angle_between }
 import ./timeline { Reading }
 import ./view { Phase, View, angular_radius }
@@ -111,15 +112,9 @@ fn Eclipse.new(system: Sky, span: Span) -> Eclipse {
 }
 
 fn best_phase(now: Snapshot) -> Phase {
-  // The umbra's side can reach the planet though its axis passes by. It first does so at a place
-  // where both disks rest on the horizon, provided that the moon looks the larger from there.
-  sun_rise = angular_radius(now.sun.radius + now.planet_radius, now.sun.center.length())
-  moon_rise = angular_radius(now.moon.radius + now.planet_radius, now.moon.center.length())
-  sun_size = now.sun.radius / (now.sun.center.length() * sun_rise.cos())
-  moon_size = now.moon.radius / (now.moon.center.length() * moon_rise.cos())
-  if moon_size >= sun_size and misalignment(now) <= moon_rise - sun_rise { return :total }
-
-  overlap = View(now, under_shadow(now)).overlap()
+  // The core's side can reach the day though its middle doesn't, so the best place may be at the
+  // edge of the day.
+  overlap = View(now, shadow.nearest_in_daylight(now, under_shadow(now))).overlap()
   if overlap is :total | :annular { overlap } else { :partial }
 }
 

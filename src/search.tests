@@ -134,3 +134,22 @@ test "a totality that only grazes the planet still makes the eclipse total" {
 
   expect totalities > 100
 }
+
+test "an eclipse is called by the best that any place sees at its greatest moment" {
+  var kinds = Set<Phase>()
+  for seed in 0..200 {
+    setting = wide_world(seed)
+    for eclipse in find(setting, 1, 1) catch _ { [] } {
+      now = Sky(setting).snapshot(eclipse.greatest)
+      places = List.filled_by(3001, step => {
+        sky.unit(under_shadow(now).mix(sky.unit(now.sun.center), F64(step) / 3000.0))
+      })
+
+      best = places.map(place => View(now, place).phase().depth).max() else 0
+      expect eclipse.kind.depth == max(best, Phase.partial.depth)
+      kinds.add(eclipse.kind)
+    }
+  }
+
+  expect kinds.size == 3
+}

@@ -21,6 +21,12 @@ fn day_radius(now: Snapshot) -> F64 {
   ((now.planet_radius + now.sun.radius) / now.sun.center.length()).acos()
 }
 
+// Returns the place nearest to `place` from which the whole sun is above the horizon.
+pub fn nearest_in_daylight(now: Snapshot, place: Vector) -> Vector {
+  (noon, day) = (unit(now.sun.center), day_radius(now))
+  if angle_between(place, noon) > day { toward(noon, away_from(noon, place), day) } else { place }
+}
+
 // Returns the part of the day side that's inside one cone of the shadow. `reach` says how far the
 // moon's edge has come across the sun there: 0 is the penumbra's rim, and 1 is the rim of totality
 // or of the ring.
