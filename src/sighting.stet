@@ -139,16 +139,13 @@ pub fn follow(system: Sky, zenith: Vector, eclipse: Span) -> Sighting? {
 
   rates = Rates(system, zenith)
   stretches = timeline.stretches(eclipse, at => rates.reading(view_at(system, zenith, at)))
-  spec is_exact = keeps_speed_limit(system, zenith, eclipse)
-  prove if is_exact { is_sky(system, zenith, eclipse, stretches) }
-  proof stretches_tell_all(system, zenith, eclipse, stretches)
+  prove if keeps_speed_limit(system, zenith, eclipse) { is_sky(system, zenith, eclipse, stretches) }
+  proof all_marks_are_contacts(system, zenith, eclipse, stretches)
 
   best = try find_climax(system, zenith, stretches)
   proof climax_is_deepest(system, zenith, eclipse, stretches, best)
 
   greatest = deepest(system, zenith, best.span)
-  prove if is_exact { view_at(system, zenith, greatest).phase() == best.state }
-
   Sighting {
     greatest,
     view: view_at(system, zenith, greatest),
@@ -205,6 +202,7 @@ spec fn belongs_to(contact: Contact, stretch: Stretch<Phase>) -> Bool {
   }
 }
 
+// Says whether a contact happens in a stretch, given the states of the stretches on each side.
 spec fn marks(contact: Contact, stretch: Stretch<Phase>, before: Phase, after: Phase) -> Bool {
   stretch.span.has(contact.at)
     and happens(

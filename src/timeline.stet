@@ -67,6 +67,8 @@ pub fn stretches<T: Equal + Copy>(window: Span, probe: fn(Int) -> Reading<T>) ->
   var found = List<Stretch<T>>(), first = window.first, at = window.first, reading = probe(at)
   while at < window.last {
     invariant identical(reading, probe(at))
+
+    // The seconds that were stepped over had the same state as those that were read.
     invariant if keeps_promises(window, probe) {
       every second in first..=at { probe(second).state == reading.state }
     }

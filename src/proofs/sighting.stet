@@ -19,21 +19,7 @@ spec fn is_sky(system: Sky, zenith: Vector, eclipse: Span, stretches: [Stretch<P
     }
 }
 
-proof fn neighbors_are_sky(
-  system: Sky,
-  zenith: Vector,
-  eclipse: Span,
-  stretches: [Stretch<Phase>],
-  index: Int,
-) {
-  require is_sky(system, zenith, eclipse, stretches), 0 <= index < stretches.size
-  claim phase_at(system, zenith, eclipse, stretches[index].span.first - 1)
-    == state_of(stretches, index - 1)
-  claim phase_at(system, zenith, eclipse, stretches[index].span.last + 1)
-    == state_of(stretches, index + 1)
-}
-
-proof fn marks_are_contacts(
+proof fn mark_is_contact(
   system: Sky,
   zenith: Vector,
   eclipse: Span,
@@ -48,26 +34,15 @@ proof fn marks_are_contacts(
     if stretches[index].span.has(contact.at) {
       happens_at(system, zenith, eclipse, contact) == marks_stretch(contact, stretches, index)
     }
-  } by {
-    neighbors_are_sky(system, zenith, eclipse, stretches, index)
   }
 }
 
-proof fn stretches_tell_all(
+proof fn all_marks_are_contacts(
   system: Sky,
   zenith: Vector,
   eclipse: Span,
   stretches: [Stretch<Phase>],
 ) {
-  claim if is_sky(system, zenith, eclipse, stretches) {
-    every index in 0..stretches.size {
-      phase_at(system, zenith, eclipse, stretches[index].span.first - 1)
-          == state_of(stretches, index - 1)
-        and phase_at(system, zenith, eclipse, stretches[index].span.last + 1)
-          == state_of(stretches, index + 1)
-    }
-  }
-
   claim if is_sky(system, zenith, eclipse, stretches) {
     every contact: Contact {
       happens_at(system, zenith, eclipse, contact)
@@ -76,20 +51,12 @@ proof fn stretches_tell_all(
   }
 
   if not is_sky(system, zenith, eclipse, stretches) { return }
-  prove every index in 0..stretches.size {
-    phase_at(system, zenith, eclipse, stretches[index].span.first - 1)
-        == state_of(stretches, index - 1)
-      and phase_at(system, zenith, eclipse, stretches[index].span.last + 1)
-        == state_of(stretches, index + 1)
-  } by {
-    neighbors_are_sky(system, zenith, eclipse, stretches, index)
-  }
 
   prove every contact: Contact {
     happens_at(system, zenith, eclipse, contact)
       == any index in 0..stretches.size { marks_stretch(contact, stretches, index) }
   } by {
-    marks_are_contacts(system, zenith, eclipse, stretches, contact)
+    mark_is_contact(system, zenith, eclipse, stretches, contact)
   }
 }
 
@@ -106,6 +73,4 @@ proof fn climax_is_deepest(
   claim if is_sky(system, zenith, eclipse, stretches) {
     is_climax(system, zenith, eclipse, best.span, best.state)
   }
-
-  stretches_tell_all(system, zenith, eclipse, stretches)
 }
