@@ -1,4 +1,5 @@
 import ./calendar { Calendar }
+import ./model
 import ./samples { ardra, quick_world }
 
 fn two_centuries(setting: World) -> List<Entry> {
@@ -24,6 +25,35 @@ test "each wish is judged in its own town, with its own weight" {
     expect (entry.score.granted / 10 == 1) == (kind_in(entry, 4) == "total")
     expect (entry.score.granted % 10 == 1) == (kind_in(entry, 0) == "partial")
   }
+}
+
+test "a wish's minimums are held to the town's true length of totality and height of the sun" {
+  var setting = ardra()
+  saltgate = setting.towns[4]
+  year = Calendar(setting.planet).years(1, 1)
+  entry = compile(setting, year)[2]
+  span = entry.eclipse.span
+  seconds = List
+    .filled_by(span.seconds(), second => model.phase(setting, saltgate, span.first + second))
+    .count(phase => phase == :total)
+  greatest = entry.sightings[4]?.greatest else panic("it's total in Saltgate")
+  degrees = model.sun_degrees(setting, saltgate, greatest)
+
+  wish = Wish { town: "Saltgate", sees: :total }
+  setting.wishes = [
+    Wish { ..wish, min_minutes: F64(seconds) / 60.0, weight: 1 },
+    Wish { ..wish, min_minutes: F64(seconds + 1) / 60.0, weight: 10 },
+    Wish { ..wish, min_sun_degrees: degrees - 0.001, weight: 100 },
+    Wish { ..wish, min_sun_degrees: degrees + 0.001, weight: 1000 },
+  ]
+
+  expect compile(setting, year)[2].score.granted == 101
+}
+
+test "of two near misses, the darker ranks higher, and then the earlier" {
+  entries = two_centuries(World { ..ardra(), wishes: [Wish { town: "Velmar", sees: :annular }] })
+  by_darkness = entries.sorted_by(entry => -(entry.sightings[0]?.view.cover() else 0))
+  expect by_darkness.map(entry => entry.rank) == List.filled_by(entries.size, index => index + 1)
 }
 
 test "with no wishes, the earlier eclipse ranks higher" {

@@ -4,6 +4,9 @@ import server/scenarios { CommandResult, read_file, run_command }
 import ./calendar { Span, duration_text }
 import ./model
 import ./samples { ardra_json, quick_world }
+import ./sighting { view_at }
+import ./sky { Sky, zenith_at }
+import ./view { cover_text }
 import ./world { Town }
 
 const year_1_list: Str = embed "../test/year-1.txt"
@@ -57,7 +60,11 @@ fn expect_town(setting: World, town: Town, eclipse: Span, summary: Str, times: S
   while model.phase(setting, town, first - 1) == phase { first -= 1 }
   while model.phase(setting, town, last + 1) == phase { last += 1 }
   length = if phase == :partial { "" } else { " for {duration_text(last - first + 1)}" }
-  expect summary.starts_with("  {town.name}: {phase.name}{length}, ")
+
+  // The model has no measure of cover, which view.tests checks by counting points.
+  seen = view_at(Sky(setting), zenith_at(town.latitude, town.longitude), greatest)
+  cover = if phase == :total { "" } else { ", {cover_text(seen.cover())} covered" }
+  expect summary.starts_with("  {town.name}: {phase.name}{length}{cover}, at ")
 
   local = greatest + ((town.longitude * 10.0).round().to_int() else panic("it's an angle"))
   height = model.sun_degrees(setting, town, greatest).to_fixed(0)
@@ -81,9 +88,12 @@ test "in odd worlds, the printed list has the model's eclipses, towns and times"
 
       for index, eclipse in eclipses {
         lines = entries[index].lines()
-        expect lines[0].starts_with("Year {year}, day {(eclipse.first - start) / quick_day + 1}: ")
+        day = (eclipse.first - start) / quick_day + 1
+        expect lines[0].starts_with("Year {year}, day {day}: ")
+        expect index > 0 or outcome.stdout.contains("Drew rank 1 (year {year}, day {day})")
         expect lines[1].starts_with("  shadow arrives {quick_clock(eclipse, eclipse.first)}, ")
         expect lines[1].ends_with(", shadow leaves {quick_clock(eclipse, eclipse.last)}")
+        expect eclipse.has(greatest_in(lines[1], eclipse))
 
         towns = setting.towns.filter(town => not model.contacts(setting, town, eclipse).is_empty())
         expect lines.size == 2 + 2 * towns.size

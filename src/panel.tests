@@ -27,6 +27,13 @@ test "from the north, the moon passes below the noon sun, from right to left" {
   expect disks_at(0, 20.0, 180.0).moon.y > high_sun.y
 }
 
+test "the moon is drawn on the side of the sun where it was worked out to be" {
+  at = each(-1800, 1800)
+  moon = disks_at(at, 20.0, 180.0).moon
+  picture = sky(aligned(at), zenith_at(20.0, 180.0), 0, "12:00").xml()
+  expect picture.contains("class='moon' cx='{px(moon.x)}' cy='{px(moon.y)}'")
+}
+
 test "the drawn disks overlap as the real ones do, and the sun touches the horizon when it should" {
   at = each(-6000, -3000, -100, 0, 2000)
   longitude = each(180.0, 150.0, 94.0, 90.0, 0.0)

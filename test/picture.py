@@ -83,7 +83,9 @@ def check_sky(panel, status, where):
     (sky,) = of_class(panel, "sky")
     has_corona = any(use.get("href") == "#corona" for use in children(sky, "use"))
     assert has_corona == (status == "totality"), where
-    blue = int(children(sky, "rect")[0].get("fill")[5:], 16)
+    color = children(sky, "rect")[0].get("fill")
+    assert has_corona or all(moon.get("fill") == color for moon in of_class(sky, "moon")), f"{where}: the moon isn't a bite"
+    blue = int(color[5:], 16)
     assert blue < 50 if said == 1 else blue < 120 if said > 0.9 else blue > 120 or said > 0.3, f"{where}: blue is {blue}"
 
 

@@ -24,7 +24,12 @@ const playing = %s.map(time => {
   return shown();
 });
 for (const animation of animations) animation.cancel();
-document.body.textContent = JSON.stringify({playing, stopped: shown()});
+const is_painted = name => {
+  const style = getComputedStyle(document.querySelector("." + name));
+  return style.display != "none" && style.opacity >= 0.1 && (style.fill != "none" || style.stroke != "none");
+};
+const unpainted = "day penumbra core band center-line town sun moon cursor".split(" ").filter(name => !is_painted(name));
+document.body.textContent = JSON.stringify({playing, stopped: shown(), unpainted});
 </script>"""
 
 drawing = Drawing(ardra(), "--to", "200", "--top", "1")
@@ -52,6 +57,7 @@ command = [browser, "--headless", "--no-sandbox", "--user-data-dir=profile", "--
 dom = subprocess.run(command, check=True, capture_output=True, text=True, timeout=120).stdout
 seen = json.loads(re.search(r"<body>(.*)</body>", dom, re.S)[1])
 
+assert not seen["unpainted"], f"the style sheet hides {seen['unpainted']}"
 assert len(seen["playing"]) == len(times)
 for time, shown in zip(times, seen["playing"]):
     assert shown == [time // FRAME_MS % FRAMES], f"at {time} ms, the browser shows the frames {shown}"

@@ -106,7 +106,8 @@ class Drawing:
         (entry,) = [part for part in listing.split("\n\n") if re.match(rf"Year .*, rank {rank}\b", part)]
         heading, shadow, *lines = entry.splitlines()
         self.date, self.kind = re.match(r"(.*): (\w+) eclipse", heading.lower()).groups()
-        self.first, _, self.last = [at for _, at in self.events(shadow)]
+        self.first, greatest, self.last = [at for _, at in self.events(shadow)]
+        assert self.first <= greatest <= self.last and f"({self.date}) in eclipse.svg" in listing
         self.sightings = {name: Sighting("sees no eclipse", []) for name in self.names}
         for summary, contacts in zip(lines[::2], lines[1::2]):
             name, verdict = re.match(r"  (.*): (.*), at \S+ local time", summary).groups()
