@@ -57,16 +57,27 @@ Start from [examples/ardra.json](examples/ardra.json). Days and years are the pl
 The eclipse with the most points ranks first. A tie goes to the one that's darker where you wished for an eclipse and brighter where you wished for none, and then to the earlier one. NOTES.md has the finer rules.
 
 ## What's proved, and what's tested
+The proofs are about the sky as the program computes it. That it computes the right sky is only tested.
+
 Proved:
-- A town is credited with totality only if, in its sky as the program computes it, the moon's disk wholly covers the sun and the whole sun is above the horizon. That holds at its greatest moment, and at each second given for "totality begins" and "totality ends". The cover is 100% only when the sun is wholly covered.
-- In the list that's handed to the printing code, each eclipse ends before the next begins, so none is there twice.
+- A town is credited with totality only if the moon's disk wholly covers the sun and the whole sun is above the horizon. That holds at its greatest moment, and at each second given for "totality begins" and "totality ends". A verdict begins with "total", and a panel says "totality", just when that's so. The cover is 100% only when the sun is wholly covered.
+- The list that's handed to the printing code has every eclipse that the search found, or with `--top N` just those ranked N or better. Each ends before the next begins, so none is there twice, and each town's sighting is worked out from that town's own place.
 - A town's contact times never go backward, and all lie within the eclipse.
-- Within a frame, the map's shadow and the sky panels are drawn from the same positions of the sun and the moon.
-- An eclipse with more points never ranks below one with fewer. A wish for a total or a partial eclipse is only granted by that kind.
+- Within a frame, the map's shadow, the clock, and each panel's sky, local time and cursor are worked out for the same instant. A panel's sky and local time are for one town, and a caption is given the sighting of the town that it names. Where those go on the page is only tested.
+- The track has the outline of the shadow's core from the greatest moment of each town that's credited with totality or a ring. That the outline then holds the town's dot is only tested.
+- An eclipse's points are the weights of the wishes that are granted, each in the town that it names, and a wish is only granted by its own kind of eclipse. More points never rank lower, and the eclipse that's drawn has the rank that you asked for.
+- No file is written until the program has found that it isn't the world file that it read.
+
+The search skips ahead, by a limit on how fast the sun, the moon and the horizon can move. These are proved provided that those limits hold, which is only tested, in 300 worlds of all sizes:
+- Every arrival of the shadow in your years is found, with its first second and its last. A search only gives up if the shadow stays for over a year.
+- During each eclipse, no town's view is missed. A town is judged by the deepest phase that it sees at any second, and that phase lasts just as long as the length that's found for it.
+- Every contact is found, with its right name, at the very second at which it happens. That leaves out "greatest", which is only tested.
 
 Only tested:
-- The geometry, that no eclipse or contact is missed, that the contacts have the right names, and that each is right to the second. These are compared with a separate model of the shadow's cones, which looks at every second in dozens of odd worlds.
-- Matching each town with its place and its wishes, adding up the points, the calendar, and the wording of the list.
-- The drawing. A script reads every frame of several SVGs, and checks that a town's dot is in the shadow just when its panel says so. That a browser shows one frame at a time was only checked by hand, in Chromium.
+- The geometry, the calendar and the printed list. They're compared with a separate model of the shadow's cones, which looks at every second in dozens of odd worlds, as late as year 100,000.
+- The share of the sun that's covered, the greatest moments, and whether an eclipse as a whole is called total, annular or partial.
+- A wish's minimums, the darkness that breaks a tie, and matching names whatever their case.
+- The drawing. Scripts read every frame of several SVGs, and compare the captions, bars, cursors, local times, bitten suns, the map's shadow, the band and the center line with the list and with each other.
+- That the animation shows one frame at a time, in order. A script plays it in Chromium, and checks only the frames' delays if that isn't installed. No other browser has been tried.
 
-Checked at run time: the ranges of all the input, that the bodies can't collide, and that the picture's file isn't the world file.
+Checked at run time: the ranges of all the input, that the bodies can't collide, that no two towns share a name, and that each wish names a town. Nothing proves that the program can't panic, or how long it takes.

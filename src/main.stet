@@ -30,7 +30,7 @@ Options is cli.Cli {
   out as "-o --out FILE"
 }
 
-// The program writes no file but the picture, and never writes that over a file that it has read.
+// The program has one way to write a file, and never uses it on a file that it has read.
 claim never uses files except [io.read_text, io.is_same_file, io.save_or_print]
 
 claim before io.save_or_print(target, _) {

@@ -46,7 +46,7 @@ fn center_lines(system: Sky, times: [Int]) -> List<List<Vector>> {
 
 const even_steps = 400
 
-// This keeps the file to a few megabytes when a track winds around the planet again and again.
+// This keeps the band under about 8 MB when a track winds around the planet again and again.
 const enough_steps = 4000
 
 // Returns the times of the track's footprints, in order. Even steps alone would draw a narrow or
