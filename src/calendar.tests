@@ -9,6 +9,14 @@ test "a year of 341.25 days has a leap day every fourth year" {
   expect lengths == [341, 341, 341, 342, 341]
 }
 
+test "a year of 360.4 days has its leap days in the same years of every five" {
+  calendar = Calendar(Planet { ..ardra().planet, year_days: 360.4 })
+  first = each(1, 41)
+  lengths = List.filled_by(5, later => calendar.years(first + later, first + later).seconds() / day)
+  expect lengths == [360, 360, 361, 360, 361]
+  expect calendar.date_text(16_218 * day) == "year 46, day 1"  // 45 times 360.4 is 16,218.
+}
+
 test "dates and clocks follow the planet's own day" {
   expect ardran().date_text(0) == "year 1, day 1"
   expect ardran().date_text(341 * day - 1) == "year 1, day 341"
