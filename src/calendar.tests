@@ -1,3 +1,4 @@
+import random
 import ./samples { ardra }
 
 const day = 26 * 3600
@@ -42,4 +43,21 @@ test "the years follow each other with no gap" (planet: Planet, year: Year) {
   expect calendar.date(span.first) == Date { year, day: 1 }
   expect calendar.date(span.last) == Date { year, day: span.seconds() / calendar.day_seconds }
   expect calendar.date(span.last + 1) == Date { year: year + 1, day: 1 }
+}
+
+test "a year starts when the days, as she wrote them, have added up" {
+  scale = 10.pow(each(0..=8))
+  var rng = random.new(each(0..40))
+  written = scale + rng.below(19_999 * scale + 1)
+  calendar = Calendar(Planet { ..ardra().planet, year_days: F64(written) / F64(scale) })
+
+  // After every `cycle` years the fractions come to whole days, where any rounding would show.
+  cycle = scale / written.gcd(scale)
+  for count in 0..100 {
+    for past in [count, count * cycle % 100_000, 99_999 - count] {
+      start = past * written / scale * day
+      expect calendar.years(past + 1, past + 1).first == start
+      expect calendar.date(start) == Date { year: past + 1, day: 1 }
+    }
+  }
 }
