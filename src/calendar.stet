@@ -11,20 +11,24 @@ pub fn Span.seconds(self) -> Int { @last - @first + 1 }
 
 pub fn Span.has(self, at: Int) -> Bool { @first <= at <= @last }
 
-pub type Calendar { pub readonly day_seconds: Int, year_days: F64 } where day_seconds > 0
+// A float would add up 45 years of 360.4 days to just under 16,218, and start the next a day early.
+type ExactDays = Decimal(14)
+
+pub type Calendar { pub readonly day_seconds: Int, year_days: ExactDays } where day_seconds > 0
 
 pub data Date { year: Int, day: Int }
 
 pub fn Calendar.new(planet: Planet) -> Calendar {
   day_seconds = (planet.day_hours * 3600.0).round().to_int() else panic("a day's length is finite")
-  Calendar { day_seconds, year_days: planet.year_days }
+  year_days = ExactDays.from_float(planet.year_days, :half_even) else panic("a year's length fits")
+  Calendar { day_seconds, year_days }
 }
 
-pub fn Calendar.year_seconds(self) -> F64 { @year_days * F64(@day_seconds) }
+pub fn Calendar.year_seconds(self) -> F64 { F64(@year_days) * F64(@day_seconds) }
 
 // Every year starts at midnight, so a fraction of a day adds up to a leap day now and then.
 fn Calendar.days_before(self, year: Int) -> Int {
-  (F64(year - 1) * @year_days).floor().to_int() else panic("a year's length is finite")
+  @year_days.units.mul_div(year - 1, ExactDays(1).units, :floor) else panic("a count of days fits")
 }
 
 pub fn Calendar.years(self, from: Year, to: Year) -> Span {
@@ -37,7 +41,7 @@ pub fn Calendar.date(self, at: Int) -> Date {
   days = at.floor_div(@day_seconds)
 
   // This starts at or before the right year, however the division rounds.
-  var year = (F64(days) / @year_days).floor().to_int() else panic("a year's length isn't zero")
+  var year = (F64(days) / F64(@year_days)).floor().to_int() else panic("a year's length isn't zero")
   while @days_before(year + 1) <= days { year += 1 }
 
   Date { year, day: days - @days_before(year) + 1 }
