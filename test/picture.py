@@ -175,6 +175,10 @@ assert "ring, covered" in said and "totality" not in said
 for world in [ardra(planet={"day_hours": 4}, moon={"orbit_days": 150}), ardra(moon={"radius_km": 30000})]:
     assert "totality" in check(world, "--to", "200", "--top", "1")
 
+# A moonlet's world is eclipsed by its giant, so only a hair of the shadow's rim ever crosses it.
+giant = {"radius_km": 58_000, "orbit_radius_km": 1_200_000, "orbit_days": 15, "tilt_degrees": 10}
+check(ardra(planet={"radius_km": 50}, moon=giant), "--to", "200", "--draw", "4")
+
 # A slow moon's eclipse lasts for days, so the towns go in and out of it. This is the runner-up, too.
 check(ardra(planet={"day_hours": 5.55}, moon={"orbit_days": 250}), "--from", "99000", "--to", "100000", "--draw", "2")
 
