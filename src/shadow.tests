@@ -2,6 +2,7 @@ import random
 import vectors
 import ./samples { ardra, quick_world }
 import ./search
+import ./sighting
 import ./sky { Sky }
 import ./timeline
 import ./view { Phase, View }
@@ -17,25 +18,22 @@ fn each_moment(setting: World, check: fn(Snapshot)) {
   }
 }
 
-// Counts the outline's counterclockwise turns around a place, as both look from the sun.
-fn turns_around(now: Snapshot, outline: Outline, place: Vector) -> Int {
-  noon = unit(now.sun.center)
+// Counts the outline's counterclockwise turns around a place, as they look from straight above it.
+fn turns_around(outline: Outline, place: Vector) -> Int {
   var turned = 0.0
   for index, corner in outline {
-    a = (corner - place).cross(noon)
-    b = (outline[(index + 1) % outline.size] - place).cross(noon)
-    turned += a.cross(b).dot(noon).atan2(a.dot(b))
+    (a, b) = (corner.cross(place), outline[(index + 1) % outline.size].cross(place))
+    turned += a.cross(b).dot(place).atan2(a.dot(b))
   }
 
   (turned / tau).round().to_int() else panic("it's a few turns at most")
 }
 
 // An outline has straight sides, so a place that's all but on it may fall on either side.
-fn is_on_edge(now: Snapshot, outline: Outline, place: Vector) -> Bool {
-  noon = unit(now.sun.center)
+fn is_on_edge(outline: Outline, place: Vector) -> Bool {
   for index, corner in outline {
-    a = (corner - place).cross(noon)
-    side = (outline[(index + 1) % outline.size] - corner).cross(noon)
+    a = corner - place
+    side = outline[(index + 1) % outline.size] - corner
     along = (-a.dot(side) / max(side.length_squared(), 1e-30)).clamp(0.0, 1.0)
     if (a + side * along).length() <= 2.0 * tolerance { return true }
   }
@@ -43,31 +41,84 @@ fn is_on_edge(now: Snapshot, outline: Outline, place: Vector) -> Bool {
   false
 }
 
+// Checks that each place is inside the day, the penumbra and the core just when its own sky says
+// so.
+fn expect_true_outlines(now: Snapshot, places: [Vector]) {
+  (day, penumbra, core) = (daylight(now, 0.0), footprint(now, 0.0), footprint(now, 1.0))
+  for place in places {
+    phase = View(now, place).phase()
+    for (outline, is_expected) in [
+      (day, phase != :sun_down),
+      (penumbra, phase.is_eclipse()),
+      (core, phase is :total | :annular),
+    ] {
+      expect turns_around(outline, place) == (if is_expected { 1 } else { 0 })
+        or is_on_edge(outline, place)
+    }
+  }
+}
+
+fn anywhere(edit rng: random.Rng) -> Vector {
+  vectors.vec3(rng.normal(), rng.normal(), rng.normal())
+}
+
 test "a place is inside an outline just when its own sky says so" {
   var rng = random.new(1), phases = Set<Phase>()
   for setting in List.filled_by(40, seed => quick_world(seed)) + [ardra()] {
     each_moment(setting, now => {
-      (day, penumbra, core) = (daylight(now, 0.0), footprint(now, 0.0), footprint(now, 1.0))
-      for _ in 0..40 {
-        scatter = vectors.vec3(rng.normal(), rng.normal(), rng.normal()) * rng.float().powi(2)
-        place = unit(search.under_shadow(now) + scatter)
-        if place.dot(now.sun.center) < 0.0 { continue }
+      places = List
+        .filled_by(
+          40,
+          _ => unit(search.under_shadow(now) + anywhere(edit rng) * rng.float().powi(2)),
+        )
+        .filter(place => place.dot(now.sun.center) >= 0.0)
 
-        phase = View(now, place).phase()
-        phases.add(phase)
-        for (outline, is_expected) in [
-          (day, phase != :sun_down),
-          (penumbra, phase.is_eclipse()),
-          (core, phase is :total | :annular),
-        ] {
-          if is_on_edge(now, outline, place) { continue }
-          expect turns_around(now, outline, place) == if is_expected { 1 } else { 0 }
-        }
-      }
+      phases.extend(places.map(place => View(now, place).phase()))
+      expect_true_outlines(now, places)
     })
   }
 
   expect phases.size == Phase.all.size
+}
+
+// Calls `check` whenever a rim of the shadow is passing one of a few places, with that place.
+fn each_crossing(setting: World, check: fn(Snapshot, Vector)) {
+  system = Sky(setting)
+  var rng = random.new(1), count = 0
+  for eclipse in search.eclipses(system, system.calendar.years(1, 2)).first_items(6) {
+    for _ in 0..8 {
+      place = nearest_in_daylight(system.snapshot(eclipse.greatest), unit(anywhere(edit rng)))
+      seen = sighting.follow(system, place, eclipse.span) else continue
+      for contact in seen.contacts { check(system.snapshot(contact.at), place) }
+      count += 1
+    }
+  }
+
+  expect count > 0
+}
+
+// The moon is `ratio` times as wide as the planet, under a small sun or a large one.
+fn under_giant(ratio: F64, sun_km: F64) -> World {
+  var setting = ardra()
+  setting.sun.radius_km = sun_km
+  setting.planet.radius_km = 60_000.0 / ratio
+  setting.moon.radius_km = 60_000.0
+  setting.moon.orbit_radius_km = 600_000.0
+  setting
+}
+
+test "the outlines are true as a rim crosses the planet, however the moon dwarfs it" {
+  setting = under_giant(each(0.3, 3.0, 40.0, 300.0, 3000.0, 1e5), each(7e5, 9e6, 3e7))
+  var rng = random.new(2)
+  each_crossing(setting, (now, place) => {
+    // Half of these are just inside the edge of the day, where a rim makes its corners.
+    nearby = List.filled_by(40, _ => {
+      spot = nearest_in_daylight(now, unit(place + anywhere(edit rng) * rng.float()))
+      unit(spot + unit(now.sun.center) * (0.005 + 0.05 * rng.float()))
+    })
+
+    expect_true_outlines(now, nearby)
+  })
 }
 
 test "a shadow that's wider than the planet covers the day side, and one that misses is empty" {
@@ -79,6 +130,6 @@ test "a shadow that's wider than the planet covers the day side, and one that mi
     else panic("a moon so large gives totality")
 
   now = system.snapshot(eclipse.greatest)
-  expect turns_around(now, footprint(now, 1.0), unit(now.sun.center)) == 1
+  expect turns_around(footprint(now, 1.0), unit(now.sun.center)) == 1
   expect footprint(system.snapshot(eclipse.span.first - 60), 0.0).is_empty()
 }
