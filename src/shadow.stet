@@ -13,7 +13,7 @@ pub fn daylight(now: Snapshot, altitude: F64) -> Outline {
   (across, up) = frame_around(noon)
   radius = day_radius(now) - altitude
   if radius <= 0.0 { return [] }
-  trace_ring(angle => toward(noon, toward(across, up, angle), radius))
+  trace_ring(1.0, angle => toward(noon, toward(across, up, angle), radius))
 }
 
 // Returns the angle from the place with the sun overhead to where the horizon starts to cut it.
@@ -31,8 +31,11 @@ pub fn nearest_in_daylight(now: Snapshot, place: Vector) -> Vector {
 // moon's edge has come across the sun there: 0 is the penumbra's rim, and 1 is the rim of totality
 // or of the ring.
 pub fn footprint(now: Snapshot, reach: F64) -> Outline {
+  // The ring starts on the planet's side of the cone, so even a rim that barely reaches it is seen.
   axis = now.shadow_axis()
-  (across, up) = frame_around(-axis)
+  across = away_from(axis, -now.moon.center)
+  up = across.cross(axis)
+  off_axis = now.moon.center.cross(axis).length() / now.planet_radius
 
   // The cone's rays graze the moon, and come from this far out on the opposite side of the sun.
   sun_offset = now.sun.radius * (1.0 - 2.0 * reach)
@@ -41,7 +44,7 @@ pub fn footprint(now: Snapshot, reach: F64) -> Outline {
   noon = unit(now.sun.center)
   day = day_radius(now)
   var crosses_day = false
-  outline = trace_ring(angle => {
+  outline = trace_ring(1.0 + off_axis, angle => {
     side = toward(across, up, angle)
     graze = now.moon.center + toward(side, -axis, spread) * now.moon.radius
     ray = toward(axis, side, spread)
@@ -73,22 +76,30 @@ fn is_inside(now: Snapshot, zenith: Vector, sun_offset: F64) -> Bool {
 fn toward(from: Vector, to: Vector, angle: F64) -> Vector { from * angle.cos() + to * angle.sin() }
 
 const first_sides = 16
-const max_halvings = 10
 pub const tolerance = 0.002  // This is in planet radii, and comes to about half a pixel.
 
-// Follows a closed curve, with more points where it bends or hurries.
-fn trace_ring(point_at: fn(F64) -> Vector) -> Outline {
-  steps = first_sides << max_halvings
+// Follows a closed curve, with more points where it bends or hurries. It's cast by a circle of
+// about `size` planet radii, and the larger that is, the smaller the share of it that meets the
+// ground.
+fn trace_ring(size: F64, point_at: fn(F64) -> Vector) -> Outline {
+  halvings = 10 + size.log2().ceil().to_int_clamped(0, 36)
+  steps = first_sides << halvings
   var here = point_at(0.0), outline = List<Vector>(), step = 0
   while step < steps {
     // Each side starts as long as it can be without passing a coarser side's end.
-    var stride = step.gcd(1 << max_halvings)
+    var stride = step.gcd(1 << halvings)
     var next = point_at(tau * F64(step + stride) / F64(steps))
     while stride > 1 {
-      middle = point_at(tau * F64(step + stride / 2) / F64(steps))
-      if (middle - here.mix(next, 0.5)).length() <= tolerance { break }
+      // A side that cuts a corner can still meet the curve halfway, so that isn't enough to look
+      // at.
+      is_straight = [0.5, 0.25].all(share => {
+        between = point_at(tau * (F64(step) + F64(stride) * share) / F64(steps))
+        (between - here.mix(next, share)).length() <= tolerance
+      })
+
+      if is_straight { break }
       stride /= 2
-      next = middle
+      next = point_at(tau * F64(step + stride) / F64(steps))
     }
 
     outline.push(here)
