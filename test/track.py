@@ -64,6 +64,24 @@ def check_frames(world, *options):
     assert checked, "this world tests nothing"
 
 
+def check_gold_line(world, *options):
+    """The line around the core has the core on just one side of it, wherever it shows."""
+    drawing = Drawing(world, *options)
+    checked = 0
+    for frame in drawing.frames:
+        for core in map(Shape, of_class(frame, "core")):
+            for a, b in (side for piece in core.pieces for side in zip(piece, piece[1:] + piece[:1])):
+                x, y, length = (a[0] + b[0]) / 2, (a[1] + b[1]) / 2, math.dist(a, b)
+                if length < 20 or math.hypot(x, y) > GLOBE_RADIUS * 0.9:
+                    continue
+
+                dx, dy = (b[1] - a[1]) / length * 3, (a[0] - b[0]) / length * 3
+                sides = [core.has(x + dx, y + dy), core.has(x - dx, y - dy)]
+                assert None in sides or sides[0] != sides[1], f"a stray line at {x}, {y}, second {drawing.instant(frame)}"
+                checked += 1
+    assert checked, "this world tests nothing"
+
+
 WORLDS = {
     "the example": ardra(),
     "a ring": ardra(moon={"radius_km": 1100}),
@@ -79,6 +97,10 @@ for name, world in WORLDS.items():
 
 print("a core that covers the day side", flush=True)
 check_towns(with_towns_everywhere(ardra(moon={"radius_km": 30_000}), 100), "--to", "10")
+check_gold_line(ardra(moon={"radius_km": 30_000}), "--to", "200")
+
+print("a core that wraps around the back of a globe", flush=True)
+check_gold_line(ardra(planet={"radius_km": 1800}, moon={"radius_km": 70_000, "orbit_days": 1}), "--to", "1")
 
 print("a track that's too long to draw without gaps", flush=True)
 check_towns(with_towns_everywhere(ardra(planet={"day_hours": 1}, moon={"radius_km": 1620, "orbit_days": 338}), 400), "--to", "300")
