@@ -57,3 +57,21 @@ test "a region is filled where it's visible, however it lies across the rim" {
     }
   }
 }
+
+test "within the disk, a region's sides only run along its edge" {
+  var rng = random.new(2)
+  for _ in 0..600 {
+    globe = Globe(anywhere(edit rng))
+    (center, size) = (anywhere(edit rng), rng.float().sqrt() * pi / 2.0)
+    corners = globe.region(circle(center, size))
+    for index, corner in corners {
+      for step in 0..4 {
+        point = corner.mix(corners[(index + 1) % corners.size], F64(step) / 4.0) / radius
+        if point.length() > 0.98 { continue }
+        height = (1.0 - point.length_squared()).sqrt()
+        place = globe.right * point.x - globe.up * point.y + globe.facing * height
+        expect angle_between(place, center).is_near(size, 0.01)
+      }
+    }
+  }
+}

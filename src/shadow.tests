@@ -121,6 +121,20 @@ test "the outlines are true as a rim crosses the planet, however the moon dwarfs
   })
 }
 
+test "an outline goes nowhere that its cone doesn't" {
+  setting = each(ardra(), quick_world(1), under_giant(3.0, 7e5), under_giant(300.0, 9e6))
+  each_crossing(setting, (now, _) => {
+    // A step on the ground shifts the moon in the sky by no more than this.
+    slack = 2.0 * tolerance * now.planet_radius / (now.moon.center.length() - now.planet_radius)
+    for (reach, sign) in [(0.0, 1.0), (1.0, -1.0)] {
+      for corner in footprint(now, reach) {
+        seen = View(now, corner)
+        expect seen.separation <= (seen.moon_radius + sign * seen.sun_radius).abs() + slack
+      }
+    }
+  })
+}
+
 test "a shadow that's wider than the planet covers the day side, and one that misses is empty" {
   var setting = ardra()
   setting.moon.radius_km = 40_000.0
