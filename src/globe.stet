@@ -45,9 +45,9 @@ pub fn Globe.line(self, places: [Vector]) -> List<List<Point>> {
   pieces
 }
 
-// Returns a polygon that fills the visible part of a region, by SVG's nonzero rule. Where the
-// outline is hidden, the polygon takes a detour outside the disk, so it has to be clipped to that.
-pub fn Globe.region(self, outline: Outline) -> List<Point> {
+// Returns polygons that together fill the visible part of a region, by SVG's nonzero rule. Where
+// the outline is hidden, they take a detour outside the disk, so they have to be clipped to that.
+pub fn Globe.region(self, outline: Outline) -> List<List<Point>> {
   start = outline.find_where(place => @shows(place)) else return []
   var corners = List<Point>(), left_at = vec2(0.0, 0.0), last_seen = left_at, swept = 0.0
   for step in 0..outline.size {
@@ -69,10 +69,10 @@ pub fn Globe.region(self, outline: Outline) -> List<Point> {
 
   // A region around the point opposite `facing` comes out inside out, and a whole turn rights it.
   if counterclockwise_area(corners) < -pi * radius * radius / 4.0 {
-    corners.append([corners[0]] + detour(vec2(radius, 0.0), -tau))
+    return [corners, detour(vec2(radius, 0.0), -tau)]
   }
 
-  corners
+  [corners]
 }
 
 // Goes around the disk by an angle, from a point on its rim, in steps that stay clear of it.

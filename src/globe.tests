@@ -11,10 +11,16 @@ fn circle(center: Vector, size: F64) -> Outline {
   })
 }
 
-fn is_filled(corners: [Point], point: Point) -> Bool {
+fn sides(shapes: [List<Point>]) -> List<(Point, Point)> {
+  shapes.flat_map(corners => {
+    List.filled_by(corners.size, index => (corners[index], corners[(index + 1) % corners.size]))
+  })
+}
+
+fn is_filled(shapes: [List<Point>], point: Point) -> Bool {
   var turned = 0.0
-  for index, corner in corners {
-    (a, b) = (corner - point, corners[(index + 1) % corners.size] - point)
+  for (from, to) in sides(shapes) {
+    (a, b) = (from - point, to - point)
     turned += a.cross(b).atan2(a.dot(b))
   }
 
@@ -46,14 +52,14 @@ test "a region is filled where it's visible, however it lies across the rim" {
   for _ in 0..600 {
     globe = Globe(anywhere(edit rng))
     (center, size) = (anywhere(edit rng), rng.float().sqrt() * pi / 2.0)
-    corners = globe.region(circle(center, size))
+    shapes = globe.region(circle(center, size))
     for _ in 0..50 {
       place = anywhere(edit rng)
       inset = size - angle_between(place, center)
 
       // Right at the rim, a wide strip of ground shares one pixel.
       if place.dot(globe.facing) < 0.05 or inset.abs() < 0.01 { continue }
-      expect is_filled(corners, globe.project(place)) == (inset > 0.0)
+      expect is_filled(shapes, globe.project(place)) == (inset > 0.0)
     }
   }
 }
@@ -63,10 +69,9 @@ test "within the disk, a region's sides only run along its edge" {
   for _ in 0..600 {
     globe = Globe(anywhere(edit rng))
     (center, size) = (anywhere(edit rng), rng.float().sqrt() * pi / 2.0)
-    corners = globe.region(circle(center, size))
-    for index, corner in corners {
+    for (from, to) in sides(globe.region(circle(center, size))) {
       for step in 0..4 {
-        point = corner.mix(corners[(index + 1) % corners.size], F64(step) / 4.0) / radius
+        point = from.mix(to, F64(step) / 4.0) / radius
         if point.length() > 0.98 { continue }
         height = (1.0 - point.length_squared()).sqrt()
         place = globe.right * point.x - globe.up * point.y + globe.facing * height

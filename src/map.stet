@@ -10,8 +10,8 @@ import ./world { Town }
 
 // Returns nothing if none of the region is in view.
 fn region(view: Globe, outline: Outline, class: Str) -> Html {
-  corners = view.region(outline)
-  if corners.is_empty() { "" } else { "<path class='{class}' d='{svg.polygon(corners)}'/>" }
+  shapes = view.region(outline)
+  if shapes.is_empty() { "" } else { "<path class='{class}' d='{svg.polygons(shapes)}'/>" }
 }
 
 fn lines(view: Globe, places: [List<Vector>], class: Str) -> Html {
@@ -24,7 +24,7 @@ pub type Side = near | far
 
 // Defines the track's band once, for `light` to lay under the dark core in every frame.
 pub fn band(view: Globe, side: Side, track: Track) -> Html {
-  outlines = track.footprints.map(outline => svg.polygon(view.region(outline)))
+  outlines = track.footprints.map(outline => svg.polygons(view.region(outline)))
   "<path id='band-{side}' class='band' d='{outlines.join("")}'/>"
 }
 

@@ -43,8 +43,7 @@ pub fn footprint(now: Snapshot, reach: F64) -> Outline {
 
   noon = unit(now.sun.center)
   day = day_radius(now)
-  var crosses_day = false
-  outline = trace_ring(1.0 + off_axis, angle => {
+  ring = trace_ring(1.0 + off_axis, angle => {
     side = toward(across, up, angle)
     graze = now.moon.center + toward(side, -axis, spread) * now.moon.radius
     ray = toward(axis, side, spread)
@@ -55,12 +54,19 @@ pub fn footprint(now: Snapshot, reach: F64) -> Outline {
       return toward(noon, away_from(noon, place), day)
     }
 
-    crosses_day = true
     place
   })
 
-  // A rim that never enters the day side has either all of it inside or none.
-  if crosses_day or is_inside(now, noon, sun_offset) { outline } else { [] }
+  // That can take it past the cone and back, and those parts are left out. The point at which the
+  // rim meets the edge of the day stays, on whichever side of the rim it fell.
+  is_on_rim = ring.map(place => not angle_between(place, noon).is_near(day, 1e-9))
+  var outline = List<Vector>()
+  for index, place in ring {
+    is_by_rim = [-1, 0, 1].any(offset => is_on_rim[(index + offset).floor_mod(ring.size)])
+    if is_by_rim or is_inside(now, place, sun_offset) { outline.push(place) }
+  }
+
+  outline
 }
 
 fn is_inside(now: Snapshot, zenith: Vector, sun_offset: F64) -> Bool {

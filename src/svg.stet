@@ -12,6 +12,4 @@ pub fn line(points: [Point]) -> Text {
   "M" + points.map(point => "{px(point.x)},{px(point.y)}").join(" ")
 }
 
-pub fn polygon(points: [Point]) -> Text {
-  if points.is_empty() { "" } else { line(points) + "z" }
-}
+pub fn polygons(shapes: [List<Point>]) -> Text { shapes.map(points => line(points) + "z").join("") }

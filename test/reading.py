@@ -47,6 +47,11 @@ def turns_around(polygon, x, y):
     return round(sum(math.remainder(b - a, math.tau) for a, b in zip(angles, angles[1:] + angles[:1])) / math.tau)
 
 
+def direction(polygon):
+    """Returns the turns that a polygon makes around a point inside it."""
+    return 1 if sum(ax * by - ay * bx for (ax, ay), (bx, by) in zip(polygon, polygon[1:] + polygon[:1])) > 0 else -1
+
+
 class Shape:
     """The pieces of a path, which SVG fills by its nonzero rule."""
 
@@ -59,14 +64,13 @@ class Shape:
 
     def has(self, x, y):
         """Returns None for a point that's too near the edge to tell."""
-        near = [
-            (turns_around(piece, x, y), distance_to_line(piece + piece[:1], x, y) < EDGE)
-            for piece, (left, right, top, bottom) in zip(self.pieces, self.boxes)
-            if left - EDGE < x < right + EDGE and top - EDGE < y < bottom + EDGE
-        ]
-        if sum(turns for turns, _ in near) and any(turns and not is_on_edge for turns, is_on_edge in near):
-            return True
-        return None if any(is_on_edge for _, is_on_edge in near) else False
+        least = most = 0
+        for piece, (left, right, top, bottom) in zip(self.pieces, self.boxes):
+            if left - EDGE < x < right + EDGE and top - EDGE < y < bottom + EDGE:
+                is_on_edge = distance_to_line(piece + piece[:1], x, y) < EDGE
+                turns = [0, direction(piece)] if is_on_edge else [turns_around(piece, x, y)]
+                least, most = least + min(turns), most + max(turns)
+        return True if least > 0 or most < 0 else False if least == most else None
 
 
 class Sighting:
