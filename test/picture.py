@@ -179,6 +179,12 @@ for world in [ardra(planet={"day_hours": 4}, moon={"orbit_days": 150}), ardra(mo
 giant = {"radius_km": 58_000, "orbit_radius_km": 1_200_000, "orbit_days": 15, "tilt_degrees": 10}
 check(ardra(planet={"radius_km": 50}, moon=giant), "--to", "200", "--draw", "4")
 
+# A near moon changes size in the sky, so Velmar's cover is 60.9% at its greatest, but reaches 61.2%.
+near = {"radius_km": 2000, "orbit_radius_km": 15_000, "orbit_days": 2, "tilt_degrees": 30}
+check(ardra(sun={"radius_km": 4e7}, moon=near), "--to", "1")
+picture = pathlib.Path("eclipse.svg").read_text()
+assert "60.9% covered" in picture and "60.9% covered at most" not in picture
+
 # A slow moon's eclipse lasts for days, so the towns go in and out of it. This is the runner-up, too.
 check(ardra(planet={"day_hours": 5.55}, moon={"orbit_days": 250}), "--from", "99000", "--to", "100000", "--draw", "2")
 
