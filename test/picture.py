@@ -23,7 +23,7 @@ def check_captions(drawing):
     for name, caption in captions.items():
         seen = drawing.sightings[name]
         verdict = children(caption, "text")[1]
-        assert verdict.text == seen.verdict + (" at most" if seen.visits and not seen.cores else ""), name
+        assert verdict.text == seen.verdict + (" at greatest" if seen.visits and not seen.cores else ""), name
         assert (verdict.get("class") == "gold") == bool(seen.cores), name
 
         for color, spans in [("#5679b5", seen.visits), ("#ffd27a", seen.cores)]:
@@ -38,7 +38,8 @@ def check_instant(drawing, town, panel, at):
     """A panel's words, its local time and its cursor are all for the instant on the map's clock."""
     where = f"{town['name']} at second {at}"
     status = of_class(panel, "status")[0].text
-    phase = drawing.sightings[town["name"]].phase(at)
+    seen = drawing.sightings[town["name"]]
+    phase = seen.phase(at)
     wording = {
         "total": "totality",
         "ring": r"ring, (under )?[\d.]+% covered",
@@ -46,6 +47,9 @@ def check_instant(drawing, town, panel, at):
         "none": "full sun|sun on the horizon|sun is down",
     }
     assert re.fullmatch(wording[phase], status), f"{where}: '{status}', but the list says {phase}"
+
+    if at == seen.greatest and phase != "total":
+        assert status.removeprefix("ring, ") == seen.verdict.split(", ")[1], f"{where}: '{status}' isn't the caption's cover"
 
     ahead = town["longitude"] / 360 * drawing.day
     local = (at + int(ahead + math.copysign(0.5, ahead))) % drawing.day  # Python's round takes halves to even.
@@ -139,6 +143,8 @@ def check(world, *options):
     assert len(instants) == 200 and instants == sorted(instants)
     assert (instants[0], instants[-1]) == (drawing.first, drawing.last)
 
+    assert all(seen.greatest in instants for seen in drawing.sightings.values() if seen.visits)
+
     said, saw_totality = set(), set()
     for frame, at in zip(drawing.frames, instants):
         panels = drawing.panels(frame)
@@ -182,8 +188,7 @@ check(ardra(planet={"radius_km": 50}, moon=giant), "--to", "200", "--draw", "4")
 # A near moon changes size in the sky, so Velmar's cover is 60.9% at its greatest, but reaches 61.2%.
 near = {"radius_km": 2000, "orbit_radius_km": 15_000, "orbit_days": 2, "tilt_degrees": 30}
 check(ardra(sun={"radius_km": 4e7}, moon=near), "--to", "1")
-picture = pathlib.Path("eclipse.svg").read_text()
-assert "60.9% covered" in picture and "60.9% covered at most" not in picture
+assert "60.9% covered at greatest" in pathlib.Path("eclipse.svg").read_text()
 
 # A slow moon's eclipse lasts for days, so the towns go in and out of it. This is the runner-up, too.
 check(ardra(planet={"day_hours": 5.55}, moon={"orbit_days": 250}), "--from", "99000", "--to", "100000", "--draw", "2")

@@ -81,6 +81,7 @@ class Sighting:
             return [at for label, at in contacts if label in labels]
 
         self.verdict = verdict
+        self.greatest = next(iter(times("greatest")), None)
         self.visits = list(zip(times("first touch", "sunrise"), times("last touch", "sunset")))
         self.totalities = list(zip(times("totality begins"), times("totality ends")))
         self.rings = list(zip(times("ring begins"), times("ring ends")))
