@@ -138,7 +138,7 @@ pub fn caption(name: Str, sighting: Sighting?, eclipse: Span) -> Html {
   var cores = List<Html>()
   var verdict = "sees no eclipse", class = "muted"
   if sighting is some(seen) {
-    verdict = report.verdict(seen) + if seen.kind() == :partial { " at most" } else { "" }
+    verdict = report.verdict(seen) + if seen.kind() == :partial { " at greatest" } else { "" }
     if seen.kind() != :partial { class = "gold" }
 
     var visit_start = 0, core_start = 0
