@@ -39,6 +39,10 @@ if [ -w /dev/full ]; then
   expect_text err 'the list is incomplete'
 fi
 
+# The picture and the list can't share a file.
+expect_exit 2 "$PROGRAM" ardra.json --to 1 -o out
+expect_text err 'the list is printed there'
+
 expect_exit 2 "$PROGRAM" missing --to 1
 expect_text err 'no such file or folder'
 
