@@ -39,9 +39,23 @@ if [ -w /dev/full ]; then
   expect_text err 'the list is incomplete'
 fi
 
-# The picture and the list can't share a file.
-expect_exit 2 "$PROGRAM" ardra.json --to 1 -o out
+# However the two outputs are named, either both are whole, or the command is refused.
+"$PROGRAM" ardra.json --to 1 --still -o whole.svg | sed '$d' > whole.txt
+ln -s out link.svg
+for picture in out ./out link.svg /dev/stdout /dev/fd/1; do
+  expect_exit 2 "$PROGRAM" ardra.json --to 1 -o $picture
+  expect_text err 'the list is printed there'
+  test ! -s out
+done
+
+expect_exit 2 sh -c '"$PROGRAM" ardra.json --to 1 > eclipse.svg'
+"$PROGRAM" ardra.json --to 1 -o /dev/stdout 2> err | cat > out
 expect_text err 'the list is printed there'
+test ! -s out
+
+"$PROGRAM" ardra.json --to 1 --still -o /dev/fd/3 3>&1 > out | cmp - whole.svg
+sed '$d' out | cmp - whole.txt
+expect_exit 0 sh -c '"$PROGRAM" ardra.json --to 1 -o /dev/null > /dev/null'
 
 expect_exit 2 "$PROGRAM" missing --to 1
 expect_text err 'no such file or folder'
