@@ -31,7 +31,7 @@ Options is cli.Cli {
 }
 
 // The program has one way to write a file, and never uses it on a file that it has read.
-claim never uses files except [io.read_text, io.is_same_file, io.save_or_print]
+claim never uses files except [io.read_text, io.is_same_file, io.stat, io.save_or_print]
 
 claim before io.save_or_print(target, _) {
   target is some(path)
@@ -45,6 +45,11 @@ fn read_world(path: Path) -> World {
   world.parse(source) catch e { fail Failure.bad_input("{path}: {e.message}") }
 }
 
+// A terminal or /dev/null can take both outputs, since neither is kept.
+fn holds_list(out: Path) -> Bool {
+  io.stat(out)?.kind != :char_device and io.is_same_file(out, "/dev/stdout")
+}
+
 fn save_picture(world_path: Path, out: Path, svg: Str) {
   claim before io.save_or_print(target, _) {
     target is some(path) and io.is_same_file(world_path, path) returned false
@@ -53,6 +58,10 @@ fn save_picture(world_path: Path, out: Path, svg: Str) {
   {
     if io.is_same_file(world_path, out) {
       fail Failure.bad_input("the picture would overwrite the world file: choose another --out")
+    }
+
+    if holds_list(out) {
+      fail Failure.bad_input("the picture can't go to {out}, since the list is printed there")
     }
 
     io.save_or_print(out, add => add(svg))
