@@ -65,9 +65,7 @@ pub fn compile(setting: World, years: Span) -> List<Entry> {
 
   system = Sky(setting)
   zeniths = setting.towns.map(town => sky.zenith_at(town.latitude, town.longitude))
-  wished_towns = setting.wishes.map(wish => {
-    setting.find_town(wish.town) else panic("a wish's town is checked as the world is read")
-  })
+  wished_towns = setting.wishes.map(wish => setting.wished_town(wish))
 
   eclipses = search.eclipses(system, years)
   sightings = parallel.map(eclipses, eclipse => {

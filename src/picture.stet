@@ -42,13 +42,15 @@ fn Scene.new(setting: World, entry: Entry) -> Scene {
 // Returns the moment that best sums up the eclipse: its height in the town that has the most wishes
 // on it, or else in the town that it darkens most.
 fn Scene.highlight(self) -> Int {
+  var weights = List.filled(@setting.towns.size, 0)
+  for wish in @setting.wishes {
+    if wish.sees != :nothing { weights[@setting.wished_town(wish)] += wish.weight }
+  }
+
   var best = (0, -1), at = @entry.eclipse.greatest
   for index, sighting in @entry.sightings {
     seen = sighting else continue
-    weight = @setting.wishes
-      .filter(wish => wish.sees != :nothing and @setting.find_town(wish.town) == index)
-      .sum(wish => wish.weight)
-    appeal: (Int, Int) = (weight, seen.view.cover())
+    appeal: (Int, Int) = (weights[index], seen.view.cover())
     if appeal > best {
       best = appeal
       at = seen.greatest

@@ -116,3 +116,10 @@ pub fn World.find_town(self, name: Str) -> Size? {
   key = unicode.name_key(name)
   @towns.find_where(town => unicode.name_key(town.name) == key)
 }
+
+// This looks through all the towns, so keep its answer.
+pub fn World.wished_town(self, wish: Wish) -> Size {
+  claim @find_town(wish.town) == result
+
+  @find_town(wish.town) else panic("a wish's town is checked as the world is read")
+}
