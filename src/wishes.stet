@@ -7,6 +7,15 @@ import ./world { Wish }
 pub data Outcome { kind: Phase, cover: Cover, seconds: Int, sun_degrees: F64 }
 
 pub fn Outcome.new(sighting: Sighting?) -> Outcome {
+  // A wish is judged by the same kind, cover and length that the list gives for the town.
+  claim if sighting is some(given) {
+    result.kind == given.kind()
+      and result.cover == given.view.cover()
+      and result.seconds == given.climax.seconds()
+  } else {
+    not result.kind.is_eclipse()
+  }
+
   seen = sighting else return Outcome { kind: :clear, cover: 0, seconds: 0, sun_degrees: 0.0 }
   Outcome {
     kind: seen.kind(),
