@@ -1,9 +1,10 @@
 # Notes
 
 ## Open questions about the spec
-- **How much of the sun has to be "above its horizon"?** We take the strictest reading: all of its disk, over a level horizon, with no refraction. The same test decides partial and annular eclipses, so a town whose sun is bitten only while the horizon cuts it is said to see nothing.
+- **How much of the sun has to be "above its horizon"?** We take the strictest reading: all of its disk, over a level horizon, with no refraction. The same test decides partial and annular eclipses, so a town whose sun is bitten only while the horizon cuts it is said to see nothing, and a wish for `nothing` is granted there. That matters under a large sun: at 4° wide, a polar town "sees no eclipse" while its panel shows the sun half risen and 97% covered. The alternative is to count a partial eclipse whenever any bitten part of the sun is up.
 - **Is the list in date order or in rank order?** The spec asks for both. The list is in date order, and each entry carries its rank.
 - **Do eclipses of the moon count?** We take it that they don't, since the spec only speaks of the bitten sun.
+- **Should a wish's minimums look at the whole of a town's eclipse?** We hold them to its deepest phase and its greatest moment. So `something` for 30 minutes is denied by a two-hour eclipse with 7 minutes of totality. And under a near moon, a town that's listed with a 44% ring can be 53% covered while it's partial. The alternative is to grant a wish if any part of the eclipse meets it.
 
 ## Rules that must always hold
 1. A town is credited with totality only when the moon's disk wholly covers the sun above its horizon.
@@ -18,14 +19,14 @@
 ## Other rules that a user would notice
 - Orbits and spin never change: the moon's node doesn't drift, light takes no time, and the periods needn't obey gravity.
 - Time is counted in whole seconds, and a day is rounded to one. A phase that falls between two seconds isn't seen.
-- Every year starts at midnight at longitude 0, so a fraction in `year_days` gives leap days.
+- Every year starts at midnight at longitude 0, so a fraction in `year_days` gives leap days. It's added up exactly as written, to 14 places, so 365.333 isn't quite a leap day in every three years.
 - An eclipse is dated by the shadow's arrival, and belongs to the search only if that's within its years. A time on a later day is marked, as in `00:12:40+1d`.
 - Local time is mean time, so the sun is highest at about half the day's length.
 - A beginning is the first second of its phase, and an end is the last.
 - "Sunrise" and "sunset" are when the sun's lower edge is on the horizon. They stand in for a first or last touch that the horizon hides.
 - North is the pole from which the planet spins counterclockwise, so the sun always rises in the east.
 - An eclipse as a whole is called total, annular or partial by the best place at its greatest moment, of those where the whole sun is up. So a town near the end of a total eclipse's track may see a ring.
-- A town's greatest moment is when the moon's edge has come farthest across the sun, within its deepest phase. Its cover is given for that moment, though a near moon may hide a little more at another.
+- A town's greatest moment is when the moon's edge has come farthest across the sun, within its deepest phase. Its cover is given for that moment, though a near moon may hide more at another.
 - A town that the shadow visits more than once gets contacts for each visit, and is judged by the deepest. Towns that see nothing are left out of the list, but keep their panels.
 - Cover is a share of the sun's area, taking the disks as flat, and is rounded down to 0.1%.
 - Town names are matched whatever their case, and two towns can't share one.

@@ -28,9 +28,9 @@ Open eclipse.svg in a browser to see it move. For one moment of the runner-up, t
 | `--top N` | List only the best N, still in date order. Without it, every eclipse is listed. |
 | `--draw RANK` | Draw this one, and not the best. |
 | `--still` | Draw one moment, and not an animation. |
-| `-o FILE` | Save the picture here, and not in eclipse.svg. An earlier picture is replaced. |
+| `-o FILE` | Save the picture here, and not in eclipse.svg. An earlier picture is replaced. It can't be the world file, or where the list is printed. |
 
-It exits with 2 for a mistake in the options or the world, and with 3 if the picture or the list couldn't be written. With six towns, a thousand years take a fraction of a second, and all 100,000 about 15 seconds and 450 MB.
+It exits with 2 for a mistake in the options or the world, and with 3 if the picture or the list couldn't be written. For the example, a thousand years take a fraction of a second, and all 100,000 about 15 seconds and 450 MB. Both grow with the number of eclipses and towns, even with `--top`, so search fewer years if your moon eclipses the sun every day.
 
 ## The world file
 Start from [examples/ardra.json](examples/ardra.json). Days and years are the planet's own, and hours are ours. Tilts, nodes and starts are 0 if you leave them out.
@@ -57,7 +57,7 @@ Start from [examples/ardra.json](examples/ardra.json). Days and years are the pl
 The eclipse with the most points ranks first. A tie goes to the one that's darker where you wished for an eclipse and brighter where you wished for none, and then to the earlier one. NOTES.md has the finer rules.
 
 ## What's proved, and what's tested
-The proofs are about the sky as the program computes it. That it computes the right sky is only tested.
+The proofs are about the sky as the program computes it. That it computes the right sky is only tested. A town only counts as seeing an eclipse while the whole sun is above its horizon.
 
 Proved:
 - A town is credited with totality only if the moon's disk wholly covers the sun and the whole sun is above the horizon. That holds at its greatest moment, and at each second given for "totality begins" and "totality ends". A verdict begins with "total", and a panel says "totality", just when that's so. The cover is 100% only when the sun is wholly covered.
@@ -65,7 +65,7 @@ Proved:
 - A town's contact times never go backward, and all lie within the eclipse.
 - Within a frame, the map's shadow, the clock, and each panel's sky, local time and cursor are worked out for the same instant. A panel's sky and local time are for one town, and a caption is given the sighting of the town that it names. Where those go on the page is only tested.
 - The track has the outline of the shadow's core from the greatest moment of each town that's credited with totality or a ring. That the outline then holds the town's dot is only tested.
-- An eclipse's points are the weights of the wishes that are granted, each in the town that it names, and a wish is only granted by its own kind of eclipse. More points never rank lower, and the eclipse that's drawn has the rank that you asked for.
+- An eclipse's points are the weights of the wishes that are granted, each in the town that it names, and a wish is only granted by its own kind of eclipse. That it's granted whenever it should be is only tested. More points never rank lower, and the eclipse that's drawn has the rank that you asked for.
 - No file is written until the program has found that it isn't the world file that it read.
 
 The search skips ahead, by a limit on how fast the sun, the moon and the horizon can move. These are proved provided that those limits hold, which is only tested, in 300 worlds of all sizes:
@@ -74,10 +74,11 @@ The search skips ahead, by a limit on how fast the sun, the moon and the horizon
 - Every contact is found, with its right name, at the very second at which it happens. That leaves out "greatest", which is only tested.
 
 Only tested:
-- The geometry, the calendar and the printed list. They're compared with a separate model of the shadow's cones, which looks at every second in dozens of odd worlds, as late as year 100,000.
+- The geometry and the printed list. They're compared with a separate model of the shadow's cones, which looks at every second in dozens of odd worlds, as late as year 100,000.
+- The calendar: when each year starts, and so which seconds `--from` and `--to` stand for.
 - The share of the sun that's covered, the greatest moments, and whether an eclipse as a whole is called total, annular or partial.
 - A wish's minimums, the darkness that breaks a tie, and matching names whatever their case.
-- The drawing. Scripts read every frame of several SVGs, and compare the captions, bars, cursors, local times, bitten suns, the map's shadow, the band and the center line with the list and with each other.
+- The drawing. Scripts read every frame of several SVGs, and compare the captions, bars, cursors, local times, bitten suns, the map's shadow, the band and the center line with the list and with each other. The shadow's outline is checked for moons up to 100,000 times as wide as the planet.
 - That the animation shows one frame at a time, in order. A script plays it in Chromium, and checks only the frames' delays if that isn't installed. No other browser has been tried.
 
-Checked at run time: the ranges of all the input, that the bodies can't collide, that no two towns share a name, and that each wish names a town. Nothing proves that the program can't panic, or how long it takes.
+Checked at run time: the ranges of all the input, that the bodies can't collide, that no two towns share a name, that each wish names a town, and that the picture doesn't go where the list does. Nothing proves that the program can't panic, or how long it takes.
