@@ -1,10 +1,7 @@
 # Notes
 
 ## Open questions about the spec
-- **How much of the sun has to be "above its horizon"?** We take the strictest reading: all of its disk, over a level horizon, with no refraction. The same test decides partial and annular eclipses, so a town whose sun is bitten only while the horizon cuts it is said to see nothing, and a wish for `nothing` is granted there. That matters under a large sun: at 4° wide, a polar town "sees no eclipse" while its panel shows the sun half risen and 97% covered. The alternative is to count a partial eclipse whenever any bitten part of the sun is up.
-- **Is the list in date order or in rank order?** The spec asks for both. The list is in date order, and each entry carries its rank.
-- **Do eclipses of the moon count?** We take it that they don't, since the spec only speaks of the bitten sun.
-- **Should a wish's minimums look at the whole of a town's eclipse?** We hold them to its deepest phase and its greatest moment. So `something` for 30 minutes is denied by a two-hour eclipse with 7 minutes of totality. And under a near moon, a town that's listed with a 44% ring can be 53% covered while it's partial. The alternative is to grant a wish if any part of the eclipse meets it.
+None.
 
 ## Rules that must always hold
 1. A town is credited with totality only when the moon's disk wholly covers the sun above its horizon.
@@ -17,6 +14,11 @@
 8. A town that's credited with totality or a ring lies in the band on the map.
 
 ## Other rules that a user would notice
+- A town sees an eclipse of any kind only while the whole sun is above its level horizon, with no refraction. A town whose sun is bitten only while the horizon cuts it sees nothing, though its panel shows the bite.
+- A wish's least cover and least height of the sun are judged at the town's greatest moment, whatever it wishes for.
+- The list is in date order, and each entry carries its rank. Eclipses of the moon don't count.
+- Every eclipse is held in memory, so thousands of years of daily eclipses are out of reach. README.md's warning is enough.
+- The program looks at where the list is printed, only to keep the picture out of it.
 - Orbits and spin never change: the moon's node doesn't drift, light takes no time, and the periods needn't obey gravity.
 - Time is counted in whole seconds, and a day is rounded to one. A phase that falls between two seconds isn't seen.
 - Every year starts at midnight at longitude 0, so a fraction in `year_days` gives leap days. It's added up exactly as written, to 14 places, so 365.333 isn't quite a leap day in every three years.

@@ -3,11 +3,11 @@ import json
 import server/scenarios { CommandResult, read_file, run_command }
 import ./calendar { Span, duration_text }
 import ./model
-import ./samples { ardra_json, quick_world }
+import ./samples { ardra, ardra_json, quick_world }
 import ./sighting { view_at }
 import ./sky { Sky, zenith_at }
 import ./view { cover_text }
-import ./world { Town }
+import ./world { Town, Wish }
 
 const year_1_list: Str = embed "../test/year-1.txt"
 
@@ -116,6 +116,42 @@ test "--top lists the best, in date order" with scenarios {
       "Year 125, day 298: total eclipse, rank 1 (6 of 6 wish points)",
       "Year 175, day 299: total eclipse, rank 3 (4 of 6 wish points)",
     ]
+  })
+}
+
+fn list_for(setting: World, options: Str) -> Text {
+  scenarios.write_file("world.json", json.encode(setting))
+  outcome = run_command("world.json {options} --still")
+  expect outcome.exit_code == 0
+  outcome.stdout
+}
+
+test "a sun that's bitten only while the horizon cuts it counts as nothing" with scenarios {
+  setting = World {
+    ..ardra(),
+    towns: [Town { name: "Northwatch", latitude: 70.0, longitude: 0.0 }],
+    wishes: [Wish { town: "Northwatch", sees: :nothing }],
+  }
+
+  with_tool(() => {
+    expect list_for(setting, "--from 158 --to 158") == """
+      Ardra has 4 eclipses in year 158. Times are at longitude 0, on a 26-hour clock.
+
+      Year 158, day 120: partial eclipse, rank 1 (1 of 1 wish points)
+        shadow arrives 23:45:02, greatest 25:09:03, shadow leaves 00:33:03+1d
+
+      Year 158, day 145: total eclipse, rank 2 (1 of 1 wish points)
+        shadow arrives 22:53:21, greatest 25:30:19, shadow leaves 02:07:17+1d
+
+      Year 158, day 296: total eclipse, rank 3 (1 of 1 wish points)
+        shadow arrives 00:27:21, greatest 02:35:04, shadow leaves 04:42:48
+
+      Year 158, day 321: total eclipse, rank 4 (1 of 1 wish points)
+        shadow arrives 00:39:18, greatest 02:56:12, shadow leaves 05:13:05
+
+      Drew rank 1 (year 158, day 120) in eclipse.svg.
+
+      """
   })
 }
 
