@@ -1,6 +1,8 @@
 import ./calendar { Calendar }
 import ./model
 import ./samples { ardra, quick_world }
+import ./view { Phase }
+import ./world { Sight }
 
 fn two_centuries(setting: World) -> List<Entry> {
   compile(setting, Calendar(setting.planet).years(1, 200))
@@ -48,6 +50,40 @@ test "a wish's minimums are held to the town's true length of totality and heigh
   ]
 
   expect compile(setting, year)[2].score.granted == 101
+}
+
+fn grants(seen: Sighting, sees: Sight, seconds: Int) -> Bool {
+  wishes.is_granted(Wish { town: "A", sees, min_minutes: F64(seconds) / 60.0 }, Outcome(seen))
+}
+
+test "in odd worlds, a wish gets every second of what it asks to see, and no more" {
+  var kinds = Set<Phase>(), longer_visits_passed_over = 0
+  for seed in 0..60 {
+    setting = quick_world(seed)
+    for entry in compile(setting, Calendar(setting.planet).years(1, 2)) {
+      for index, town in setting.towns {
+        seen = entry.sightings[index] else continue
+        kind = model.phase(setting, town, seen.greatest)
+        own_sight = Sight.from_name(kind.name) else panic("each kind can be wished for")
+        climax = model.run_around(setting, town, seen.greatest, phase => phase == kind)
+        visit = model.run_around(setting, town, seen.greatest, phase => {
+          phase is :partial | :annular | :total
+        })
+
+        for (sees, span) in [(own_sight, climax), (Sight.something, visit)] {
+          expect grants(seen, sees, span.seconds()) and not grants(seen, sees, span.seconds() + 1)
+        }
+
+        kinds.add(kind)
+        ends = seen.contacts.filter(c => c.event is :first_touch | :sunrise | :last_touch | :sunset)
+        if ends.chunks(2).any(pair => pair[1].at - pair[0].at > visit.seconds()) {
+          longer_visits_passed_over += 1
+        }
+      }
+    }
+  }
+
+  expect kinds.size == 3 and longer_visits_passed_over > 0
 }
 
 test "of two near misses, the darker ranks higher, and then the earlier" {

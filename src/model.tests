@@ -124,3 +124,11 @@ pub fn contacts(setting: World, town: Town, span: Span) -> List<Contact> {
 
   found
 }
+
+// Returns the seconds around `at` for which a town's phase stays one that `counts`.
+pub fn run_around(setting: World, town: Town, at: Int, counts: fn(Phase) -> Bool) -> Span {
+  var first = at, last = at
+  while counts(phase(setting, town, first - 1)) { first -= 1 }
+  while counts(phase(setting, town, last + 1)) { last += 1 }
+  Span { first, last }
+}
