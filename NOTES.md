@@ -12,10 +12,12 @@ None.
 6. An eclipse that grants more of my wishes, by weight, never ranks below one that grants less.
 7. My world file is never overwritten.
 8. A town that's credited with totality or a ring lies in the band on the map.
+9. Whenever a wish for `total`, `annular` or `partial` is granted, the same wish for `something` is granted too.
 
 ## Other rules that a user would notice
 - A town sees an eclipse of any kind only while the whole sun is above its level horizon, with no refraction. A town whose sun is bitten only while the horizon cuts it sees nothing, though its panel shows the bite.
 - A wish's least cover and least height of the sun are judged at the town's greatest moment, whatever it wishes for.
+- A wish for `something` measures the visit that holds the town's greatest moment, counting its first second and its last. Visits aren't added together, and a longer one doesn't stand in for it. Meeting a minimum exactly is enough.
 - The list is in date order, and each entry carries its rank. Eclipses of the moon don't count.
 - Every eclipse is held in memory, so thousands of years of daily eclipses are out of reach. README.md's warning is enough.
 - The program looks at where the list is printed, only to keep the picture out of it.

@@ -51,7 +51,7 @@ Start from [examples/ardra.json](examples/ardra.json). Days and years are the pl
 | `towns` | `name`, `latitude`, `longitude` | In degrees, with north and east positive. |
 | `wishes` | `town`, `sees` | `total`, `annular`, `partial` (and no more), `something` or `nothing`. |
 | | `min_cover_percent`, `min_sun_degrees` | Optional: the least cover, and the sun's least height, at the town's greatest moment. |
-| | `min_minutes` | Optional: the least unbroken length of the town's deepest phase, such as its totality. |
+| | `min_minutes` | Optional: the least unbroken length of the phase that you wished for, such as totality. For `something`, it's the whole visit of the shadow, from first touch or sunrise to last touch or sunset. |
 | | `weight` | The points for this wish. It's 1 by default. |
 
 The eclipse with the most points ranks first. A tie goes to the one that's darker where you wished for an eclipse and brighter where you wished for none, and then to the earlier one. NOTES.md has the finer rules.

@@ -60,7 +60,7 @@ test "in odd worlds, a wish gets every second of what it asks to see, and no mor
   var kinds = Set<Phase>(), longer_visits_passed_over = 0
   for seed in 0..60 {
     setting = quick_world(seed)
-    for entry in compile(setting, Calendar(setting.planet).years(1, 2)) {
+    for entry in compile(setting, Calendar(setting.planet).years(1, 12)) {
       for index, town in setting.towns {
         seen = entry.sightings[index] else continue
         kind = model.phase(setting, town, seen.greatest)

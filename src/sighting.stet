@@ -28,11 +28,13 @@ pub spec fn are_in_sequence(contacts: [Contact]) -> Bool {
 }
 
 // `view` is the sky at the `greatest` moment, and `climax` is the unbroken run of the same phase
-// around it. A town that's carried in and out of the shadow has a round of contacts for each visit.
+// around it. `visit` is the run of all phases around it, from first touch or sunrise to last touch
+// or sunset. A town that's carried in and out of the shadow has a round of contacts for each visit.
 pub type Sighting {
   pub readonly greatest: Int,
   pub readonly view: View,
   pub readonly climax: Span,
+  pub readonly visit: Span,
   pub readonly contacts: List<Contact>,
 }
   claim are_in_sequence(@contacts)
@@ -150,6 +152,7 @@ pub fn follow(system: Sky, zenith: Vector, eclipse: Span) -> Sighting? {
     greatest,
     view: view_at(system, zenith, greatest),
     climax: best.span,
+    visit: visit_around(stretches, best),
     contacts: list_contacts(stretches, greatest),
   }
 }
@@ -168,6 +171,14 @@ fn find_climax(system: Sky, zenith: Vector, stretches: [Stretch<Phase>]) -> Stre
     cover = view_at(system, zenith, deepest(system, zenith, stretch.span)).cover()
     (stretch.state.depth, cover, stretch.span.seconds())
   })
+}
+
+fn visit_around(stretches: [Stretch<Phase>], climax: Stretch<Phase>) -> Span {
+  var first = stretches.find(climax) else panic("the climax is one of the stretches")
+  var last = first
+  while first > 0 and stretches[first - 1].state.is_eclipse() { first -= 1 }
+  while last + 1 < stretches.size and stretches[last + 1].state.is_eclipse() { last += 1 }
+  Span { first: stretches[first].span.first, last: stretches[last].span.last }
 }
 
 fn deepest(system: Sky, zenith: Vector, span: Span) -> Int {

@@ -4,23 +4,38 @@ import ./view { Cover, Phase }
 import ./world { Wish }
 
 // The facts about one town's eclipse that a wish can ask for.
-pub data Outcome { kind: Phase, cover: Cover, seconds: Int, sun_degrees: F64 }
+pub data Outcome {
+  kind: Phase,
+  cover: Cover,
+  climax_seconds: Int,
+  visit_seconds: Int,
+  sun_degrees: F64,
+}
 
 pub fn Outcome.new(sighting: Sighting?) -> Outcome {
-  // A wish is judged by the same kind, cover and length that the list gives for the town.
+  // A wish is judged by the same kind, cover and times that the list gives for the town.
   claim if sighting is some(given) {
     result.kind == given.kind()
       and result.cover == given.view.cover()
-      and result.seconds == given.climax.seconds()
+      and result.climax_seconds == given.climax.seconds()
+      and result.visit_seconds == given.visit.seconds()
   } else {
     not result.kind.is_eclipse()
   }
 
-  seen = sighting else return Outcome { kind: :clear, cover: 0, seconds: 0, sun_degrees: 0.0 }
+  seen = sighting else return Outcome {
+    kind: :clear,
+    cover: 0,
+    climax_seconds: 0,
+    visit_seconds: 0,
+    sun_degrees: 0.0,
+  }
+
   Outcome {
     kind: seen.kind(),
     cover: seen.view.cover(),
-    seconds: seen.climax.seconds(),
+    climax_seconds: seen.climax.seconds(),
+    visit_seconds: seen.visit.seconds(),
     sun_degrees: seen.view.altitude.to_degrees(),
   }
 }
@@ -41,9 +56,10 @@ pub fn is_granted(wish: Wish, outcome: Outcome) -> Bool {
     :nothing => not outcome.kind.is_eclipse()
   }
 
+  seconds = if wish.sees == :something { outcome.visit_seconds } else { outcome.climax_seconds }
   is_right_kind
     and F64(outcome.cover) / 10.0 >= wish.min_cover_percent
-    and F64(outcome.seconds) / 60.0 >= wish.min_minutes
+    and F64(seconds) / 60.0 >= wish.min_minutes
     and outcome.sun_degrees >= wish.min_sun_degrees
 }
 

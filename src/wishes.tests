@@ -1,7 +1,7 @@
 import ./world { Sight }
 
 fn outcome(kind: Phase, cover: Cover = 600) -> Outcome {
-  Outcome { kind, cover, seconds: 120, sun_degrees: 30.0 }
+  Outcome { kind, cover, climax_seconds: 120, visit_seconds: 600, sun_degrees: 30.0 }
 }
 
 fn kinds_that_grant(sees: Sight) -> List<Phase> {
