@@ -66,11 +66,12 @@ Proved:
 - Within a frame, the map's shadow, the clock, and each panel's sky, local time and cursor are worked out for the same instant. A panel's sky and local time are for one town, and a caption is given the sighting of the town that it names. Where those go on the page is only tested.
 - The track has the outline of the shadow's core from the greatest moment of each town that's credited with totality or a ring. That the outline then holds the town's dot is only tested.
 - An eclipse's points are the weights of the wishes that are granted, each in the town that it names, and a wish is only granted by its own kind of eclipse. That it's granted whenever it should be is only tested. More points never rank lower, and the eclipse that's drawn has the rank that you asked for.
+- Whenever a wish for `total`, `annular` or `partial` is granted, the same wish for `something` is granted too.
 - No file is written until the program has found that it isn't the world file that it read.
 
 The search skips ahead, by a limit on how fast the sun, the moon and the horizon can move. These are proved provided that those limits hold, which is only tested, in 300 worlds of all sizes:
 - Every arrival of the shadow in your years is found, with its first second and its last. A search only gives up if the shadow stays for over a year.
-- During each eclipse, no town's view is missed. A town is judged by the deepest phase that it sees at any second, and that phase lasts just as long as the length that's found for it.
+- During each eclipse, no town's view is missed. A town is judged by the deepest phase that it sees at any second, and that phase lasts just as long as the length that's found for it. So does the visit that holds its greatest moment.
 - Every contact is found, with its right name, at the very second at which it happens. That leaves out "greatest", which is only tested.
 
 Only tested:

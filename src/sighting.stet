@@ -39,6 +39,7 @@ pub type Sighting {
 }
   claim are_in_sequence(@contacts)
   claim @climax.has(@greatest)
+  claim @visit.has(@climax.first) and @visit.has(@climax.last)
 
 pub fn Sighting.kind(self) -> Phase { @view.phase() }
 
@@ -63,6 +64,13 @@ pub spec fn is_climax(system: Sky, zenith: Vector, eclipse: Span, span: Span, ki
     and (every at in span.first..=span.last { phase_at(system, zenith, eclipse, at) == kind })
     and phase_at(system, zenith, eclipse, span.first - 1) != kind
     and phase_at(system, zenith, eclipse, span.last + 1) != kind
+}
+
+// The town sees some eclipse for all of the span, and none for a second on either side of it.
+pub spec fn is_visit(system: Sky, zenith: Vector, eclipse: Span, span: Span) -> Bool {
+  (every at in span.first..=span.last { phase_at(system, zenith, eclipse, at).is_eclipse() })
+    and not phase_at(system, zenith, eclipse, span.first - 1).is_eclipse()
+    and not phase_at(system, zenith, eclipse, span.last + 1).is_eclipse()
 }
 
 // Says whether an event belongs to a second, from its phase and those a second before and after.
@@ -122,6 +130,10 @@ pub fn follow(system: Sky, zenith: Vector, eclipse: Span) -> Sighting? {
     }
   }
 
+  claim if keeps_speed_limit(system, zenith, eclipse) and result is some(seen) {
+    is_visit(system, zenith, eclipse, seen.visit)
+  }
+
   // Each contact is listed at the very second at which it happens, and at no other.
   claim if keeps_speed_limit(system, zenith, eclipse) and result is some(seen) {
     every contact in seen.contacts {
@@ -147,12 +159,15 @@ pub fn follow(system: Sky, zenith: Vector, eclipse: Span) -> Sighting? {
   best = try find_climax(system, zenith, stretches)
   proof climax_is_deepest(system, zenith, eclipse, stretches, best)
 
+  visit = visit_around(stretches, best)
+  proof run_is_visit(system, zenith, eclipse, stretches, visit)
+
   greatest = deepest(system, zenith, best.span)
   Sighting {
     greatest,
     view: view_at(system, zenith, greatest),
     climax: best.span,
-    visit: visit_around(stretches, best),
+    visit,
     contacts: list_contacts(stretches, greatest),
   }
 }
@@ -173,7 +188,29 @@ fn find_climax(system: Sky, zenith: Vector, stretches: [Stretch<Phase>]) -> Stre
   })
 }
 
+// The stretches from `first` to `last` are all eclipses, and those on each side of them aren't.
+spec fn is_run(stretches: [Stretch<Phase>], first: Int, last: Int) -> Bool {
+  0 <= first <= last < stretches.size
+    and (every index in first..=last { stretches[index].state.is_eclipse() })
+    and not state_of(stretches, first - 1).is_eclipse()
+    and not state_of(stretches, last + 1).is_eclipse()
+}
+
+spec fn spans_run(span: Span, stretches: [Stretch<Phase>]) -> Bool {
+  any first in 0..stretches.size {
+    any last in first..stretches.size {
+      is_run(stretches, first, last)
+        and span.first == stretches[first].span.first
+        and span.last == stretches[last].span.last
+    }
+  }
+}
+
 fn visit_around(stretches: [Stretch<Phase>], climax: Stretch<Phase>) -> Span {
+  proved require timeline.are_in_order(stretches) and climax.state.is_eclipse()
+  claim result.has(climax.span.first) and result.has(climax.span.last)
+  claim spans_run(result, stretches)
+
   var first = stretches.find(climax) else panic("the climax is one of the stretches")
   var last = first
   while first > 0 and stretches[first - 1].state.is_eclipse() { first -= 1 }

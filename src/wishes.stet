@@ -63,6 +63,13 @@ pub fn is_granted(wish: Wish, outcome: Outcome) -> Bool {
     and outcome.sun_degrees >= wish.min_sun_degrees
 }
 
+// An eclipse that's good enough for a particular wish is never too little for "something".
+pub proof fn any_kind_is_something(wish: Wish, sighting: Sighting?) {
+  claim if wish.sees != :nothing and is_granted(wish, Outcome(sighting)) {
+    is_granted(Wish { ..wish, sees: :something }, Outcome(sighting))
+  }
+}
+
 // `granted` adds up the weights of the wishes that come true. `closeness` breaks ties, in favor of
 // darker skies where an eclipse is wished for and brighter ones where it isn't.
 pub data Score { granted: Int = 0, closeness: Int = 0 }

@@ -74,3 +74,14 @@ proof fn climax_is_deepest(
     is_climax(system, zenith, eclipse, best.span, best.state)
   }
 }
+
+proof fn run_is_visit(
+  system: Sky,
+  zenith: Vector,
+  eclipse: Span,
+  stretches: [Stretch<Phase>],
+  span: Span,
+) {
+  require timeline.are_in_order(stretches), spans_run(span, stretches)
+  claim if is_sky(system, zenith, eclipse, stretches) { is_visit(system, zenith, eclipse, span) }
+}
