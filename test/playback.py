@@ -1,19 +1,17 @@
 #!/usr/bin/env python3
 """Plays the built program's SVG in Chromium, and checks that it shows one instant at a time."""
 import json
-import os
 import pathlib
 import re
-import shutil
-import subprocess
 
+import browser
 from reading import Drawing, ardra
 
 FRAMES = 200
 FRAME_MS = 120  # The loop takes 24 seconds.
 
 # Sets every animation's clock, and lists the frames of which any map, clock or panel can be seen.
-PAGE = """<!doctype html><meta charset="utf-8"><body>%s<script>
+PAGE = """%s<script>
 const frames = [...document.querySelectorAll(".frame")].map(frame => [...frame.children]);
 const is_shown = part => part.checkVisibility({visibilityProperty: true, opacityProperty: true});
 const shown = () => frames.flatMap((parts, index) =>
@@ -41,21 +39,11 @@ delays = [float(timing[2]) for timing in timings]
 assert all(abs(later - earlier - FRAME_MS) < 1e-6 for earlier, later in zip(delays, delays[1:])), delays
 assert max(delays) <= 0, "no frame waits for its first turn"
 
-browser = shutil.which("chromium") or shutil.which("chromium-browser") or shutil.which("google-chrome")
-if not browser:
-    pathlib.Path(os.environ["SKIP_FILE"]).write_text("the delays are right, but there's no Chromium to play them")
-    raise SystemExit
-
 # Each frame is tried at its first millisecond and its last, and a few are tried in later loops.
 times = [index * FRAME_MS + offset for index in range(FRAMES) for offset in (0, FRAME_MS - 1)]
 times += [24_000, 24_000 + 12_060, 100 * 24_000 - 1]
-page = pathlib.Path("page.html").absolute()
-page.write_text(PAGE % (pathlib.Path("eclipse.svg").read_text(), json.dumps(times)))
-
-# The page is our own, and Chromium's sandbox can't start in most containers.
-command = [browser, "--headless", "--no-sandbox", "--user-data-dir=profile", "--dump-dom", page.as_uri()]
-dom = subprocess.run(command, check=True, capture_output=True, text=True, timeout=120).stdout
-seen = json.loads(re.search(r"<body>(.*)</body>", dom, re.S)[1])
+page = PAGE % (pathlib.Path("eclipse.svg").read_text(), json.dumps(times))
+seen = browser.ask(page, or_skip="the delays are right, but there's no Chromium to play them")
 
 assert not seen["unpainted"], f"the style sheet hides {seen['unpainted']}"
 assert len(seen["playing"]) == len(times)
