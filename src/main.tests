@@ -279,6 +279,35 @@ test "of two visits, only the one with the greatest moment is measured" with sce
   })
 }
 
+// test/names.py looks at these two pictures.
+test "years 3 and 80, whose towns are at the globes' rims, are listed and drawn" with scenarios {
+  with_tool(() => {
+    expect list_for(ardra(), "--from 3 --to 3 --top 1") == """
+      Ardra has 4 eclipses in year 3. Times are at longitude 0, on a 26-hour clock.
+
+      Year 3, day 124: partial eclipse, rank 1 (1 of 6 wish points)
+        shadow arrives 19:22:49, greatest 21:23:53, shadow leaves 23:24:56
+
+      Drew rank 1 (year 3, day 124) in eclipse.svg.
+
+      """
+
+    expect list_for(ardra(), "--from 80 --to 80 --top 1") == """
+      Ardra has 4 eclipses in year 80. Times are at longitude 0, on a 26-hour clock.
+
+      Year 80, day 143: total eclipse, rank 1 (1 of 6 wish points)
+        shadow arrives 17:27:55, greatest 20:11:50, shadow leaves 22:55:45
+        Oskerry: partial, 44.4% covered, at 20:52 local time, sun 2° up
+          first touch 20:41:16, greatest 21:31:00, sunset 21:46:30
+        Saltgate: partial, 73.9% covered, at 19:59 local time, sun 0° up
+          first touch 21:00:34, greatest 21:56:00, sunset 21:56:00
+
+      Drew rank 1 (year 80, day 143) in eclipse.svg.
+
+      """
+  })
+}
+
 test "a missing or invalid world is refused" with scenarios {
   with_tool(() => {
     expect run_command("x --to 1") == refusal("x: no such file or folder")
