@@ -13,6 +13,7 @@ None.
 7. My world file is never overwritten.
 8. A town that's credited with totality or a ring lies in the band on the map.
 9. Whenever a wish for `total`, `annular` or `partial` is granted, the same wish for `something` is granted too.
+10. No town's name is cut off by the picture's edge, or lies over a panel.
 
 ## Other rules that a user would notice
 - A town sees an eclipse of any kind only while the whole sun is above its level horizon, with no refraction. A town whose sun is bitten only while the horizon cuts it sees nothing, though its panel shows the bite.
@@ -39,4 +40,6 @@ None.
 - The animation loops in 24 seconds, and slows around each town's totality or ring. With more than 39 towns, only the 39 darkest are sure of a frame at their greatest moment.
 - The band and its center line stop where the horizon starts to cut the sun. A track that winds around the planet many times is drawn coarsely, and may have gaps between the towns.
 - A still shows the greatest moment in the town with the most points wished on it, of those that see the eclipse, or else in the darkest town.
+- On both globes, a name is beside its dot, and clear of the title and the clock. It's only set smaller if it fits on no side of its dot. A caption or a title that's too long is set smaller too.
+- A name with any character beyond the common Latin letters is stretched or squeezed to a set width, since its font can't be known.
 - A panel is a close-up with the zenith at the top. The disks are true to scale, but the sun's height is only true when it's near the horizon. The roofs and the stars are made up.

@@ -22,6 +22,8 @@ Open eclipse.svg in a browser to see it move. For one moment of the runner-up, t
 
     out/eclipse examples/ardra.json --to 200 --top 3 --draw 2 --still -o runner-up.svg
 
+Each town's name is beside its dot, and is set smaller if it's too long to fit. Where towns crowd together, as they easily do on the small globe of the far side, their names may overlap each other.
+
 | Option | Meaning |
 |-|-|
 | `--from YEAR`, `--to YEAR` | The years to search, within 1 to 100,000. `--from` is 1 by default. |
@@ -80,6 +82,7 @@ Only tested:
 - The share of the sun that's covered, the greatest moments, and whether an eclipse as a whole is called total, annular or partial.
 - A wish's minimums, the darkness that breaks a tie, and matching names whatever their case.
 - The drawing. Scripts read every frame of several SVGs, and compare the captions, bars, cursors, local times, bitten suns, the map's shadow, the band and the center line with the list and with each other. The shadow's outline is checked for moons up to 100,000 times as wide as the planet.
+- That no town's name is cut off, or lies over a panel, the title or the clock. A script has Chromium measure about 2,000 names, if that's installed. It has only been run with the font DejaVu Serif, which is wider than the first choice, Georgia.
 - That the animation shows one frame at a time, in order. A script plays it in Chromium, and checks only the frames' delays if that isn't installed. No other browser has been tried.
 
-Checked at run time: the ranges of all the input, that the bodies can't collide, that no two towns share a name, that each wish names a town, and that the picture doesn't go where the list does. Nothing proves that the program can't panic, or how long it takes.
+Checked at run time: the ranges of all the input, that the bodies can't collide, that no two towns share a name, that each wish names a town, that the box for a name on the map is within the map's part of the page, and that the picture doesn't go where the list does. Nothing proves that the program can't panic, or how long it takes.

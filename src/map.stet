@@ -1,7 +1,7 @@
 // Draws the globe, around (0, 0): what moves on it, and the marks that stay put.
 import markup
-import unicode
 import ./globe { Globe }
+import ./labels { Area, Dot }
 import ./shadow { Outline }
 import ./sky { Snapshot, Vector, zenith_at }
 import ./svg { Point, px }
@@ -76,37 +76,7 @@ fn find(view: Globe, town: Town) -> Point? {
   if view.shows(place) { view.project(place) } else { none }
 }
 
-// A name's place on the page, by its middle.
-data Label { x: F64, y: F64, width: F64 }
-
-fn Label.collides(self, other: Label, height: F64) -> Bool {
-  (@x - other.x).abs() < (@width + other.width) / 2.0 and (@y - other.y).abs() < height
-}
-
-// Writes each visible town's name beside its dot, on the first side that's still free.
-pub fn names(view: Globe, towns: [Town], font_size: F64) -> Html {
-  var taken = towns
-    .filter_map(town => find(view, town))
-    .map(dot => Label { x: dot.x, y: dot.y, width: font_size / 2.0 })
-
-  var texts = List<Html>()
-  for town in towns {
-    spot = find(view, town) else continue
-    width = F64(unicode.display_width(town.name)) * font_size * 0.56
-    outward = (width / 2.0 + font_size * 0.6).copysign(spot.x)
-    aside = if (spot.x + outward).abs() + width / 2.0 > globe.radius { -outward } else { outward }
-    line = font_size * 1.15
-    sides = [(aside, 0.0), (-aside, 0.0), (0.0, -line), (0.0, line)].map(((x, y)) => Label {
-      x: spot.x + x,
-      y: spot.y + y,
-      width,
-    })
-
-    label = sides.min_by(side => taken.count(other => side.collides(other, font_size)))
-      else panic("there are four sides")
-    texts.push("<text x='{px(label.x)}' y='{px(label.y + font_size / 3.0)}'>{town.name}</text>")
-    taken.push(label)
-  }
-
-  "<g class='names' font-size='{font_size}' stroke-width='{px(font_size / 5.0)}'>{texts}</g>"
+// Returns the towns that are in view, to be named on the page.
+pub fn dots_to_name(view: Globe, area: Area, towns: [Town]) -> List<Dot> {
+  towns.filter_map(town => Dot(town.name, area, try find(view, town)))
 }

@@ -1,9 +1,9 @@
 // Draws one town's sky: a close-up of the sun, with the zenith at the top.
 import markup
 import random
-import unicode
 import vectors { vec2, vec3 }
 import ./calendar { Span }
+import ./lettering
 import ./report
 import ./sighting { Sighting }
 import ./sky { Snapshot, Vector, away_from, unit }
@@ -153,9 +153,8 @@ pub fn caption(name: Str, sighting: Sighting?, eclipse: Span) -> Html {
     }
   }
 
-  font_size = px(min(16.0, width / 0.62 / F64(unicode.display_width(name))))
   """
-    {visits}{cores}<text y="192" font-size="{font_size}">{name}</text>
+    {visits}{cores}{lettering.line(name, 0.0, 192.0, :start, 16.0, width)}
     <text y="209" font-size="12.5" class="{class}">{verdict}</text>
     """
 }

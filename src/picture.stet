@@ -1,9 +1,12 @@
 // Lays out the picture of one eclipse.
 import markup
+import vectors { vec2 }
 import ./almanac { Entry }
 import ./calendar
 import ./film
 import ./globe { Globe }
+import ./labels { Area, Box }
+import ./lettering
 import ./map
 import ./panel
 import ./search
@@ -60,12 +63,32 @@ fn Scene.highlight(self) -> Int {
   at
 }
 
+// The names' room is under the date, over the clock, and short of the panels.
+const near_area = Area {
+  middle: vec2(350.0, 418.0),
+  scale: 1.0,
+  font_size: 14,
+  room: Box { left: 6, top: 84, right: 694, bottom: 712 },
+}
+
 // The far side is drawn small, in a corner, so that no town and no part of the track is left out.
+// Its names' room is over the bottom line, and short of the widest clock.
+const far_area = Area {
+  middle: vec2(78.0, 690.0),
+  scale: 0.18,
+  font_size: 10,
+  room: Box { left: 6, top: 600, right: 384, bottom: 745 },
+}
+
 fn on_globes(near: Html, far: Html) -> Html {
   """
-    <g class="near" transform="translate(350 418)">{near}</g>
-    <g class="far" transform="translate(78 690) scale(.18)">{far}</g>
+    <g class="near" transform="{transform(near_area)}">{near}</g>
+    <g class="far" transform="{transform(far_area)}">{far}</g>
     """
+}
+
+fn transform(area: Area) -> Text {
+  "translate({area.middle.x} {area.middle.y}) scale({area.scale})"
 }
 
 // The panels fill a grid to the right of the globe, and are scaled to fit its height.
@@ -116,9 +139,10 @@ fn Scene.backdrop(self) -> Html {
     panel.caption(@setting.towns[index].name, @entry.sightings[index], eclipse.span)
   })
 
+  title_room = Grid(@zeniths.size).right_edge() - 2.0 * 28.0
   """
     <rect width="100%" height="100%" fill="#070a18"/>
-    <text x="28" y="48" font-size="27">{@title()}</text>
+    {lettering.line(@title(), 28.0, 48.0, :start, 27.0, title_room)}
     <text x="28" y="75" font-size="15" class="muted">{@system.calendar.date_text(eclipse.span.first)}</text>
     <text x="78" y="762" font-size="12" class="muted" text-anchor="middle">far side</text>
     {on_globes(air, air)}
@@ -188,14 +212,12 @@ fn Scene.foreground(self) -> Html {
   swept = Track(@system, @entry.eclipse.span, @entry.sightings)
   towns = @setting.towns
   far = @globe.far_side()
-  globes = on_globes(
-    "{map.marks(@globe, swept, towns)}{map.names(@globe, towns, 14.0)}",
-    "{map.marks(far, swept, towns)}{map.names(far, towns, 56.0)}",
-  )
+  dots = map.dots_to_name(@globe, near_area, towns) + map.dots_to_name(far, far_area, towns)
 
   """
     <defs>{map.band(@globe, :near, swept)}{map.band(far, :far, swept)}</defs>
-    {globes}
+    {on_globes(map.marks(@globe, swept, towns), map.marks(far, swept, towns))}
+    {labels.names(dots)}
     <text x="668" y="762" font-size="12" text-anchor="end" class="muted">at longitude 0</text>
     """
 }

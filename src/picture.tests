@@ -10,6 +10,23 @@ test "any number of panels fits beside the globe" {
   expect grid_top + F64(grid.rows) * panel.cell.y * grid.scale <= height + 0.5
 }
 
+test "the names' rooms are inside the picture, and short of the panels" {
+  left_of_panels = Box { left: 0, top: 0, right: 700, bottom: 780 }
+  expect left_of_panels.holds(each(near_area, far_area).room)
+  expect F64(left_of_panels.right) == globe_width and F64(left_of_panels.bottom) == height
+}
+
+test "a name of any length has a place, all the way around each globe's rim" {
+  area = each(near_area, far_area)
+  name = each("I", "Tamarind Bay", "\u{200B}", "W".repeat(5000))
+  for degrees in 0..360 {
+    angle = F64(degrees).to_radians()
+    dot = labels.Dot(name, area, vec2(angle.cos(), angle.sin()) * globe.radius)
+    written = labels.names([dot]).xml()
+    expect written.contains(">{name}<") and not written.contains("font-size='0'")
+  }
+}
+
 test "odd worlds are drawn with sound numbers, and a panel for each town" {
   var setting = quick_world(each(0..30))
   setting.towns.truncate(each(0, 4))

@@ -1,5 +1,5 @@
 <style>
-text { font-family: Georgia, "DejaVu Serif", serif; fill: #e9e6dc }
+text { font-family: Georgia, "DejaVu Serif", serif; fill: #e9e6dc; text-rendering: geometricPrecision }
 .muted { fill: #94a0bd }
 .gold { fill: #ffd27a }
 .night { fill: #111d40 }
@@ -13,7 +13,7 @@ text { font-family: Georgia, "DejaVu Serif", serif; fill: #e9e6dc }
 .center-line { stroke: #ffd27a; stroke-dasharray: 5 4; opacity: .8 }
 .rim { stroke: #8cc8f0; stroke-opacity: .5; pointer-events: none }
 .town { fill: #fff; stroke: #0a1024; stroke-width: 1.5 }
-.names { text-anchor: middle; stroke: #0a1024; stroke-opacity: .75; stroke-linejoin: round; paint-order: stroke }
+.names text { stroke: #0a1024; stroke-width: .2em; stroke-opacity: .75; stroke-linejoin: round; paint-order: stroke }
 .far .town { stroke: #fff; stroke-width: 14 }
 .far .grid, .far .equator, .far .center-line, .far .rim { stroke-width: 4 }
 .sun { fill: #fff6d5 }

@@ -96,14 +96,15 @@ def check_sky(panel, status, where):
 def check_layout(drawing):
     """The layers of each globe lie on each other, a name is by its dot, and no panel hides another."""
     for side in ("near", "far"):
-        groups = of_class(drawing.svg, side)
-        assert len({group.get("transform") for group in groups}) == 1
-        (names,) = [names for group in groups for names in of_class(group, "names")]
-        dots = {name: (x, y) for name, (on, x, y) in drawing.dots().items() if on == side}
-        assert [text.text for text in names] == list(dots)
-        for text in names:
-            (x, y), (dot_x, dot_y), size = numbers(text, "x", "y"), dots[text.text], float(names.get("font-size"))
-            assert abs(x - dot_x) < size * (len(text.text) / 2 + 1) and abs(y - dot_y) < size * 2, text.text
+        assert len({group.get("transform") for group in of_class(drawing.svg, side)}) == 1
+
+    (names,), dots = of_class(drawing.svg, "names"), drawing.dots()
+    assert [text.text for text in names] == list(dots)
+    for text in names:
+        side, dot_x, dot_y = dots[text.text]
+        left, top, scale = map(float, re.findall(r"[\d.]+", of_class(drawing.svg, side)[0].get("transform")))
+        x, y, size = numbers(text, "x", "y", "font-size")
+        assert abs(x - left - dot_x * scale) < size and abs(y - top - dot_y * scale) < size * 2, text.text
 
     _, _, width, height = map(float, drawing.svg.get("viewBox").split())
     boxes = []
