@@ -73,7 +73,27 @@ def still(year, town):
     return Panel(drawing, drawing.panels(drawing.svg)[town], f"{town} in year {year}")
 
 
+def film(name, world, *options):
+    """Returns the panels of every twelfth frame, but for those whose sun is too far down to be drawn."""
+    drawing = Drawing(world, *options)
+    return [
+        Panel(drawing, group, f"{town} in {name}, at second {drawing.instant(frame)}")
+        for frame in drawing.frames[::12]
+        for town, group in drawing.panels(frame).items()
+        if of_class(group, "sun")
+    ]
+
+
 check_black_moon(still(125, "Velmar"))
+
+for panels in [
+    film("a totality at sunset", ardra(), "--from", "180", "--to", "180"),
+    film("a vast moon's shadow", ardra(moon={"radius_km": 8000}), "--to", "20"),
+]:
+    covered = [panel for panel in panels if any(uses(node, "#corona") for node in panel.group.iter())]
+    assert covered, "this world tests nothing"
+    for panel in covered:
+        check_black_moon(panel)
 
 page = "".join(images for _, _, images, _ in comparisons) + COMPARE % json.dumps([job for *_, job in comparisons])
 found = browser.ask(page, or_skip="there's no Chromium to paint the skies")
