@@ -84,8 +84,11 @@ pub fn sky(now: Snapshot, zenith: Vector, skyline: Int, local_time: Str) -> Html
   var layers: List<Html> = ["<rect width='{width}' height='{height}' fill='{color}'/>"]
   stars = ramp(light, 0.2, 0.0).round_to(2)
   if stars > 0.0 { layers.push("<use href='#stars' opacity='{stars}'/>") }
-  layers.append(bodies(Disks(now, zenith, seen), seen, color))
-  if dusk > 0.0 { layers.push("<use href='#glow' opacity='{dusk}'/>") }
+
+  // The glow has to tint a bite just as it does the sky, but it would redden a black moon.
+  glow: List<Html> = if dusk > 0.0 { ["<use href='#glow' opacity='{dusk}'/>"] } else { [] }
+  disks = bodies(Disks(now, zenith, seen), seen, color)
+  layers.append(if seen.overlap() == :total { glow + disks } else { disks + glow })
 
   """
     <g class="sky" clip-path="url(#window)">{layers}

@@ -61,9 +61,9 @@ def uses(node, name):
 
 
 def check_black_moon(panel):
-    """In totality, all of the moon that's above the ground is black."""
+    """In totality, all of the moon that's above the ground is black. The panel's own edge is a blend."""
     x, y, radius = numbers(of_class(panel.group, "moon")[0], "cx", "cy", "r")
-    moon = f"Math.hypot(x - {x}, y - {y}) < {radius - 2} && y < {HORIZON}"
+    moon = f"Math.hypot(x - {x}, y - {y}) < {radius - 2} && 4 < x && x < 266 && 4 < y && y < {HORIZON}"
     sky, black = panel.without(lambda node: uses(node, "#skyline")), panel.without(lambda node: True)
     panel.expect_same("the moon isn't black", sky, black, moon, tolerance=12)
 
