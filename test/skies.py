@@ -9,6 +9,7 @@ import browser
 from reading import Drawing, ardra, children, numbers, of_class
 
 HORIZON = 138
+INSIDE = f"4 < x && x < 266 && 4 < y && y < {HORIZON}"  # The sky's own edge is a blend with what's outside.
 tree.register_namespace("", "http://www.w3.org/2000/svg")
 
 # For each pair of images, finds the most that a color differs in a region of the panel.
@@ -61,11 +62,20 @@ def uses(node, name):
 
 
 def check_black_moon(panel):
-    """In totality, all of the moon that's above the ground is black. The panel's own edge is a blend."""
+    """In totality, all of the moon that's above the ground is black."""
     x, y, radius = numbers(of_class(panel.group, "moon")[0], "cx", "cy", "r")
-    moon = f"Math.hypot(x - {x}, y - {y}) < {radius - 2} && 4 < x && x < 266 && 4 < y && y < {HORIZON}"
+    moon = f"Math.hypot(x - {x}, y - {y}) < {radius - 2} && {INSIDE}"
     sky, black = panel.without(lambda node: uses(node, "#skyline")), panel.without(lambda node: True)
     panel.expect_same("the moon isn't black", sky, black, moon, tolerance=12)
+
+
+def check_bite(panel):
+    """Until the sun is covered, the sky around it is the same as if there were no moon, but for hidden stars."""
+    x, y, radius = numbers(of_class(panel.group, "sun")[0], "cx", "cy", "r")
+    sky = panel.without(lambda node: uses(node, "#stars"))
+    moonless = panel.without(lambda node: uses(node, "#stars") or node.get("class") == "moon")
+    around = f"Math.hypot(x - {x}, y - {y}) > {radius + 2} && {INSIDE}"
+    panel.expect_same("the moon shows beyond its bite", sky, moonless, around)
 
 
 def still(year, town):
@@ -85,6 +95,7 @@ def film(name, world, *options):
 
 
 check_black_moon(still(125, "Velmar"))
+check_bite(still(125, "Oskerry"))
 
 for panels in [
     film("a totality at sunset", ardra(), "--from", "180", "--to", "180"),
