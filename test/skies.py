@@ -97,14 +97,15 @@ def film(name, world, *options):
 check_black_moon(still(125, "Velmar"))
 check_bite(still(125, "Oskerry"))
 
-for panels in [
-    film("a totality at sunset", ardra(), "--from", "180", "--to", "180"),
-    film("a vast moon's shadow", ardra(moon={"radius_km": 8000}), "--to", "20"),
+for panels, has_totality in [
+    (film("a totality at sunset", ardra(), "--from", "180", "--to", "180"), True),
+    (film("a vast moon's shadow", ardra(moon={"radius_km": 8000}), "--to", "20"), True),
+    (film("a ring", ardra(moon={"radius_km": 1400}), "--from", "52", "--to", "52"), False),
 ]:
     covered = [panel for panel in panels if any(uses(node, "#corona") for node in panel.group.iter())]
-    assert covered, "this world tests nothing"
-    for panel in covered:
-        check_black_moon(panel)
+    assert bool(covered) == has_totality and len(covered) < len(panels), "this world tests nothing"
+    for panel in panels:
+        (check_black_moon if panel in covered else check_bite)(panel)
 
 page = "".join(images for _, _, images, _ in comparisons) + COMPARE % json.dumps([job for *_, job in comparisons])
 found = browser.ask(page, or_skip="there's no Chromium to paint the skies")
