@@ -43,3 +43,4 @@ None.
 - On both globes, a name is beside its dot, and clear of the title and the clock. It's only set smaller if it fits on no side of its dot. A caption or a title that's too long is set smaller too.
 - A name with any character beyond the common Latin letters is stretched or squeezed to a set width, since its font can't be known.
 - A panel is a close-up with the zenith at the top. The disks are true to scale, but the sun's height is only true when it's near the horizon. The roofs and the stars are made up.
+- Until the sun is wholly covered, only the moon's bite shows, though the moon hides any stars behind it. Then the moon is black all over, even if the horizon cuts the sun.

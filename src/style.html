@@ -17,7 +17,6 @@ text { font-family: Georgia, "DejaVu Serif", serif; fill: #e9e6dc; text-renderin
 .far .town { stroke: #fff; stroke-width: 14 }
 .far .grid, .far .equator, .far .center-line, .far .rim { stroke-width: 4 }
 .sun { fill: #fff6d5 }
-.moon { stroke: #fff; stroke-opacity: .13 }
 .status { font-size: 12px }
 .local { font-size: 12px; text-anchor: end; fill: #94a0bd }
 .cursor { fill: #fff }
