@@ -78,6 +78,13 @@ def check_bite(panel):
     panel.expect_same("the moon shows beyond its bite", sky, moonless, around)
 
 
+def check_ground(panel):
+    """Nothing in the sky shows through the ground, down to the panel's last row of pixels."""
+    whole = panel.without(lambda node: False)
+    bare = panel.without(lambda node: not (node.tag.endswith(("}g", "}text")) or uses(node, "#skyline") or node.get("class") == "cursor"))
+    panel.expect_same("the sky shows under the ground", whole, bare, f"2 < x && x < 268 && y > {HORIZON + 2}")
+
+
 def still(year, town):
     drawing = Drawing(ardra(), "--from", str(year), "--to", str(year), "--still")
     return Panel(drawing, drawing.panels(drawing.svg)[town], f"{town} in year {year}")
@@ -96,6 +103,7 @@ def film(name, world, *options):
 
 check_black_moon(still(125, "Velmar"))
 check_bite(still(125, "Oskerry"))
+check_ground(still(3, "Oskerry"))
 
 for panels, has_totality in [
     (film("a totality at sunset", ardra(), "--from", "180", "--to", "180"), True),
