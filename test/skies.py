@@ -114,6 +114,7 @@ for panels, has_totality in [
     assert bool(covered) == has_totality and len(covered) < len(panels), "this world tests nothing"
     for panel in panels:
         (check_black_moon if panel in covered else check_bite)(panel)
+        check_ground(panel)
 
 page = "".join(images for _, _, images, _ in comparisons) + COMPARE % json.dumps([job for *_, job in comparisons])
 found = browser.ask(page, or_skip="there's no Chromium to paint the skies")
