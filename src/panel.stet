@@ -91,8 +91,8 @@ pub fn sky(now: Snapshot, zenith: Vector, skyline: Int, local_time: Str) -> Html
   layers.append(if seen.overlap() == :total { glow + disks } else { disks + glow })
 
   """
-    <g class="sky" clip-path="url(#window)">{layers}
-    <use href="#skyline{skyline}" fill="{walls}" stroke="{windows}"/>
+    <g class="sky" clip-path="url(#above-ground)">{layers}</g>
+    <g clip-path="url(#window)"><use href="#skyline{skyline}" fill="{walls}" stroke="{windows}"/>
     <text x="9" y="153" class="status">{status(seen)}</text><text x="261" y="153" class="local">{local_time} local</text></g>
     """
 }
@@ -170,7 +170,10 @@ pub fn definitions(town_count: Int) -> Html {
     "<circle cx='{px(x)}' cy='{px(y)}' r='{px(size)}'/>"
   })
 
+  // The sky stops just behind the horizon. At the panel's foot, where the last row of pixels is a
+  // blend, the ground couldn't hide it.
   """
+    <clipPath id="above-ground"><rect width="{width}" height="{horizon + 8.0}" rx="7"/></clipPath>
     <clipPath id="window"><rect width="{width}" height="{height}" rx="7"/></clipPath>
     <rect id="glow" width="{width}" height="{horizon}" fill="url(#dusk)"/>
     <g id="stars" fill="#dfe6ff">{stars}</g>
