@@ -5,10 +5,11 @@ import ./shadow { Outline, tolerance }
 import ./sighting { Sighting }
 import ./sky { Sky, Snapshot, Vector }
 import ./timeline { part_way }
-import ./view { View }
+import ./view { Phase, View }
 
-// The ground that totality or the ring sweeps over, and the lines along its middle.
-pub data Track { footprints: List<Outline>, center_lines: List<List<Vector>> }
+// The ground that totality or the ring sweeps over, and the lines along its middle. `phases` says
+// which of the two are seen there.
+pub data Track { footprints: List<Outline>, center_lines: List<List<Vector>>, phases: Set<Phase> }
 
 pub fn Track.new(system: Sky, eclipse: Span, sightings: [Sighting?]) -> Track {
   // The band has the core's footprint from the very second at which a town is credited with it.
@@ -21,10 +22,31 @@ pub fn Track.new(system: Sky, eclipse: Span, sightings: [Sighting?]) -> Track {
 
   times = instants(system, eclipse, sightings)
   footprints = times.map(at => shadow.footprint(system.snapshot(at), 1.0))
+  var phases = Set<Phase>()
+  for index, at in times {
+    phases.extend(phases_in(system.snapshot(at), footprints[index]))
+  }
+
   Track {
     footprints: footprints.filter(footprint => not footprint.is_empty()),
     center_lines: center_lines(system, times),
+    phases,
   }
+}
+
+// The moon looks larger from some parts of the core than from others, so the outline and the middle
+// each have their say.
+fn phases_in(now: Snapshot, core: Outline) -> List<Phase> {
+  if core.is_empty() { return [] }
+
+  var phases = core.map(place => {
+    seen = View(now, place)
+    if seen.moon_radius >= seen.sun_radius { Phase.total } else { Phase.annular }
+  })
+
+  middle = View(now, search.under_shadow(now)).phase()
+  if middle is :total | :annular { phases.push(middle) }
+  phases
 }
 
 // Like the band, a line stops where the horizon starts to cut the sun.
