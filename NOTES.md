@@ -39,8 +39,9 @@ None.
 - If there's no eclipse, no picture is written, and the command still succeeds.
 - The animation loops in 24 seconds, and slows around each town's totality or ring. With more than 39 towns, only the 39 darkest are sure of a frame at their greatest moment.
 - The band and its center line stop where the horizon starts to cut the sun. A track that winds around the planet many times is drawn coarsely, and may have gaps between the towns.
+- The key is clear of the globes and the panels. It has those of the partial shadow, the core, the band and the center line that the map shows at any time in this eclipse, so a still has the same key as the animation. It calls the band one of totality, of a ring or of both, by what's seen anywhere in it.
 - A still shows the greatest moment in the town with the most points wished on it, of those that see the eclipse, or else in the darkest town.
-- On both globes, a name is beside its dot, and clear of the title and the clock. It's only set smaller if it fits on no side of its dot. A caption or a title that's too long is set smaller too.
+- On both globes, a name is beside its dot, and clear of the title, the clock and the key. It's only set smaller if it fits on no side of its dot. A caption or a title that's too long is set smaller too.
 - A name with any character beyond the common Latin letters is stretched or squeezed to a set width, since its font can't be known.
 - A panel is a close-up with the zenith at the top. The disks are true to scale, but the sun's height is only true when it's near the horizon. The roofs and the stars are made up.
 - Until the sun is wholly covered, only the moon's bite shows, though the moon hides any stars behind it. Then the moon is black all over, even if the horizon cuts the sun.

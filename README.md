@@ -22,7 +22,7 @@ Open eclipse.svg in a browser to see it move. For one moment of the runner-up, t
 
     out/eclipse examples/ardra.json --to 200 --top 3 --draw 2 --still -o runner-up.svg
 
-Each town's name is beside its dot, and is set smaller if it's too long to fit. Where towns crowd together, as they easily do on the small globe of the far side, their names may overlap each other.
+A key under the map explains the marks that this eclipse has. Each town's name is beside its dot, and is set smaller if it's too long to fit. Where towns crowd together, as they easily do on the small globe of the far side, their names may overlap each other.
 
 | Option | Meaning |
 |-|-|
@@ -82,7 +82,9 @@ Only tested:
 - The share of the sun that's covered, the greatest moments, and whether an eclipse as a whole is called total, annular or partial.
 - A wish's minimums, the darkness that breaks a tie, and matching names whatever their case.
 - The drawing. Scripts read every frame of several SVGs, and compare the captions, bars, cursors, local times, bitten suns, the map's shadow, the band and the center line with the list and with each other. The shadow's outline is checked for moons up to 100,000 times as wide as the planet.
-- That no town's name is cut off, or lies over a panel, the title or the clock. A script has Chromium measure about 2,000 names, if that's installed. It has only been run with the font DejaVu Serif, which is wider than the first choice, Georgia.
+- The key's marks, and whether it calls the band one of totality, of a ring or of both.
+- That the moon is black in totality and otherwise only a bite, and that nothing shows under the ground. A script has Chromium paint the panels, if that's installed.
+- That no town's name is cut off, or lies over a panel, the title, the clock or the key. A script has Chromium measure about 2,000 names, if that's installed. It has only been run with the font DejaVu Serif, which is wider than the first choice, Georgia.
 - That the animation shows one frame at a time, in order. A script plays it in Chromium, and checks only the frames' delays if that isn't installed. No other browser has been tried.
 
 Checked at run time: the ranges of all the input, that the bodies can't collide, that no two towns share a name, that each wish names a town, that the box for a name on the map is within the map's part of the page, and that the picture doesn't go where the list does. Nothing proves that the program can't panic, or how long it takes.

@@ -5,11 +5,13 @@ import ./almanac { Entry }
 import ./calendar
 import ./film
 import ./globe { Globe }
+import ./key
 import ./labels { Area, Box }
 import ./lettering
 import ./map
 import ./panel
 import ./search
+import ./shadow
 import ./sky { Sky, Vector, zenith_at }
 import ./svg { px }
 import ./track { Track }
@@ -72,7 +74,7 @@ const near_area = Area {
 }
 
 // The far side is drawn small, in a corner, so that no town and no part of the track is left out.
-// Its names' room is over the bottom line, and short of the widest clock.
+// Its names' room is over the key, and short of the widest clock.
 const far_area = Area {
   middle: vec2(78.0, 690.0),
   scale: 0.18,
@@ -204,6 +206,12 @@ fn Scene.flip_book(self) -> List<Html> {
   })
 }
 
+// Says whether any frame of the animation has the partial shadow on its map.
+fn Scene.has_shadow(self) -> Bool {
+  times = film.instants(@entry.eclipse.span, @entry.sightings, @highlight())
+  times.any(at => not shadow.footprint(@system.snapshot(at), 0.0).is_empty())
+}
+
 fn Scene.foreground(self) -> Html {
   claim before Track.new(_, span, sightings) {
     span == @entry.eclipse.span and identical(sightings, @entry.sightings)
@@ -218,6 +226,7 @@ fn Scene.foreground(self) -> Html {
     <defs>{map.band(@globe, :near, swept)}{map.band(far, :far, swept)}</defs>
     {on_globes(map.marks(@globe, swept, towns), map.marks(far, swept, towns))}
     {labels.names(dots)}
+    {key.draw(swept, @has_shadow())}
     <text x="668" y="762" font-size="12" text-anchor="end" class="muted">at longitude 0</text>
     """
 }

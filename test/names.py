@@ -1,5 +1,5 @@
 #!/usr/bin/env python3
-"""Has Chromium set the built program's SVGs, and checks where each town's name lands."""
+"""Has Chromium set the built program's SVGs, and checks where each town's name and the key land."""
 import math
 import pathlib
 
@@ -24,6 +24,8 @@ const measure = svg => {
     captions: find(":scope > g:not([class]) > text:first-of-type"),
     panels: find(":scope > g:not([class]) > rect, :scope > g:not([class]) > text, .sky > rect"),
     headings: find(":scope > text"),
+    key: find(".key > g"),
+    globes: find(".rim"),
   };
 };
 document.body.textContent = JSON.stringify([...document.querySelectorAll("svg")].map(measure));
@@ -51,8 +53,8 @@ def check(towns, page, where):
         assert holds(page["picture"], box), f"{which} is cut by the picture's edge"
         assert gap(box, dots[text]) < 16 and not overlap(box, dots[text]), f"{which} isn't beside its dot"
         assert round(name["size"], 2) >= 10 or len(text) > 20 and box[2] - box[0] > 50, f"{which} is needlessly small"
-        for part in ("panels", "headings"):
-            assert not any(overlap(box, other["box"]) for other in page[part]), f"{which} is over one of the {part}"
+        for part in ("panels", "headings", "key"):
+            assert not any(overlap(box, other["box"]) for other in page[part]), f"{which} is over the {part}"
 
     # A name under a panel keeps to that panel's width, but for the tail of a letter such as J.
     assert [caption["text"] for caption in page["captions"]] == towns
@@ -61,8 +63,13 @@ def check(towns, page, where):
         tail = (end - start) / 50 + 1
         assert start - tail < left and right < end + tail, f"{where}: {caption['text'][:30]} is wider than its panel"
 
-    for text in page["captions"] + page["headings"]:
+    for text in page["captions"] + page["headings"] + page["key"]:
         assert holds(page["picture"], text["box"]), f"{where}: the picture's edge cuts {text['text'][:30]}"
+
+    assert page["key"] and len(page["globes"]) == 2
+    for index, item in enumerate(page["key"]):
+        others = page["globes"] + page["panels"] + page["headings"] + page["key"][:index]
+        assert not any(overlap(item["box"], other["box"]) for other in others), f"{where}: {item['text']} isn't clear"
 
 
 def check_apart(page, where):
@@ -111,6 +118,9 @@ for year, name in enumerate(NAMES, 1):
 letters = [chr(code) for code in [*range(0x21, 0x7F), *range(0xA1, 0x180), 0x2019] if chr(code).isprintable()]
 for start in range(0, len(letters), 36):
     draw("a row of one letter", scattered([f"{letter * 200}{n}" for n, letter in enumerate(letters[start : start + 36])]), 1)
+
+draw("the widest key", scattered([f"{NAMES[n % 4]} {n}" for n in range(150)], moon={"radius_km": 1595}), 80)
+assert "band of totality and a ring" in pictures[-1][2]
 
 # The clock is wider when an eclipse goes on for many days.
 slow = {"planet": {"day_hours": 1000, "year_days": 20_000}, "moon": {"orbit_days": 13_000, "tilt_degrees": 0}}

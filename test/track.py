@@ -20,7 +20,7 @@ def with_towns_everywhere(world, count):
 def band(drawing, side):
     """Returns the band that a globe shows, which has to be the same one in every frame."""
     (link,) = {use.get("href") for group in of_class(drawing.svg, side) for use in group.findall(".//{*}use")}
-    (path,) = [path for path in of_class(drawing.svg, "band") if "#" + path.get("id") == link]
+    (path,) = [path for path in of_class(drawing.svg, "band") if path.get("id") == link[1:]]
     return Shape(path)
 
 
@@ -82,6 +82,20 @@ def check_gold_line(world, *options):
     assert checked, "this world tests nothing"
 
 
+def check_key(expected, world, *options):
+    """The key has just the marks that the globes ever show, in their own style, and a still has the same key."""
+    still, drawing = Drawing(world, "--still", *options), Drawing(world, *options)
+    for picture in (still, drawing):
+        (key,) = of_class(picture.svg, "key")
+        assert {item[1].get("class"): item[-1].text for item in key} == expected, [item[-1].text for item in key]
+
+    globes = of_class(drawing.svg, "near") + of_class(drawing.svg, "far")
+    for mark in ("penumbra", "core", "center-line"):
+        paths = [path for globe in globes for path in of_class(globe, mark)]
+        assert any(" " in path.get("d") for path in paths) == (mark in expected), mark
+    assert any(band(drawing, side).pieces for side in ("near", "far")) == ("band" in expected)
+
+
 WORLDS = {
     "the example": ardra(),
     "a ring": ardra(moon={"radius_km": 1100}),
@@ -104,3 +118,23 @@ check_gold_line(ardra(planet={"radius_km": 1800}, moon={"radius_km": 70_000, "or
 
 print("a track that's too long to draw without gaps", flush=True)
 check_towns(with_towns_everywhere(ardra(planet={"day_hours": 1}, moon={"radius_km": 1620, "orbit_days": 338}), 400), "--to", "300")
+
+print("the key", flush=True)
+SHADOW = {"penumbra": "partial shadow"}
+CORE = SHADOW | {"core": "shadow's core"}
+CENTRAL = CORE | {"center-line": "center line"}
+check_key(CENTRAL | {"band": "band of totality"}, ardra(), "--from", "125", "--to", "125")
+check_key(CENTRAL | {"band": "band of a ring"}, ardra(moon={"radius_km": 1400}), "--from", "52", "--to", "52")
+check_key(CENTRAL | {"band": "band of totality and a ring"}, ardra(moon={"radius_km": 1595}), "--from", "52", "--to", "52")
+check_key(SHADOW, ardra(), "--from", "3", "--to", "3")
+
+
+def grazing(degrees, **changes):
+    """In this world's first eclipse, the moon passes over the pole, higher the more degrees it's given."""
+    world = ardra(planet={"start_degrees": 0}, moon={"tilt_degrees": degrees, "node_degrees": 275, "start_degrees": 0}, **changes)
+    return world | {"wishes": []}
+
+
+# The core clips the planet though its middle misses. Then the shadow only falls where the horizon cuts the sun.
+check_key(CORE | {"band": "band of totality"}, grazing(1.02), "--to", "1")
+check_key({}, grazing(15.9, sun={"radius_km": 4e7}), "--to", "1")
