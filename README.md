@@ -32,7 +32,7 @@ A key under the map explains the marks that this eclipse has. Each town's name i
 | `--still` | Draw one moment, and not an animation. |
 | `-o FILE` | Save the picture here, and not in eclipse.svg. An earlier picture is replaced. It can't be the world file, or where the list is printed. |
 
-It exits with 2 for a mistake in the options or the world, and with 3 if the picture or the list couldn't be written. For the example, a thousand years take a fraction of a second, and all 100,000 about 15 seconds and 450 MB. Both grow with the number of eclipses and towns, even with `--top`, so search fewer years if your moon eclipses the sun every day.
+It exits with 2 for a mistake in the options or the world, and with 3 if the picture or the list couldn't be written. For the example, a thousand years take a fraction of a second, and all 100,000 about 15 seconds and 500 MB. Both grow with the number of eclipses and towns, even with `--top`, so search fewer years if your moon eclipses the sun every day.
 
 ## The world file
 Start from [examples/ardra.json](examples/ardra.json). Days and years are the planet's own, and hours are ours. Tilts, nodes and starts are 0 if you leave them out.
@@ -84,7 +84,7 @@ Only tested:
 - The drawing. Scripts read every frame of several SVGs, and compare the captions, bars, cursors, local times, bitten suns, the map's shadow, the band and the center line with the list and with each other. The shadow's outline is checked for moons up to 100,000 times as wide as the planet.
 - The key's marks, and whether it calls the band one of totality, of a ring or of both.
 - That the moon is black in totality and otherwise only a bite, and that nothing shows under the ground. A script has Chromium paint the panels, if that's installed.
-- That no town's name is cut off, or lies over a panel, the title, the clock or the key. A script has Chromium measure about 2,000 names, if that's installed. It has only been run with the font DejaVu Serif, which is wider than the first choice, Georgia.
+- That no town's name is cut off, or lies over a panel, the title, the clock or the key. A script has Chromium measure about 2,000 names, if that's installed. It has only been run with the font DejaVu Serif, and not with the first choice, Georgia, which is narrower. A name's height isn't limited, so dozens of accents stacked on one letter could still stick out.
 - That the animation shows one frame at a time, in order. A script plays it in Chromium, and checks only the frames' delays if that isn't installed. No other browser has been tried.
 
 Checked at run time: the ranges of all the input, that the bodies can't collide, that no two towns share a name, that each wish names a town, that the box for a name on the map is within the map's part of the page, and that the picture doesn't go where the list does. Nothing proves that the program can't panic, or how long it takes.
