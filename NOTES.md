@@ -1,7 +1,8 @@
 # Notes
 
 ## Open questions about the spec
-None.
+- Staging: does "the town then sees an eclipse" mean at the very second that was aimed at? It's taken so. A minute just before sunrise doesn't count, even if the town would see the end of that eclipse.
+- Staging: what if a try's own eclipse ends, but the moon stays in front of the sun for over a year in another eclipse of the same year? A plain search of that year is refused, so rule 11 couldn't hold, and there'd be no rank. Such a try is taken not to count, and the next best is chosen.
 
 ## Rules that must always hold
 1. A town is credited with totality only when the moon's disk wholly covers the sun above its horizon.
@@ -14,6 +15,9 @@ None.
 8. A town that's credited with totality or a ring lies in the band on the map.
 9. Whenever a wish for `total`, `annular` or `partial` is granted, the same wish for `something` is granted too.
 10. No town's name is cut off by the picture's edge, or lies over a panel.
+11. A plain search of the staged world finds the very eclipse that I was shown, with the same times, points and picture.
+12. No try that counts earns more wish points than the one chosen.
+13. A run that exits 2 writes nothing.
 
 ## Other rules that a user would notice
 - A town sees an eclipse of any kind only while the whole sun is above its level horizon, with no refraction. A town whose sun is bitten only while the horizon cuts it sees nothing, though its panel shows the bite.
@@ -21,7 +25,7 @@ None.
 - A wish for `something` measures the visit that holds the town's greatest moment, counting its first second and its last. Visits aren't added together, and a longer one doesn't stand in for it. Meeting a minimum exactly is enough.
 - The list is in date order, and each entry carries its rank. Eclipses of the moon don't count.
 - Every eclipse is held in memory, so thousands of years of daily eclipses are out of reach. README.md's warning is enough.
-- The program looks at where the list is printed, only to keep the picture out of it.
+- The program looks at where the list is printed, only to keep the picture and the staged world out of it.
 - Orbits and spin never change: the moon's node doesn't drift, light takes no time, and the periods needn't obey gravity.
 - Time is counted in whole seconds, and a day is rounded to one. A phase that falls between two seconds isn't seen.
 - Every year starts at midnight at longitude 0, so a fraction in `year_days` gives leap days. It's added up exactly as written, to 14 places, so 365.333 isn't quite a leap day in every three years.
@@ -45,3 +49,10 @@ None.
 - A name with any character beyond the common Latin letters is stretched or squeezed to a set width, since its font can't be known.
 - A panel is a close-up with the zenith at the top. The disks are true to scale, but the sun's height is only true when it's near the horizon. The roofs and the stars are made up.
 - Until the sun is wholly covered, only the moon's bite shows, though the moon hides any stars behind it. Then the moon is black all over, even if the horizon cuts the sun.
+- A staged date is the town's own. Dates change at longitude 180, which counts as east, so longitude -209 is 151 east and -180 is 180 east.
+- A time for `--at` is hours, a colon and two digits of minutes, so 8:15 will do for 08:15. If the day ends partway through a minute, that minute is still on the clock.
+- A try's two numbers are rounded to the nearest six decimals, at least 0 and under 360, before it's judged. It counts only if the town sees an eclipse at that second, and the shadow arrives within years 1 to 100,000.
+- Of tries with equal points, the minute nearest local noon (half the day's length) wins, then the earlier minute, then the climbing moon. Darkness breaks no tie there, though it still does in the rank.
+- If no try counts, the reason is that of the try that got furthest: the horizon, then the moon's tilt, then the rounding, then a shadow that stays for over a year, then the calendar's ends. A tilt of 0 or 180 never reaches.
+- `--save` keeps every other number's digits and the order of the fields, and adds no default. Unlike the picture, the staged world can't share even a terminal or /dev/null with another output.
+- The picture is saved first, then the staged world, and then the list is printed. If one can't be written, the rest aren't tried.
