@@ -48,6 +48,13 @@ pub fn is_granted(wish: Wish, outcome: Outcome) -> Bool {
   claim if result and wish.sees == :something { outcome.kind is :partial | :annular | :total }
   claim if result and wish.sees == :nothing { outcome.kind is :clear | :sun_down }
 
+  first_unmet(wish, outcome) is none
+}
+
+// What a wish can ask for, by the names of its fields in the world file.
+pub type Demand = sees | min_cover_percent | min_minutes | min_sun_degrees
+
+pub fn first_unmet(wish: Wish, outcome: Outcome) -> Demand? {
   is_right_kind = match wish.sees {
     :total => outcome.kind == :total
     :annular => outcome.kind == :annular
@@ -57,10 +64,10 @@ pub fn is_granted(wish: Wish, outcome: Outcome) -> Bool {
   }
 
   seconds = if wish.sees == :something { outcome.visit_seconds } else { outcome.climax_seconds }
-  is_right_kind
-    and F64(outcome.cover) / 10.0 >= wish.min_cover_percent
-    and F64(seconds) / 60.0 >= wish.min_minutes
-    and outcome.sun_degrees >= wish.min_sun_degrees
+  if not is_right_kind { return :sees }
+  if F64(outcome.cover) / 10.0 < wish.min_cover_percent { return :min_cover_percent }
+  if F64(seconds) / 60.0 < wish.min_minutes { return :min_minutes }
+  if outcome.sun_degrees >= wish.min_sun_degrees { none } else { :min_sun_degrees }
 }
 
 // An eclipse that's good enough for a particular wish is never too little for "something".

@@ -32,6 +32,26 @@ test "every minimum has to be met, and meeting it exactly is enough" {
   expect not is_granted(Wish { ..exact, min_sun_degrees: 30.1 }, outcome(:partial))
 }
 
+test "a wish that isn't granted fails on the first of its fields that isn't met" {
+  var wish = Wish {
+    town: "A",
+    sees: :total,
+    min_cover_percent: 61.0,
+    min_minutes: 3.0,
+    min_sun_degrees: 31.0,
+  }
+
+  expect first_unmet(wish, outcome(:partial)) == :sees
+  wish.sees = :partial
+  expect first_unmet(wish, outcome(:partial)) == :min_cover_percent
+  wish.min_cover_percent = 60.0
+  expect first_unmet(wish, outcome(:partial)) == :min_minutes
+  wish.min_minutes = 2.0
+  expect first_unmet(wish, outcome(:partial)) == :min_sun_degrees
+  wish.min_sun_degrees = 30.0
+  expect first_unmet(wish, outcome(:partial)) is none
+}
+
 test "a near miss scores closeness but no weight" {
   var score = Score {}
   score.add(Wish { town: "A", sees: :total, weight: 3 }, outcome(:partial, 999))
