@@ -32,6 +32,42 @@ test "local time is later to the east" {
   expect ardran().local_clock(0, -90.0) == "19:30"
 }
 
+test "a date begins first at longitude 180, and last just east of it" {
+  date = Date { year: 2, day: 3 }
+  longitudes: List<Degrees> = [
+    0.0, 360.0, -360.0, 90.0, -270.0, -90.0, 270.0, 180.0, -180.0, -179.0, 181.0,
+  ]
+  expect longitudes.map(longitude => ardran().local_midnight(date, longitude) - 343 * day)
+    == [0, 0, 0, -23_400, -23_400, 23_400, 23_400, -46_800, -46_800, 46_540, 46_540]
+}
+
+test "a local date begins as the town's clock turns to 00:00, within half a day of longitude 0's" (
+  planet: Planet,
+  year: Year,
+  longitude: Degrees,
+) {
+  calendar = Calendar(planet)
+  at = calendar.local_midnight(Date { year, day: calendar.days_in(year) }, longitude)
+  expect calendar.local_clock(at, longitude) == "00:00"
+  expect calendar.local_clock(at - 1, longitude) == minute_text(calendar.whole_day().last)
+
+  last_day = calendar.years(year, year).last + 1 - calendar.day_seconds
+  expect (at - last_day).abs() <= calendar.day_seconds.ceil_div(2)
+}
+
+test "a minute that the day's end cuts short is still on the clock" {
+  expect "{ardran().whole_day()}" == "00:00-25:59"
+  expect "{Calendar(Planet { ..ardra().planet, day_hours: 26.001 }).whole_day()}" == "00:00-26:00"
+}
+
+test "a time or a range is read, if it runs forward" {
+  expect Times.read(each("08:15", "8:15", "08:15-08:15")) == Times { first: 495, last: 495 }
+  expect Times.read("19:10-999:59") == Times { first: 1150, last: 59_999 }
+  expect Times.read(each("", "8", ":15", "08:5", "08:60", "08:15:00", "+8:15", "08:+5")) is none
+  expect Times.read(each("08:15-", "-08:15", "08:15-08:14", "01:00-02:00-03:00")) is none
+  expect Times.read("{Int.max_value()}:00") is none
+}
+
 test "durations" {
   expect [59, 60, 3599, 3600, 90_060].map(seconds => duration_text(seconds))
     == ["59s", "1m00s", "59m59s", "1h00m", "25h01m"]
