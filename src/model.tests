@@ -76,7 +76,11 @@ fn town_zenith(setting: World, town: Town, at: Int) -> Point {
   tilt = setting.planet.tilt_degrees
   north = around(orbit_pole, solstice, tilt.to_radians())
   mean_sun = if tilt > 90.0 { -season(setting, at) } else { season(setting, at) }
-  meridian = mean_sun + tau * (days(setting, at) - 0.5) + town.longitude.to_radians()
+
+  // After hundreds of millions of days, a float of them all is too coarse to aim a moon by.
+  day_seconds = setting.planet.day_hours * 3600.0
+  time_of_day = F64(at).floor_mod(day_seconds) / day_seconds
+  meridian = mean_sun + tau * (time_of_day - 0.5) + town.longitude.to_radians()
   around(around(equinox, north.cross(equinox), meridian), north, town.latitude.to_radians())
 }
 
@@ -84,6 +88,33 @@ pub fn sun_degrees(setting: World, town: Town, at: Int) -> F64 {
   zenith = town_zenith(setting, town, at)
   point = planet_center(setting, at) + zenith * setting.planet.radius_km
   (-point.dot(zenith) / point.length()).asin().to_degrees()
+}
+
+// Returns how far a town is from the shadow's axis, in sizes of the moon's orbit.
+pub fn off_axis(setting: World, town: Town, at: Int) -> F64 {
+  point = planet_center(setting, at) + town_zenith(setting, town, at) * setting.planet.radius_km
+  locate(setting, at, point).aside / setting.moon.orbit_radius_km
+}
+
+pub fn is_climbing(setting: World, at: Int) -> Bool {
+  moon_center(setting, at + 1).z > moon_center(setting, at - 1).z
+}
+
+// Says whether the moon can rise as far from the planet's orbit as a town's line to the sun is, by
+// halving that line until it meets the moon's distance.
+pub fn can_reach(setting: World, town: Town, at: Int) -> Bool {
+  center = planet_center(setting, at)
+  var near = center + town_zenith(setting, town, at) * setting.planet.radius_km, far = Point.zero()
+  for _ in 0..80 {
+    middle = near.mix(far, 0.5)
+    if (middle - center).length() < setting.moon.orbit_radius_km {
+      near = middle
+    } else {
+      far = middle
+    }
+  }
+
+  near.z.abs() <= setting.moon.orbit_radius_km * setting.moon.tilt_degrees.to_radians().sin()
 }
 
 pub fn phase(setting: World, town: Town, at: Int) -> Phase {

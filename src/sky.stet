@@ -2,7 +2,7 @@
 import math { pi, tau }
 import vectors { vec3 }
 import ./calendar { Calendar }
-import ./world { World }
+import ./world { Angle, Placement, World }
 
 // Vectors start at the planet's center and turn with it: z points to the north pole, and x to
 // latitude 0, longitude 0. So a town is a fixed vector.
@@ -27,6 +27,8 @@ pub data Orbit { body_radius: F64, radius: F64, cycle: Cycle }
 pub data Turn { cos: F64, sin: F64 }
 
 fn Turn.new(angle: F64) -> Turn { Turn { cos: angle.cos(), sin: angle.sin() } }
+
+fn Turn.back(self) -> Turn { Turn { cos: @cos, sin: -@sin } }
 
 fn Turn.about_x(self, v: Vector) -> Vector {
   vec3(v.x, v.y * @cos - v.z * @sin, v.y * @sin + v.z * @cos)
@@ -75,11 +77,7 @@ pub fn Sky.snapshot(self, at: Int) -> Snapshot {
   sun = Turn(season).about_z(vec3(@sun.radius, 0.0, 0.0))
   moon_from_node = Turn(@moon.cycle.angle(at)).about_z(vec3(@moon.radius, 0.0, 0.0))
   moon = @moon_node.about_z(@moon_tilt.about_x(moon_from_node))
-
-  // A day runs from noon to noon, so the planet also has to keep up with the sun's yearly round.
-  // That round runs backward on a planet that's tipped past 90 degrees.
-  spin = @day.angle(at) + if @axis_tilt.cos < 0.0 { -season } else { season }
-  unspin = Turn(-spin)
+  unspin = Turn(-@spin(at, season))
 
   Snapshot {
     at,
@@ -87,6 +85,53 @@ pub fn Sky.snapshot(self, at: Int) -> Snapshot {
     moon: Body { center: unspin.about_z(@axis_tilt.about_x(moon)), radius: @moon.body_radius },
     planet_radius: @planet_radius,
   }
+}
+
+// A day runs from noon to noon, so the planet also has to keep up with the sun's yearly round.
+// That round runs backward on a planet that's tipped past 90 degrees.
+fn Sky.spin(self, at: Int, season: F64) -> F64 {
+  @day.angle(at) + if @axis_tilt.cos < 0.0 { -season } else { season }
+}
+
+// The moon climbs through the half of its orbit that's around its node.
+pub type Way = climbing | descending
+
+// Returns the node and the start that put the moon's center on the sun's, as seen from `zenith` at
+// one second, or none if the moon's tilt can't reach. This ignores the horizon.
+pub fn aim(setting: World, zenith: Vector, at: Int, way: Way) -> Placement? {
+  if setting.moon.tilt_degrees == 0.0 or setting.moon.tilt_degrees == 180.0 { return none }
+
+  // Unlike a snapshot's, these vectors don't turn, and z points to the pole of the planet's orbit.
+  system = Sky(setting)
+  season = system.sun.cycle.angle(at)
+  sun = Turn(season).about_z(vec3(system.sun.radius, 0.0, 0.0))
+  town = system.axis_tilt.back().about_x(Turn(system.spin(at, season)).about_z(zenith))
+    * system.planet_radius
+
+  // The moon has to be where the town's line of sight is as far from the planet as its orbit.
+  sight = unit(sun - town)
+  closest = town - sight * town.dot(sight)
+  target = closest + sight * (system.moon.radius.powi(2) - closest.length_squared()).sqrt()
+
+  summit = system.moon.radius * system.moon_tilt.sin
+  if not (target.z.abs() <= summit and summit > 0.0) { return none }
+  rise = (target.z / summit).asin()
+  past_node = if way == :climbing { rise } else { pi - rise }
+
+  from_node = system.moon_tilt.about_x(Turn(past_node).about_z(vec3(1.0, 0.0, 0.0)))
+  traveled = Cycle { ..system.moon.cycle, start: 0.0 }.angle(at)
+  Placement {
+    node_degrees: rounded_degrees(target.y.atan2(target.x) - from_node.y.atan2(from_node.x)),
+    start_degrees: rounded_degrees(past_node - traveled),
+  }
+}
+
+fn rounded_degrees(radians: F64) -> Angle {
+  claim Angle(0) <= result < Angle(360)
+
+  // Whole turns are dropped last, since rounding can make one.
+  degrees = Angle.from_float(radians.to_degrees(), :half_even) else panic("it's an angle")
+  Angle.units(degrees.units.floor_mod(Angle(360).units))
 }
 
 // Returns the unit vector from the sun through the moon.

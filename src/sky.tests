@@ -1,4 +1,5 @@
-import ./samples { ardra }
+import ./model
+import ./samples { ardra, quick_world, wide_world }
 
 const day = 26 * 3600
 
@@ -32,4 +33,46 @@ test "a quarter of an orbit past its node, the moon is as far north as its tilt"
 test "a zenith points to its latitude and longitude" {
   zenith = zenith_at(-33.0, 151.0)
   expect latitude_of(zenith).is_near(-33.0, 1e-9) and longitude_of(zenith).is_near(151.0, 1e-9)
+}
+
+test "in odd worlds, an aimed moon puts the town on the shadow's axis, wherever its tilt reaches" {
+  var reached = 0, missed = 0
+  for seed in 0..400 {
+    setting = if seed < 200 { quick_world(seed) } else { wide_world(seed) }
+    at = Calendar(setting.planet).years(1, [1, 77, 100_000][seed % 3]).last - 97 * seed
+    for town in setting.towns {
+      for way in Way.all {
+        aimed = aim(setting, zenith_at(town.latitude, town.longitude), at, way)
+        expect (aimed is not none) == model.can_reach(setting, town, at)
+        placement = aimed else {
+          missed += 1
+          continue
+        }
+
+        // Each of the two numbers may be off by half a millionth of a degree, and a sun that's
+        // close behind the moon widens that on the ground.
+        staged = World { ..setting, moon: setting.moon.placed(placement) }
+        expect model.off_axis(staged, town, at) < (1.5e-6).to_radians()
+        expect model.is_climbing(staged, at) == (way == :climbing)
+        reached += 1
+      }
+    }
+  }
+
+  expect reached > 500 and missed > 500
+}
+
+test "a tilt of 0 or 180 never reaches, even a town that's in the plane of the orbits" {
+  var setting = ardra()
+  setting.planet.tilt_degrees = 0.0
+  expect aim(setting, zenith_at(0.0, 0.0), day / 2, :climbing) is not none
+
+  setting.moon.tilt_degrees = each(0.0, 180.0)
+  expect aim(setting, zenith_at(0.0, 0.0), day / 2, each(Way.all)) is none
+}
+
+test "an angle is rounded to the nearest millionth of a degree, and never to 360" {
+  angles = [12.0000004, 12.0000006, -0.0000006, -0.0000004, 359.9999996, -372.5]
+  expect angles.map(degrees => "{rounded_degrees(degrees.to_radians())}")
+    == ["12.000000", "12.000001", "359.999999", "0.000000", "0.000000", "347.500000"]
 }

@@ -45,6 +45,19 @@ pub data Moon {
   start_degrees: Degrees = 0.0,  // The moon is this far past its node when the calendar begins.
 }
 
+// An angle that the program chooses. It's exact, so what's judged is what's printed and saved.
+pub type Angle = Decimal(6)
+
+pub data Placement { node_degrees: Angle, start_degrees: Angle }
+
+pub fn Moon.placed(self, placement: Placement) -> Moon {
+  Moon {
+    ..self,
+    node_degrees: F64(placement.node_degrees),
+    start_degrees: F64(placement.start_degrees),
+  }
+}
+
 pub data Town { name: Name, latitude: Latitude, longitude: Degrees }
 
 // `partial` means no more than partial, and `something` is an eclipse of any kind.
