@@ -104,6 +104,25 @@ pub fn eclipses(system: Sky, years: Span) -> List<Eclipse> {
   found
 }
 
+// Returns the span of the eclipse that's under way at one second, or none if there's none. This
+// looks only a little past its ends, where `eclipses` looks a year each way.
+pub fn span_around(system: Sky, at: Int) -> Span? {
+  longest = longest_eclipse(system)
+  var reach = 1
+  loop {
+    window = Span { first: at - reach, last: at + reach }
+    stretch = timeline
+        .stretches(window, second => is_shadowed(system, second))
+        .first_where(stretch => stretch.state and stretch.span.has(at))
+      else return none
+
+    span = stretch.span
+    if span.seconds() > longest { fail Endless {} }
+    if window.first < span.first and span.last < window.last { return span }
+    reach = min(reach * 4, longest)
+  }
+}
+
 fn Eclipse.new(system: Sky, span: Span) -> Eclipse {
   claim result.span == span
 

@@ -75,6 +75,18 @@ test "searching year by year finds each eclipse once, even one that runs past th
   expect one_by_one == find(setting, 1, 20)
 }
 
+test "an eclipse has the same span, from whichever of its seconds it's found" {
+  seed = each(0..100)
+  setting = if seed % 2 == 0 { quick_world(seed) } else { wide_world(seed) }
+  system = Sky(setting)
+  year = [1, 100_000, 77][seed % 3]
+  for eclipse in find(setting, year, year) catch _ { [] } {
+    span = eclipse.span
+    for at in [span.first, eclipse.greatest, span.last] { expect span_around(system, at) == span }
+    for at in [span.first - 1, span.last + 1] { expect span_around(system, at) is none }
+  }
+}
+
 test "Earth has as many eclipses as the textbook's eclipse limit says" {
   // On circular orbits, a new moon eclipses the sun within 16.67 degrees of either node. That's
   // 2,291 of the 12,368 new moons in a thousand years.
@@ -105,6 +117,7 @@ test "a moon that keeps pace with the sun eclipses it never or forever" {
   setting.moon.tilt_degrees = 0.0
   setting.moon.orbit_days = setting.planet.year_days
   expect find(setting, 1, 5) fails Endless {}
+  expect span_around(Sky(setting), 0) fails Endless {}
 
   setting.moon.start_degrees = 90.0
   expect find(setting, 1, 5).is_empty()
