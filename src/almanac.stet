@@ -3,7 +3,7 @@ import parallel
 import ./calendar { Span }
 import ./search { Eclipse }
 import ./sighting { Sighting }
-import ./sky { Sky }
+import ./sky { Sky, Vector }
 import ./wishes { Outcome, Score }
 import ./world { Town, Wish, World }
 
@@ -94,6 +94,24 @@ fn score(setting: World, wished_towns: [Size], sightings: [Sighting?]) -> Score 
   var total = Score {}
   for index, wish in setting.wishes { total.add(wish, Outcome(sightings[wished_towns[index]])) }
   total
+}
+
+// Counts an eclipse's points, and spends no time on the towns that no wish names.
+pub type Jury { setting: read World, wished_towns: List<Size>, zeniths: List<Vector?> }
+
+pub fn Jury.new(setting: World) -> Jury {
+  wished_towns = setting.wishes.map(wish => setting.wished_town(wish))
+  zeniths = List.filled_by(setting.towns.size, index => {
+    town = setting.towns[index]
+    if wished_towns.has(index) { sky.zenith_at(town.latitude, town.longitude) } else { none }
+  })
+
+  Jury { setting, wished_towns, zeniths }
+}
+
+pub fn Jury.points(self, system: Sky, eclipse: Span) -> Int {
+  sightings = @zeniths.map(zenith => sighting.follow(system, try zenith, eclipse))
+  score(@setting, @wished_towns, sightings).granted
 }
 
 // Keeps the best `count` entries, without reordering them.

@@ -29,6 +29,14 @@ test "each wish is judged in its own town, with its own weight" {
   }
 }
 
+test "a jury gives each eclipse the points that it has in the list" {
+  setting = ardra()
+  jury = Jury(setting)
+  for entry in two_centuries(setting) {
+    expect jury.points(Sky(setting), entry.eclipse.span) == entry.score.granted
+  }
+}
+
 test "a wish's minimums are held to the town's true length of totality and height of the sun" {
   var setting = ardra()
   saltgate = setting.towns[4]
