@@ -97,7 +97,7 @@ fn score(setting: World, wished_towns: [Size], sightings: [Sighting?]) -> Score 
 }
 
 // Counts an eclipse's points, and spends no time on the towns that no wish names.
-pub type Jury { setting: read World, wished_towns: List<Size>, zeniths: List<Vector?> }
+pub type Jury { pub readonly setting: read World, wished_towns: List<Size>, zeniths: List<Vector?> }
 
 pub fn Jury.new(setting: World) -> Jury {
   wished_towns = setting.wishes.map(wish => setting.wished_town(wish))

@@ -2,7 +2,7 @@
 import math { pi, tau }
 import vectors { vec3 }
 import ./calendar { Calendar }
-import ./world { Angle, Placement, World }
+import ./world { Angle, Moon, Placement, World }
 
 // Vectors start at the planet's center and turn with it: z points to the north pole, and x to
 // latitude 0, longitude 0. So a town is a fixed vector.
@@ -50,9 +50,11 @@ pub data Sky {
   moon_node: Turn,
 }
 
-pub fn Sky.new(setting: World) -> Sky {
+pub fn Sky.new(setting: World) -> Sky { Sky.with_moon(setting, setting.moon) }
+
+// This tries another moon without copying the world's towns.
+pub fn Sky.with_moon(setting: World, moon: Moon) -> Sky {
   planet = setting.planet
-  moon = setting.moon
   calendar = Calendar(planet)
   day = F64(calendar.day_seconds)
   year = Cycle { period: calendar.year_seconds(), start: planet.start_degrees.to_radians() }

@@ -51,7 +51,7 @@ test "in odd worlds, an aimed moon puts the town on the shadow's axis, wherever 
 
         // Each of the two numbers may be off by half a millionth of a degree, and a sun that's
         // close behind the moon widens that on the ground.
-        staged = World { ..setting, moon: setting.moon.placed(placement) }
+        staged = setting.staged(placement)
         expect model.off_axis(staged, town, at) < (1.5e-6).to_radians()
         expect model.is_climbing(staged, at) == (way == :climbing)
         reached += 1

@@ -78,6 +78,10 @@ pub data World { sun: Sun, planet: Planet, moon: Moon, towns: List<Town>, wishes
 
 pub World is Json
 
+pub fn World.staged(self, placement: Placement) -> World {
+  World { ..self, moon: @moon.placed(placement) }
+}
+
 // Why a file isn't a usable world, in words for its author.
 pub data Invalid { message: Text }
 
