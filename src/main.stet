@@ -3,23 +3,35 @@ import cli
 import io
 import system
 import ./almanac { Entry }
-import ./calendar { Calendar, Year }
+import ./calendar { Calendar, Date, Times, Year, minute_text }
 import ./picture
 import ./report
+import ./staging { Request }
 import ./world { World }
 
-type Rank = Int where it >= 1, "must be at least 1"
+type Ordinal = Int where it >= 1, "must be at least 1"
 
 // Finds the eclipses of an invented world, ranks them by your wishes, and draws one.
 data Options {
   world: cli.File,  // the JSON file that describes the world
-  from: Year = 1,   // the first year to search
-  to: Year,         // the last year to search
-  top: Rank?,       // list only the best N eclipses
-  draw: Rank = 1,   // draw the eclipse of this rank
+  from: Year?,      // the first year to search (1 by default)
+  to: Year?,        // the last year to search (required, unless you stage)
+  top: Ordinal?,    // list only the best N eclipses
+  draw: Ordinal?,   // draw the eclipse of this rank (1 by default)
   still: Bool,      // draw one moment, and not an animation
   out: cli.File?,   // where to save the picture (eclipse.svg by default)
-} where from <= to, "--from is after --to"
+  stage: Text?,     // don't search, but move the moon so that this town has an eclipse
+  year: Year?,      // the year to stage it in
+  day: Ordinal?,    // the day to stage it on, by the town's local time
+  at: Times?,       // its local time, as 08:15 or 19:10-22:00 (any by default)
+}
+  where stage is none or (from is none and to is none and top is none and draw is none),
+    "--from, --to, --top and --draw can't be used with --stage",
+    stage is not none or (year is none and day is none and at is none),
+    "--year, --day and --at can only be used with --stage",
+    stage is none or (year is not none and day is not none), "--stage needs --year and --day",
+    stage is not none or to is not none, "--to is needed",
+    to is none or (from else 1) <= (to else 1), "--from is after --to"
 
 Options is cli.Cli {
   world as "WORLD",
@@ -27,7 +39,15 @@ Options is cli.Cli {
   to as "--to YEAR",
   top as "--top N",
   draw as "--draw RANK",
-  out as "-o --out FILE"
+  out as "-o --out FILE",
+  stage as "--stage TOWN",
+  year as "--year YEAR",
+  day as "--day DAY",
+  at as "--at TIME"
+}
+
+fn Options.picture_path(self) -> Path {
+  if @out is some(file) { file.path() } else { "eclipse.svg" }
 }
 
 // The program has one way to write a file, and never uses it on a file that it has read.
@@ -83,9 +103,9 @@ fn print_list(setting: World, heading: Str, entries: [Entry], ending: Str) {
   }
 }
 
-fn run(options: Options) {
+fn search(options: Options) {
   claim never uses files except [io.read_text, save_picture]
-  claim before picture.draw(_, entry, _) { entry.rank == options.draw }
+  claim before picture.draw(_, entry, _) { entry.rank == (options.draw else 1) }
 
   // Only --top keeps an eclipse off the list.
   claim before print_list(_, _, listed, _) {
@@ -98,28 +118,73 @@ fn run(options: Options) {
     }
   }
 
+  from = options.from else 1
+  to = options.to else panic("a search needs --to")
+  rank = options.draw else 1
+
   setting = read_world(options.world.path())
-  years = Calendar(setting.planet).years(options.from, options.to)
+  years = Calendar(setting.planet).years(from, to)
   var entries = almanac.compile(setting, years) catch _ {
     fail Failure.bad_input("the moon stays in front of the sun for over a year: check orbit_days")
   }
 
-  heading = report.heading(setting, entries.size, options.from, options.to)
+  heading = report.heading(setting, entries.size, from, to)
   if entries.is_empty() {
     return print_list(setting, heading, [], "There's nothing to draw.\n")
   }
 
-  chosen = entries.first_where(entry => entry.rank == options.draw)
-    else fail Failure.bad_input("--draw is {options.draw}, but the last rank is {entries.size}")
+  chosen = entries.first_where(entry => entry.rank == rank)
+    else fail Failure.bad_input("--draw is {rank}, but the last rank is {entries.size}")
 
   // The picture comes first, so that it's saved even if the list is piped to `head`.
-  out: Path = if options.out is some(file) { file.path() } else { "eclipse.svg" }
+  out = options.picture_path()
   save_picture(options.world.path(), out, picture.draw(setting, chosen, options.still))
-  date = Calendar(setting.planet).date_text(chosen.eclipse.span.first)
-  ending = "\nDrew rank {options.draw} ({date}) in {out}.\n"
+  ending = "\n" + report.drawn(setting, chosen, "{out}")
 
   if options.top is some(count) { almanac.keep_best(edit entries, count) }
   print_list(setting, heading, entries, ending)
+}
+
+// Checks the town, the day and the times against the world.
+fn read_request(options: Options, setting: World) -> Request {
+  (some(name), some(year), some(day)) =
+    (options.stage, options.year, options.day) else panic("--stage needs --year and --day")
+
+  town = setting.find_town(name)
+    else fail Failure.bad_input("--stage names {name}, which isn't one of the towns")
+
+  dates = Calendar(setting.planet)
+  if day > dates.days_in(year) {
+    fail Failure.bad_input("--day is {day}, but year {year} ends on day {dates.days_in(year)}")
+  }
+
+  whole_day = dates.whole_day()
+  times = options.at else whole_day
+  if times.last > whole_day.last {
+    fail Failure.bad_input("--at is past the clock's last minute, {minute_text(whole_day.last)}")
+  }
+
+  Request { town: setting.towns[town], date: Date { year, day }, times }
+}
+
+fn stage(options: Options) {
+  setting = read_world(options.world.path())
+  request = read_request(options, setting)
+  staged = staging.stage(setting, request) catch miss {
+    fail Failure.bad_input("no eclipse can be staged over {request.town.name}: {miss.reason}")
+  }
+
+  out = options.picture_path()
+  save_picture(options.world.path(), out, picture.draw(staged.setting, staged.entry, options.still))
+  ending = "\n"
+    + report.unmet_wishes(staged.setting, staged.entry)
+    + report.drawn(staged.setting, staged.entry, "{out}")
+
+  print_list(staged.setting, report.staged_heading(request, staged), [staged.entry], ending)
+}
+
+fn run(options: Options) {
+  if options.stage is none { search(options) } else { stage(options) }
 }
 
 fn report_error(exit_code: u8, message: Str) -> u8 {

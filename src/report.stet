@@ -1,14 +1,46 @@
 // The list of eclipses, in words.
 import ./almanac { Entry }
-import ./calendar { Calendar, duration_text }
+import ./calendar { Calendar, duration_text, minute_text }
 import ./sighting { Sighting }
+import ./staging { Request, Staged }
 import ./view { cover_text, is_wholly_covered, is_wholly_risen }
+import ./wishes { Outcome }
 import ./world { World }
 
 pub fn heading(setting: World, count: Int, from: Int, to: Int) -> Text {
   years = if from == to { "year {from}" } else { "years {from} to {to}" }
   "{setting.planet.name} has {count.with_noun("eclipse", "eclipses")} in {years}. "
-    + "Times are at longitude 0, on a {setting.planet.day_hours}-hour clock.\n"
+    + clock_note(setting)
+}
+
+fn clock_note(setting: World) -> Text {
+  "Times are at longitude 0, on a {setting.planet.day_hours}-hour clock.\n"
+}
+
+pub fn staged_heading(request: Request, staged: Staged) -> Text {
+  "Staged over {request.town.name} in year {request.date.year}, day {request.date.day}, "
+    + "at {minute_text(staged.minute)} local time.\n"
+    + "Set the moon's node_degrees to {staged.placement.node_degrees} "
+    + "and its start_degrees to {staged.placement.start_degrees}.\n"
+    + "This moves every other eclipse too. {clock_note(staged.setting)}"
+}
+
+// Returns a line for each wish that the eclipse doesn't grant.
+pub fn unmet_wishes(setting: World, entry: Entry) -> Text {
+  var text = ""
+  for index, wish in setting.wishes {
+    town = setting.wished_town(wish)
+    demand = wishes.first_unmet(wish, Outcome(entry.sightings[town])) else continue
+    text.add("Not granted: wish {index + 1} ({setting.towns[town].name}), ")
+    text.add("which fails on {demand.name}.\n")
+  }
+
+  text
+}
+
+pub fn drawn(setting: World, entry: Entry, file: Str) -> Text {
+  date = Calendar(setting.planet).date_text(entry.eclipse.span.first)
+  "Drew rank {entry.rank} ({date}) in {file}.\n"
 }
 
 pub fn entry_text(setting: World, entry: Entry) -> Text {
