@@ -95,6 +95,21 @@ pub fn parse(source: Str) -> World {
   world
 }
 
+// Returns a world file with the moon's node and start replaced or added. This changes the file's
+// own JSON, since a World has lost how its numbers were written, and which fields were left out.
+pub fn staged_source(source: Str, placement: Placement) -> Text {
+  var tree = json.parse(source).tree() catch _ { panic("the file has been read as a world") }
+  for (field, angle) in [
+    ("node_degrees", placement.node_degrees),
+    ("start_degrees", placement.start_degrees),
+  ] {
+    number = json.Number.of("{angle}") else panic("an angle prints as a number")
+    if not tree.put_at(["moon", field], :number(number)) { panic("a world has a moon") }
+  }
+
+  json.pretty(tree.json()) + "\n"
+}
+
 fn explain(error: json.Error, source: Str) -> Text {
   at = error.offset else return "{error}"
   line = "line {scan.position(source, at).line}: "

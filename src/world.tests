@@ -51,3 +51,26 @@ test "a damaged file is read or refused, without a panic" (position: u16, byte: 
     return
   }
 }
+
+type Millionths = Int where 0 <= it < 360_000_000
+
+test "a staged file reads back as the very world that was judged" (
+  node: Millionths,
+  start: Millionths,
+) {
+  placement = Placement { node_degrees: Angle.units(node), start_degrees: Angle.units(start) }
+  expect parse(staged_source(ardra_json, placement)) == ardra().staged(placement)
+}
+
+test "a staged file gains the two numbers, and keeps every other value as it was written" {
+  planet = `"planet":{"name":"Ærø \"II\"","radius_km":6.1e3,"orbit_radius_km":158000000,`
+    + `"year_days":341.25000000000000000001,"day_hours":26.0,"start_degrees":-0.0}`
+  moon = `"moon":{"start_degrees":140,"radius_km":1850,"orbit_radius_km":352000,"orbit_days":23.31}`
+  source = `{"towns":[],` + moon + "," + planet + `,"sun":{"radius_km":72E4}}`
+  staged = source.replace(":140,", ":0.000000,").replace("23.31", `23.31,"node_degrees":12.500000`)
+
+  placement = Placement { node_degrees: 12.5, start_degrees: 0 }
+  byte_order_mark = each("", "\u{feff}")
+  expect parse(byte_order_mark + source) succeeds
+  expect staged_source(byte_order_mark + source, placement) == json.pretty(staged) + "\n"
+}
