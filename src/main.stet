@@ -1,5 +1,6 @@
 // The command. Only this module reads or writes anything.
 import cli
+import file_details
 import io
 import system
 import ./almanac { Entry }
@@ -24,11 +25,12 @@ data Options {
   year: Year?,      // the year to stage it in
   day: Ordinal?,    // the day to stage it on, by the town's local time
   at: Times?,       // its local time, as 08:15 or 19:10-22:00 (any by default)
+  save: cli.File?,  // where to save the staged world
 }
   where stage is none or (from is none and to is none and top is none and draw is none),
     "--from, --to, --top and --draw can't be used with --stage",
-    stage is not none or (year is none and day is none and at is none),
-    "--year, --day and --at can only be used with --stage",
+    stage is not none or (year is none and day is none and at is none and save is none),
+    "--year, --day, --at and --save can only be used with --stage",
     stage is none or (year is not none and day is not none), "--stage needs --year and --day",
     stage is not none or to is not none, "--to is needed",
     to is none or (from else 1) <= (to else 1), "--from is after --to"
@@ -43,7 +45,8 @@ Options is cli.Cli {
   stage as "--stage TOWN",
   year as "--year YEAR",
   day as "--day DAY",
-  at as "--at TIME"
+  at as "--at TIME",
+  save as "--save FILE"
 }
 
 fn Options.picture_path(self) -> Path {
@@ -51,7 +54,14 @@ fn Options.picture_path(self) -> Path {
 }
 
 // The program has one way to write a file, and never uses it on a file that it has read.
-claim never uses files except [io.read_text, io.is_same_file, io.stat, io.save_or_print]
+claim never uses files except [
+  io.read_text,
+  io.is_same_file,
+  io.is_within,
+  file_details.resolve_link,
+  io.stat,
+  io.save_or_print,
+]
 
 claim before io.save_or_print(target, _) {
   target is some(path)
@@ -60,9 +70,11 @@ claim before io.save_or_print(target, _) {
 
 type Failure = bad_input(Text) | lost_output(Text)
 
-fn read_world(path: Path) -> World {
+// Returns the world and its file's text.
+fn read_world(path: Path) -> (World, Text) {
   source = io.read_text(path) catch e { fail Failure.bad_input(e.unquoted()) }
-  world.parse(source) catch e { fail Failure.bad_input("{path}: {e.message}") }
+  setting = world.parse(source) catch e { fail Failure.bad_input("{path}: {e.message}") }
+  (setting, source)
 }
 
 // A terminal or /dev/null can take both outputs, since neither is kept.
@@ -87,6 +99,42 @@ fn save_picture(world_path: Path, out: Path, svg: Str) {
     io.save_or_print(out, add => add(svg))
   } catch io.Error(e) {
     fail Failure.lost_output("the picture wasn't saved: {e.unquoted()}")
+  }
+}
+
+// Unlike `io.is_same_file`, this also knows two names for a file that doesn't exist yet.
+fn is_same_place(a: Path, b: Path) -> Bool {
+  if io.stat(a) is not none or io.stat(b) is not none { return io.is_same_file(a, b) }
+
+  // A save follows a link to a missing file, but `io.is_within` doesn't.
+  first = file_details.resolve_link(a)
+  second = file_details.resolve_link(b)
+  io.is_within(first, second) and io.is_within(second, first)
+}
+
+fn check_save(world_path: Path, out: Path, save: Path) {
+  {
+    if io.is_same_file(world_path, save) {
+      fail Failure.bad_input(
+        "the staged world would overwrite the world file: choose another --save"
+      )
+    }
+
+    if is_same_place(out, save) {
+      fail Failure.bad_input("the staged world would overwrite the picture: choose another --save")
+    }
+
+    if io.is_same_file(save, "/dev/stdout") {
+      fail Failure.bad_input("the staged world can't go to {save}, since the list is printed there")
+    }
+  } catch io.Error(e) {
+    fail Failure.lost_output("nothing was saved: {e.unquoted()}")
+  }
+}
+
+fn save_world(save: Path, source: Str) {
+  io.save_or_print(save, add => add(source)) catch e {
+    fail Failure.lost_output("the staged world wasn't saved: {e.unquoted()}")
   }
 }
 
@@ -122,7 +170,7 @@ fn search(options: Options) {
   to = options.to else panic("a search needs --to")
   rank = options.draw else 1
 
-  setting = read_world(options.world.path())
+  (setting, _) = read_world(options.world.path())
   years = Calendar(setting.planet).years(from, to)
   var entries = almanac.compile(setting, years) catch _ {
     fail Failure.bad_input("the moon stays in front of the sun for over a year: check orbit_days")
@@ -168,17 +216,23 @@ fn read_request(options: Options, setting: World) -> Request {
 }
 
 fn stage(options: Options) {
-  setting = read_world(options.world.path())
+  (setting, source) = read_world(options.world.path())
   request = read_request(options, setting)
   staged = staging.stage(setting, request) catch miss {
     fail Failure.bad_input("no eclipse can be staged over {request.town.name}: {miss.reason}")
   }
 
+  // A refusal has to come before the first write.
   out = options.picture_path()
+  if options.save is some(file) { check_save(options.world.path(), out, file.path()) }
   save_picture(options.world.path(), out, picture.draw(staged.setting, staged.entry, options.still))
-  ending = "\n"
-    + report.unmet_wishes(staged.setting, staged.entry)
-    + report.drawn(staged.setting, staged.entry, "{out}")
+  var ending = "\n" + report.unmet_wishes(staged.setting, staged.entry)
+  ending.add(report.drawn(staged.setting, staged.entry, "{out}"))
+
+  if options.save is some(file) {
+    save_world(file.path(), world.staged_source(source, staged.placement))
+    ending.add("Saved the staged world in {file.path()}.\n")
+  }
 
   print_list(staged.setting, report.staged_heading(request, staged), [staged.entry], ending)
 }

@@ -387,9 +387,11 @@ test "a picture that can't be saved is reported" with scenarios {
   })
 }
 
-test "an eclipse is staged at the minute that grants the most" with scenarios {
+test "an eclipse is staged at its best minute, and a search of the saved world finds it"
+    with scenarios {
   with_tool(() => {
-    expect list_for(ardra(), "--stage velmar --year 12 --day 100") == """
+    scenarios.write_file("staged.json", "an earlier file")
+    expect list_for(ardra(), "--stage velmar --year 12 --day 100 --save staged.json") == """
       Staged over Velmar in year 12, day 100, at 09:54 local time.
       Set the moon's node_degrees to 15.202324 and its start_degrees to 272.765381.
       This moves every other eclipse too. Times are at longitude 0, on a 26-hour clock.
@@ -406,6 +408,44 @@ test "an eclipse is staged at the minute that grants the most" with scenarios {
           first touch 08:46:05, greatest 10:05:21, last touch 11:24:30
         Saltgate: partial, 96.7% covered, at 06:23 local time, sun 3° up
           sunrise 08:07:17, greatest 08:20:36, last touch 09:22:19
+
+      Drew rank 1 (year 12, day 100) in eclipse.svg.
+      Saved the staged world in staged.json.
+
+      """
+
+    expect run_command("staged.json --from 12 --to 12 --draw 1 --still").stdout == """
+      Ardra has 4 eclipses in year 12. Times are at longitude 0, on a 26-hour clock.
+
+      Year 12, day 75: partial eclipse, rank 3 (1 of 6 wish points)
+        shadow arrives 07:36:31, greatest 09:14:04, shadow leaves 10:51:38
+
+      Year 12, day 100: total eclipse, rank 1 (6 of 6 wish points)
+        shadow arrives 07:02:09, greatest 09:35:18, shadow leaves 12:08:27
+        Velmar: total for 11m58s, at 09:54 local time, sun 44° up
+          first touch 07:47:47, totality begins 08:56:03, greatest 09:02:00, totality ends 09:08:00, last touch 10:22:36
+        Oskerry: partial, 60.0% covered, at 08:33 local time, sun 26° up
+          first touch 08:10:39, greatest 09:12:01, last touch 10:17:13
+        Tamarind Bay: partial, 4.7% covered, at 11:38 local time, sun 73° up
+          first touch 08:14:24, greatest 08:53:58, last touch 09:35:06
+        Highfold: partial, 64.4% covered, at 13:29 local time, sun 57° up
+          first touch 08:46:05, greatest 10:05:21, last touch 11:24:30
+        Saltgate: partial, 96.7% covered, at 06:23 local time, sun 3° up
+          sunrise 08:07:17, greatest 08:20:36, last touch 09:22:19
+
+      Year 12, day 250: total eclipse, rank 2 (1 of 6 wish points)
+        shadow arrives 10:25:13, greatest 12:40:04, shadow leaves 14:54:55
+        Velmar: partial, 22.3% covered, at 13:21 local time, sun 54° up
+          first touch 11:27:36, greatest 12:29:56, last touch 13:31:25
+        Oskerry: partial, 24.9% covered, at 11:02 local time, sun 35° up
+          first touch 10:44:44, greatest 11:41:56, last touch 12:40:47
+        Tamarind Bay: partial, 13.9% covered, at 16:35 local time, sun 39° up
+          first touch 13:00:42, greatest 13:50:46, last touch 14:37:45
+        Highfold: partial, 89.5% covered, at 16:29 local time, sun 29° up
+          first touch 11:49:11, greatest 13:05:27, last touch 14:16:28
+
+      Year 12, day 275: total eclipse, rank 4 (1 of 6 wish points)
+        shadow arrives 10:51:08, greatest 13:01:12, shadow leaves 15:11:15
 
       Drew rank 1 (year 12, day 100) in eclipse.svg.
 
@@ -536,9 +576,9 @@ test "a search and a staging each refuse the other's options, even at their defa
         == refusal("--from, --to, --top and --draw can't be used with --stage (see --help)")
     }
 
-    for option in ["--year 3", "--day 1", "--at 12:00"] {
+    for option in ["--year 3", "--day 1", "--at 12:00", "--save staged.json"] {
       expect run_command("ardra.json --to 3 {option}")
-        == refusal("--year, --day and --at can only be used with --stage (see --help)")
+        == refusal("--year, --day, --at and --save can only be used with --stage (see --help)")
     }
   })
 }
@@ -556,5 +596,68 @@ test "a missing or malformed date is refused" with scenarios {
       outcome = run_command("ardra.json {options}")
       expect outcome.exit_code == 2 and outcome.stderr.contains(complaint)
     }
+  })
+}
+
+test "in odd worlds, a search of the saved world has the same entry and picture" with scenarios {
+  with_tool(() => {
+    var ranks = Set<Text>()
+    for seed in 0..24 {
+      setting = World { ..quick_world(seed), wishes: [Wish { town: "Town 1", sees: :partial }] }
+      scenarios.write_file("odd.json", json.encode(setting))
+      still = if seed % 8 == 0 { "" } else { "--still" }
+      date = "--year {[2, 77, 100_000][seed % 3]} --day {1 + seed % 2}"
+      staged = run_command("odd.json --stage 'Town 0' {date} --save staged.json {still}")
+      if staged.stderr.contains("tilt can't reach") { continue }
+      expect staged.exit_code == 0
+
+      parts = staged.stdout.split_text("\n\n").list()
+      year = parts[1].cut(',').0.trim_prefix("Year ")
+      rank = parts[2].cut_text("Drew rank ").1?.cut(' ').0 else panic("it's drawn")
+      found =
+        run_command("staged.json --from {year} --to {year} --draw {rank} -o found.svg {still}")
+      expect found.stdout.split_text("\n\n").has(parts[1])
+      expect read_file("found.svg") == read_file("eclipse.svg")
+      ranks.add(rank)
+    }
+
+    expect ranks.size > 2
+  })
+}
+
+test "the staged world can't replace the world or the picture, and a refusal writes nothing"
+    with scenarios {
+  with_tool(() => {
+    for (options, complaint) in [
+      (
+        "--save ./ardra.json",
+        "the staged world would overwrite the world file: choose another --save",
+      ),
+      (
+        "--save ./eclipse.svg",
+        "the staged world would overwrite the picture: choose another --save",
+      ),
+      (
+        "--save new -o ./new",
+        "the staged world would overwrite the picture: choose another --save",
+      ),
+      (
+        "--save new -o ardra.json",
+        "the picture would overwrite the world file: choose another --out",
+      ),
+    ] {
+      expect run_command("ardra.json --stage Velmar --year 12 --day 100 --still {options}")
+        == refusal(complaint)
+      expect read_file("ardra.json") == ardra_json
+      expect read_file("eclipse.svg") is none and read_file("new") is none
+    }
+  })
+}
+
+test "a staged world that can't be saved is reported" with scenarios {
+  with_tool(() => {
+    outcome =
+      run_command("ardra.json --stage Velmar --year 12 --day 100 --still --save missing/a.json")
+    expect outcome.exit_code == 3 and outcome.stderr.contains("the staged world wasn't saved")
   })
 }

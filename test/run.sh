@@ -57,6 +57,45 @@ test ! -s out
 sed '$d' out | cmp - whole.txt
 expect_exit 0 sh -c '"$PROGRAM" ardra.json --to 1 -o /dev/null > /dev/null'
 
+# The staged world is kept apart from the other three under any name, even one for a file that
+# doesn't exist yet. A refusal leaves every file as it was.
+stage="ardra.json --stage Velmar --year 12 --day 100 --still"
+mkdir folder
+ln -s folder linked
+ln -s new.svg dangling
+ln -s dangling further
+ln -s ../new.svg folder/up
+ln whole.svg twin.svg
+files() { ls -A . folder; cksum ardra.json whole.svg eclipse.svg; }
+before=$(files)
+while IFS='|' read -r arguments complaint; do
+  expect_exit 2 "$PROGRAM" $stage $arguments
+  expect_text err "$complaint"
+  test ! -s out
+  test "$(files)" = "$before"
+done <<END
+--save soft.svg|overwrite the world file
+--save hard.svg|overwrite the world file
+--save new.json -o soft.svg|overwrite the world file
+--save twin.svg -o whole.svg|overwrite the picture
+--save folder/../new.svg -o new.svg|overwrite the picture
+--save linked/new.svg -o folder/new.svg|overwrite the picture
+--save dangling -o new.svg|overwrite the picture
+--save new.svg -o further|overwrite the picture
+--save linked/up -o further|overwrite the picture
+--save out|the list is printed there
+--save link.svg|the list is printed there
+--save /dev/stdout|the list is printed there
+--save /dev/fd/1|the list is printed there
+--save new.json -o /dev/stdout|the list is printed there
+END
+
+expect_exit 0 "$PROGRAM" $stage --save dangling
+expect_text new.svg '"node_degrees": 15.202324'
+cat ardra.json | "$PROGRAM" /dev/stdin ${stage#* } --save /dev/fd/3 3>&1 > out | cmp - new.svg
+expect_exit 3 "$PROGRAM" $stage --save folder
+expect_text err "the staged world wasn't saved"
+
 expect_exit 2 "$PROGRAM" missing --to 1
 expect_text err 'no such file or folder'
 
