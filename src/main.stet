@@ -132,8 +132,15 @@ fn check_save(world_path: Path, out: Path, save: Path) {
   }
 }
 
-fn save_world(save: Path, source: Str) {
-  io.save_or_print(save, add => add(source)) catch e {
+fn save_world(out: Path, save: Path, source: Str) {
+  {
+    // On a disk that ignores case, two new names only prove to be one once the picture is there.
+    if io.is_same_file(out, save) {
+      fail Failure.lost_output("the staged world wasn't saved: {save} is the picture")
+    }
+
+    io.save_or_print(save, add => add(source))
+  } catch io.Error(e) {
     fail Failure.lost_output("the staged world wasn't saved: {e.unquoted()}")
   }
 }
@@ -230,7 +237,7 @@ fn stage(options: Options) {
   ending.add(report.drawn(staged.setting, staged.entry, "{out}"))
 
   if options.save is some(file) {
-    save_world(file.path(), world.staged_source(source, staged.placement))
+    save_world(out, file.path(), world.staged_source(source, staged.placement))
     ending.add("Saved the staged world in {file.path()}.\n")
   }
 

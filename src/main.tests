@@ -661,3 +661,16 @@ test "a staged world that can't be saved is reported" with scenarios {
     expect outcome.exit_code == 3 and outcome.stderr.contains("the staged world wasn't saved")
   })
 }
+
+test "the picture is spared even on a disk that ignores case" with scenarios {
+  with_tool(() => {
+    scenarios.main_host().edit_disk(disk => { disk.ignores_case = true })
+    expect run_command("ardra.json --stage Velmar --year 12 --day 100 --still --save Eclipse.svg")
+      == CommandResult {
+        exit_code: 3,
+        stderr: "eclipse: the staged world wasn't saved: Eclipse.svg is the picture\n",
+      }
+
+    expect (read_file("eclipse.svg") else "").contains("</svg>")
+  })
+}
