@@ -36,6 +36,29 @@ spec fn points(setting: World, wish: Wish, sightings: [Sighting?]) -> Int {
   if wishes.is_granted(wish, Outcome(seen)) { wish.weight } else { 0 }
 }
 
+spec fn points_during(setting: World, wish: Wish, system: Sky, eclipse: Span) -> Int {
+  index = setting.find_town(wish.town) else return 0
+  town = setting.towns.get(index) else return 0
+  seen = sighting.follow(system, sky.zenith_at(town.latitude, town.longitude), eclipse)
+  if wishes.is_granted(wish, Outcome(seen)) { wish.weight } else { 0 }
+}
+
+// The points that the world's wishes earn in an eclipse under some sky, which needn't be its own.
+pub spec fn worth(setting: World, system: Sky, eclipse: Span) -> Int {
+  setting.wishes.sum(wish => points_during(setting, wish, system, eclipse))
+}
+
+pub proof fn points_are_worth(setting: World, entry: Entry) {
+  require is_true_to(setting, entry) and Sky(setting) returns _
+  claim setting.wishes.sum(wish => points(setting, wish, entry.sightings))
+    == worth(setting, Sky(setting), entry.eclipse.span)
+
+  prove every wish in setting.wishes {
+    points(setting, wish, entry.sightings)
+      == points_during(setting, wish, Sky(setting), entry.eclipse.span)
+  }
+}
+
 pub fn compile(setting: World, years: Span) -> List<Entry> {
   claim if succeeds { are_in_date_order(result) }
   claim if succeeds {
@@ -98,8 +121,21 @@ fn score(setting: World, wished_towns: [Size], sightings: [Sighting?]) -> Score 
 
 // Counts an eclipse's points, and spends no time on the towns that no wish names.
 pub type Jury { pub readonly setting: read World, wished_towns: List<Size>, zeniths: List<Vector?> }
+  claim @wished_towns.size == @setting.wishes.size and @zeniths.size == @setting.towns.size
+  claim every index, wish in @setting.wishes {
+    @setting.find_town(wish.town) == @wished_towns[index]
+  }
+
+  claim every index, town in @setting.towns {
+    if @wished_towns.has(index) {
+      @zeniths[index] is some(zenith)
+        and identical(zenith, sky.zenith_at(town.latitude, town.longitude))
+    }
+  }
 
 pub fn Jury.new(setting: World) -> Jury {
+  claim identical(result.setting, setting)
+
   wished_towns = setting.wishes.map(wish => setting.wished_town(wish))
   zeniths = List.filled_by(setting.towns.size, index => {
     town = setting.towns[index]
@@ -110,6 +146,8 @@ pub fn Jury.new(setting: World) -> Jury {
 }
 
 pub fn Jury.points(self, system: Sky, eclipse: Span) -> Int {
+  claim result == worth(@setting, system, eclipse)
+
   sightings = @zeniths.map(zenith => sighting.follow(system, try zenith, eclipse))
   score(@setting, @wished_towns, sightings).granted
 }

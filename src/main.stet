@@ -223,6 +223,25 @@ fn read_request(options: Options, setting: World) -> Request {
 }
 
 fn stage(options: Options) {
+  // The picture, the list and the saved file are all of the one eclipse that was staged.
+  claim before picture.draw(drawn_world, entry, _) {
+    any staging.stage(_, _) returned staged {
+      identical(drawn_world, staged.setting) and identical(entry, staged.entry)
+    }
+  }
+
+  claim before print_list(listed_world, _, listed, _) {
+    any staging.stage(_, _) returned staged {
+      identical(listed_world, staged.setting)
+        and listed.size == 1
+        and identical(listed[0], staged.entry)
+    }
+  }
+
+  claim before world.staged_source(_, placement) {
+    any staging.stage(_, _) returned staged { placement == staged.placement }
+  }
+
   (setting, source) = read_world(options.world.path())
   request = read_request(options, setting)
   staged = staging.stage(setting, request) catch miss {
@@ -245,6 +264,9 @@ fn stage(options: Options) {
 }
 
 fn run(options: Options) {
+  // A run that exits 2 writes nothing.
+  claim if fails Failure.bad_input(_) { io.save_or_print never called and print_list never called }
+
   if options.stage is none { search(options) } else { stage(options) }
 }
 

@@ -107,19 +107,44 @@ pub fn eclipses(system: Sky, years: Span) -> List<Eclipse> {
 // Returns the span of the eclipse that's under way at one second, or none if there's none. This
 // looks only a little past its ends, where `eclipses` looks a year each way.
 pub fn span_around(system: Sky, at: Int) -> Span? {
-  longest = longest_eclipse(system)
+  claim if succeeds and result is some(span) { span.has(at) }
+  claim if succeeds and keeps_speed_limit(system, Span { first: at, last: at }) {
+    if result is some(span) {
+      is_whole_eclipse(system, span)
+    } else {
+      not is_shadowed(system, at).state
+    }
+  }
+
+  claim if fails and keeps_speed_limit(system, Span { first: at, last: at }) {
+    any span: Span {
+      span.has(at)
+        and span.last - span.first >= longest_eclipse(system)
+        and every second in span.first..=span.last { is_shadowed(system, second).state }
+    }
+  }
+
+  widest = window_around(system, Span { first: at, last: at })
   var reach = 1
   loop {
-    window = Span { first: at - reach, last: at + reach }
-    stretch = timeline
-        .stretches(window, second => is_shadowed(system, second))
-        .first_where(stretch => stretch.state and stretch.span.has(at))
-      else return none
+    invariant reach >= 1
 
-    span = stretch.span
-    if span.seconds() > longest { fail Endless {} }
-    if window.first < span.first and span.last < window.last { return span }
-    reach = min(reach * 4, longest)
+    window = Span { first: max(at - reach, widest.first), last: min(at + reach, widest.last) }
+    stretches = timeline.stretches(window, second => is_shadowed(system, second))
+    prove if keeps_speed_limit(system, Span { first: at, last: at }) {
+      timeline.keeps_promises(window, second => is_shadowed(system, second))
+    }
+
+    index = stretches.find_where(stretch => stretch.state and stretch.span.has(at)) else return none
+    span = stretches[index].span
+    if span.seconds() > longest_eclipse(system) { fail Endless {} }
+    if window.first < span.first and span.last < window.last {
+      prove 0 < index < stretches.size - 1
+      prove not stretches[index - 1].state and not stretches[index + 1].state
+      return span
+    }
+
+    reach *= 4
   }
 }
 
