@@ -52,11 +52,6 @@ pub proof fn points_are_worth(setting: World, entry: Entry) {
   require is_true_to(setting, entry) and Sky(setting) returns _
   claim setting.wishes.sum(wish => points(setting, wish, entry.sightings))
     == worth(setting, Sky(setting), entry.eclipse.span)
-
-  prove every wish in setting.wishes {
-    points(setting, wish, entry.sightings)
-      == points_during(setting, wish, Sky(setting), entry.eclipse.span)
-  }
 }
 
 pub fn compile(setting: World, years: Span) -> List<Entry> {
