@@ -31,6 +31,7 @@ for name, run in {
     "towns": lambda size: seconds(crowded(40 * size, 1), "--to", "5"),
     "wishes": lambda size: seconds(crowded(6, 1000 * size), "--to", "5"),
     "towns and wishes": lambda size: seconds(crowded(150 * size, 150 * size), "--to", "5", "--still"),
+    "towns and wishes to stage": lambda size: seconds(crowded(100 * size, 100 * size), "--stage", "Town 0", "--year", "5", "--day", "9", "--at", "13:00-13:09", "--still"),
     "years": lambda size: seconds(ardra(), "--to", str(500 * size), "--still"),
 }.items():
     small, large = run(1), run(8)
