@@ -56,3 +56,4 @@
 - If no try counts, the reason is that of the try that got furthest: the horizon, then the moon's tilt, then the rounding, then a shadow that stays for over a year, then the calendar's ends. A tilt of 0 or 180 never reaches.
 - `--save` keeps every other number's digits and the order of the fields, and adds no default. Unlike the picture, the staged world can't share even a terminal or /dev/null with another output.
 - The picture is saved first, then the staged world, and then the list is printed. If one can't be written, the rest aren't tried.
+- On a disk that ignores case, `--save Eclipse.svg` can't be told from a picture that doesn't exist yet. The picture is then saved and kept, and the command exits 3.

@@ -1,6 +1,6 @@
 # Eclipse From Every Town
 
-Finds the solar eclipses of an invented sun, planet and moon, says what each of your towns sees, and ranks the eclipses by your wishes. It draws one as an animated SVG: the shadow crosses the globe, beside a darkening sky for each town.
+Finds the solar eclipses of an invented sun, planet and moon, says what each of your towns sees, and ranks the eclipses by your wishes. It draws one as an animated SVG: the shadow crosses the globe, beside a darkening sky for each town. If your story fixes the date, it can [stage an eclipse](#staging-an-eclipse) there.
 
 Build it with `stet release -o out/eclipse`. Then:
 
@@ -32,7 +32,39 @@ A key under the map explains the marks that this eclipse has. Each town's name i
 | `--still` | Draw one moment, and not an animation. |
 | `-o FILE` | Save the picture here, and not in eclipse.svg. An earlier picture is replaced. It can't be the world file, or where the list is printed. |
 
-It exits with 2 for a mistake in the options or the world, and with 3 if the picture or the list couldn't be written. For the example, a thousand years take a fraction of a second, and all 100,000 about 15 seconds and 500 MB. Both grow with the number of eclipses and towns, even with `--top`, so search fewer years if your moon eclipses the sun every day.
+It exits with 2 for a mistake in the options or the world, and with 3 if the picture, the staged world or the list couldn't be written. For the example, a thousand years take a fraction of a second, and all 100,000 about 15 seconds and 500 MB. Both grow with the number of eclipses and towns, even with `--top`, so search fewer years if your moon eclipses the sun every day.
+
+## Staging an eclipse
+Name a town and a date, and the program chooses the moon's `node_degrees` and `start_degrees` for you:
+
+    out/eclipse examples/ardra.json --stage Velmar --year 12 --day 100 --save staged.json
+
+    Staged over Velmar in year 12, day 100, at 09:54 local time.
+    Set the moon's node_degrees to 15.202324 and its start_degrees to 272.765381.
+    This moves every other eclipse too. Times are at longitude 0, on a 26-hour clock.
+
+    Year 12, day 100: total eclipse, rank 1 (6 of 6 wish points)
+      shadow arrives 07:02:09, greatest 09:35:18, shadow leaves 12:08:27
+      Velmar: total for 11m58s, at 09:54 local time, sun 44° up
+      ...
+
+    Drew rank 1 (year 12, day 100) in eclipse.svg.
+    Saved the staged world in staged.json.
+
+For each minute of that day, it aims the moon's center at the sun's as the town sees them, once with the moon climbing and once descending. The try with the most wish points wins, and a tie goes to the minute nearest noon. **Only tracks centered on the town are tried.** So one that passes to its side might grant more, and a wish for only a partial eclipse in that town will seldom be granted.
+
+The entry and the picture are those of a plain search, here `staged.json --from 12 --to 12 --draw 1`. So the entry is dated by the shadow's arrival at longitude 0, perhaps on another day or in another year than you asked for, and is ranked among that year's eclipses. Each wish that isn't granted gets a line, which names the first of its fields that fails.
+
+| Option | Meaning |
+|-|-|
+| `--stage TOWN` | One of your towns, whatever its case. |
+| `--year YEAR`, `--day DAY` | The date by the town's local time. Both are needed. |
+| `--at 08:15`, `--at 19:10-22:00` | The local time, or a range with both ends included. Without it, any minute will do. |
+| `--save FILE` | Also save your world with the two numbers. An earlier file is replaced. It can't be the world file, the picture, or where the list is printed. |
+
+`--still` and `-o` work as in a search, while `--from`, `--to`, `--top` and `--draw` are refused. If no try gives an eclipse, as when the sun is down or the moon's tilt can't reach, it says why, writes nothing and exits with 2.
+
+The example takes a fraction of a second, and a day of 1,000 hours 5 to 15 seconds. The time grows with the minutes to try, the towns that have wishes, and the days that an eclipse lasts. With thousands of such towns, or eclipses that last for months, it can take minutes or more, so narrow `--at`.
 
 ## The world file
 Start from [examples/ardra.json](examples/ardra.json). Days and years are the planet's own, and hours are ours. Tilts, nodes and starts are 0 if you leave them out.
@@ -69,10 +101,12 @@ Proved:
 - The track has the outline of the shadow's core from the greatest moment of each town that's credited with totality or a ring. That the outline then holds the town's dot is only tested.
 - An eclipse's points are the weights of the wishes that are granted, each in the town that it names, and a wish is only granted by its own kind of eclipse. That it's granted whenever it should be is only tested. More points never rank lower, and the eclipse that's drawn has the rank that you asked for.
 - Whenever a wish for `total`, `annular` or `partial` is granted, the same wish for `something` is granted too.
-- No file is written until the program has found that it isn't the world file that it read.
+- A staged eclipse's entry is one that a plain search of the staged world has, with the same times, points and rank. That world and that entry are what's handed to the drawing and printing code. That the saved file reads back as that world is only tested.
+- The try that's staged is one that counts, at a minute that you allowed, and no try that counts has more points. If any counts, one is staged. A try counts if the town sees an eclipse at that second, the shadow arrives within the calendar, and a plain search of that year isn't refused. Aiming the moon, and which second a local time stands for, are only tested.
+- No file is written until the program has found that it isn't the world file that it read. A run that exits 2 writes no file and prints no list.
 
 The search skips ahead, by a limit on how fast the sun, the moon and the horizon can move. These are proved provided that those limits hold, which is only tested, in 300 worlds of all sizes:
-- Every arrival of the shadow in your years is found, with its first second and its last. A search only gives up if the shadow stays for over a year.
+- Every arrival of the shadow in your years is found, with its first second and its last. A search only gives up if the shadow stays for over a year. The same goes for the eclipse of each try, when you stage one.
 - During each eclipse, no town's view is missed. A town is judged by the deepest phase that it sees at any second, and that phase lasts just as long as the length that's found for it. So does the visit that holds its greatest moment.
 - Every contact is found, with its right name, at the very second at which it happens. That leaves out "greatest", which is only tested.
 
@@ -81,10 +115,11 @@ Only tested:
 - The calendar: when each year starts, and so which seconds `--from` and `--to` stand for.
 - The share of the sun that's covered, the greatest moments, and whether an eclipse as a whole is called total, annular or partial.
 - A wish's minimums, the darkness that breaks a tie, and matching names whatever their case.
+- Staging's aim, which is compared with that model in 400 worlds, and its ties, its reasons for a refusal and the field that a wish fails on. In odd worlds, its choice is compared with a plain search of every try, and its entry and picture with a search of the saved file. That the saved file keeps your other values is tested too.
 - The drawing. Scripts read every frame of several SVGs, and compare the captions, bars, cursors, local times, bitten suns, the map's shadow, the band and the center line with the list and with each other. The shadow's outline is checked for moons up to 100,000 times as wide as the planet.
 - The key's marks, and whether it calls the band one of totality, of a ring or of both.
 - That the moon is black in totality and otherwise only a bite, and that nothing shows under the ground. A script has Chromium paint the panels, if that's installed.
 - That no town's name is cut off, or lies over a panel, the title, the clock or the key. A script has Chromium measure about 2,000 names, if that's installed. It has only been run with the font DejaVu Serif, and not with the first choice, Georgia, which is narrower. A name's height isn't limited, so dozens of accents stacked on one letter could still stick out.
 - That the animation shows one frame at a time, in order. A script plays it in Chromium, and checks only the frames' delays if that isn't installed. No other browser has been tried.
 
-Checked at run time: the ranges of all the input, that the bodies can't collide, that no two towns share a name, that each wish names a town, that the box for a name on the map is within the map's part of the page, and that the picture doesn't go where the list does. Nothing proves that the program can't panic, or how long it takes.
+Checked at run time: the ranges of all the input, that the bodies can't collide, that no two towns share a name, that each wish names a town, that the box for a name on the map is within the map's part of the page, that the picture doesn't go where the list does, that the staged world doesn't go where either does, and that a plain search finds the chosen try's eclipse with the same first and last second. Nothing proves that the program can't panic, or how long it takes.
