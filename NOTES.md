@@ -1,8 +1,7 @@
 # Notes
 
 ## Open questions about the spec
-- Staging: does "the town then sees an eclipse" mean at the very second that was aimed at? It's taken so. A minute just before sunrise doesn't count, even if the town would see the end of that eclipse.
-- Staging: what if a try's own eclipse ends, but the moon stays in front of the sun for over a year in another eclipse of the same year? A plain search of that year is refused, so rule 11 couldn't hold, and there'd be no rank. Such a try is taken not to count, and the next best is chosen.
+- Should an eclipse that no town sees rank last even if it has more wish points? A wish for `nothing` earns it points, so putting it after every seen eclipse would break rule 6. Rule 6 is kept: it goes after each seen eclipse with at least its points, but stays ahead of those with fewer. Without a wish for `nothing`, it's always after all the seen ones.
 
 ## Rules that must always hold
 1. A town is credited with totality only when the moon's disk wholly covers the sun above its horizon.
@@ -15,14 +14,17 @@
 8. A town that's credited with totality or a ring lies in the band on the map.
 9. Whenever a wish for `total`, `annular` or `partial` is granted, the same wish for `something` is granted too.
 10. No town's name is cut off by the picture's edge, or lies over a panel.
-11. A plain search of the staged world finds the very eclipse that I was shown, with the same times, points and picture.
+11. A plain search of the staged world finds the very eclipse that I was shown, with the same times, points and picture. A plain search of its year gives it the same rank.
 12. No try that counts earns more wish points than the one chosen.
 13. A run that exits 2 writes nothing.
+14. Ranking drops no eclipse, and the ranks run from 1 with no gap or repeat.
 
 ## Other rules that a user would notice
 - A town sees an eclipse of any kind only while the whole sun is above its level horizon, with no refraction. A town whose sun is bitten only while the horizon cuts it sees nothing, though its panel shows the bite.
 - A wish's least cover and least height of the sun are judged at the town's greatest moment, whatever it wishes for.
 - A wish for `something` measures the visit that holds the town's greatest moment, counting its first second and its last. Visits aren't added together, and a longer one doesn't stand in for it. Meeting a minimum exactly is enough.
+- Of eclipses with equal points, one that some town sees ranks before one that none does. Any town counts, with a wish or without, even if its cover is under 0.1%.
+- A tie that's left after that, and after the darkness in the wished towns, goes to the most cover in any one town, and then to the earlier eclipse. That's the cover as it's listed, with totality as 100%.
 - The list is in date order, and each entry carries its rank. Eclipses of the moon don't count.
 - Every eclipse is held in memory, so thousands of years of daily eclipses are out of reach. README.md's warning is enough.
 - The program looks at where the list is printed, only to keep the picture and the staged world out of it.
@@ -51,7 +53,8 @@
 - Until the sun is wholly covered, only the moon's bite shows, though the moon hides any stars behind it. Then the moon is black all over, even if the horizon cuts the sun.
 - A staged date is the town's own. Dates change at longitude 180, which counts as east, so longitude -209 is 151 east and -180 is 180 east.
 - A time for `--at` is hours, a colon and two digits of minutes, so 8:15 will do for 08:15. If the day ends partway through a minute, that minute is still on the clock.
-- A try's two numbers are rounded to the nearest six decimals, at least 0 and under 360, before it's judged. It counts only if the town sees an eclipse at that second, and the shadow arrives within years 1 to 100,000.
+- A try's two numbers are rounded to the nearest six decimals, at least 0 and under 360, before it's judged. It counts only if the town sees an eclipse at the very second that's aimed at, and the shadow arrives within years 1 to 100,000. So a minute just before sunrise doesn't count, even if the town would see the end of that eclipse.
+- A try doesn't count if a plain search of its year would be refused, as when another eclipse of that year lasts for over a year. The next best is chosen.
 - Of tries with equal points, the minute nearest local noon (half the day's length) wins, then the earlier minute, then the climbing moon. Darkness breaks no tie there, though it still does in the rank.
 - If no try counts, the reason is that of the try that got furthest: the horizon, then the moon's tilt, then the rounding, then a shadow that stays for over a year, then the calendar's ends. A tilt of 0 or 180 never reaches.
 - `--save` keeps every other number's digits and the order of the fields, and adds no default. Unlike the picture, the staged world can't share even a terminal or /dev/null with another output.
