@@ -109,7 +109,7 @@ fn score(setting: World, wished_towns: [Size], sightings: [Sighting?]) -> Score 
 
   claim result.granted == setting.wishes.sum(wish => points(setting, wish, sightings))
 
-  var total = Score {}
+  var total = Score { is_seen: sightings.any(seen => seen is not none) }
   for index, wish in setting.wishes { total.add(wish, Outcome(sightings[wished_towns[index]])) }
   total
 }

@@ -94,16 +94,47 @@ test "in odd worlds, a wish gets every second of what it asks to see, and no mor
   expect kinds.size == 3 and longer_visits_passed_over > 0
 }
 
-test "of two near misses, the darker ranks higher, and then the earlier" {
-  entries = two_centuries(World { ..ardra(), wishes: [Wish { town: "Velmar", sees: :annular }] })
-  by_darkness = entries.sorted_by(entry => -(entry.sightings[0]?.view.cover() else 0))
-  expect by_darkness.map(entry => entry.rank) == List.filled_by(entries.size, index => index + 1)
+fn is_unseen(entry: Entry) -> Bool { entry.sightings.all(seen => seen is none) }
+
+fn cover_in(entry: Entry, town: Int) -> Int { entry.sightings[town]?.view.cover() else 0 }
+
+fn expect_best_first(entries: [Entry]) {
+  expect entries.map(entry => entry.rank) == List.filled_by(entries.size, index => index + 1)
 }
 
-test "with no wishes, the earlier eclipse ranks higher" {
-  for index, entry in two_centuries(World { ..ardra(), wishes: [] }) {
-    expect entry.rank == index + 1
+test "of two near misses, the darker ranks higher, and then the earlier" {
+  entries = two_centuries(World { ..ardra(), wishes: [Wish { town: "Velmar", sees: :annular }] })
+  expect_best_first(entries.sorted_by(entry => (is_unseen(entry), -cover_in(entry, 0))))
+}
+
+test "with no wishes, the eclipses that nobody sees rank last" {
+  entries = two_centuries(World { ..ardra(), wishes: [] })
+  expect entries.size == 660 and entries.count(is_unseen) == 347
+  expect_best_first(entries.sorted_by(is_unseen))
+}
+
+test "with no towns, the earlier eclipse ranks higher" {
+  expect_best_first(two_centuries(World { ..ardra(), towns: [], wishes: [] }))
+}
+
+test "an eclipse that nobody sees only stays ahead of those with fewer points" {
+  entries = two_centuries(ardra())
+  (unseen, seen) = (entries.filter(is_unseen), entries.filter(entry => not is_unseen(entry)))
+
+  // Each has the point for Far Anselm's wish for nothing.
+  expect unseen.all(entry => entry.score.granted == 1)
+  expect seen.count(entry => entry.score.granted == 0) == 106
+  for a in unseen {
+    for b in seen { expect (a.rank < b.rank) == (b.score.granted == 0) }
   }
+}
+
+test "with equal points, being seen counts for more than a bright sky where none is wished for" {
+  wishes = [Wish { town: "Velmar", sees: :nothing }, Wish { town: "Oskerry", sees: :something }]
+  entries = two_centuries(World { ..ardra(), wishes }).filter(entry => entry.score.granted == 1)
+  best_first = entries.sorted_by(entry => entry.rank)
+  expect entries.any(entry => cover_in(entry, 0) > cover_in(entry, 1)) and entries.any(is_unseen)
+  expect best_first.map(is_unseen).is_sorted()
 }
 
 test "the best few stay in date order" {

@@ -86,11 +86,11 @@ test "in odd worlds, the printed list has the model's eclipses, towns and times"
         model.eclipses(setting, Span { first: start, last: year_start(setting, year + 1) - 1 })
       expect outcome.exit_code == 0 and entries.size == eclipses.size
 
+      var merits = List<(Bool, Int)>()
       for index, eclipse in eclipses {
         lines = entries[index].lines()
         day = (eclipse.first - start) / quick_day + 1
         expect lines[0].starts_with("Year {year}, day {day}: ")
-        expect index > 0 or outcome.stdout.contains("Drew rank 1 (year {year}, day {day})")
         expect lines[1].starts_with("  shadow arrives {quick_clock(eclipse, eclipse.first)}, ")
         expect lines[1].ends_with(", shadow leaves {quick_clock(eclipse, eclipse.last)}")
         expect eclipse.has(greatest_in(lines[1], eclipse))
@@ -101,6 +101,15 @@ test "in odd worlds, the printed list has the model's eclipses, towns and times"
           (summary, times) = (lines[2 + 2 * place], lines[3 + 2 * place])
           verdicts.add(expect_town(setting, town, eclipse, summary, times))
         }
+
+        merits.push((not towns.is_empty(), -index))
+      }
+
+      for index, merit in merits {
+        rank = 1 + merits.count(other => other > merit)
+        day = (eclipses[index].first - start) / quick_day + 1
+        expect entries[index].lines()[0].ends_with(", rank {rank}")
+        expect rank > 1 or outcome.stdout.contains("Drew rank 1 (year {year}, day {day})")
       }
     }
 
@@ -276,6 +285,132 @@ test "of two visits, only the one with the greatest moment is measured" with sce
       Drew rank 1 (year 19, day 1228) in eclipse.svg.
 
       """
+  })
+}
+
+fn unwished() -> World { World { ..ardra(), wishes: [] } }
+
+test "the eclipse that a town sees is drawn, and not the earliest" with scenarios {
+  with_tool(() => {
+    expect list_for(unwished(), "--to 1") == """
+      Ardra has 3 eclipses in year 1. Times are at longitude 0, on a 26-hour clock.
+
+      Year 1, day 131: total eclipse, rank 2
+        shadow arrives 05:24:21, greatest 08:01:46, shadow leaves 10:39:12
+
+      Year 1, day 156: partial eclipse, rank 3
+        shadow arrives 07:01:04, greatest 08:23:04, shadow leaves 09:45:03
+
+      Year 1, day 306: total eclipse, rank 1
+        shadow arrives 08:40:42, greatest 11:27:35, shadow leaves 14:14:28
+        Velmar: partial, 8.2% covered, at 11:17 local time, sun 33° up
+          first touch 09:39:42, greatest 10:25:01, last touch 11:12:34
+        Oskerry: partial, 4.7% covered, at 09:27 local time, sun 11° up
+          first touch 09:34:53, greatest 10:06:49, last touch 10:39:52
+        Tamarind Bay: partial, 31.3% covered, at 14:39 local time, sun 52° up
+          first touch 10:32:40, greatest 11:54:51, last touch 13:11:59
+        Saltgate: total for 9m16s, at 07:47 local time, sun 10° up
+          sunrise 08:54:44, totality begins 09:39:38, greatest 09:44:14, totality ends 09:48:53, last touch 10:54:32
+
+      Drew rank 1 (year 1, day 306) in eclipse.svg.
+
+      """
+  })
+}
+
+test "the slightest bite counts as being seen" with scenarios {
+  setting = World { ..unwished(), towns: [ardra().towns[5]] }
+
+  with_tool(() => {
+    expect list_for(setting, "--from 155 --to 155") == """
+      Ardra has 4 eclipses in year 155. Times are at longitude 0, on a 26-hour clock.
+
+      Year 155, day 119: partial eclipse, rank 2
+        shadow arrives 04:08:49, greatest 04:55:02, shadow leaves 05:41:15
+
+      Year 155, day 144: total eclipse, rank 3
+        shadow arrives 02:33:57, greatest 05:16:27, shadow leaves 07:58:57
+
+      Year 155, day 294: partial eclipse, rank 4
+        shadow arrives 06:29:34, greatest 08:21:08, shadow leaves 10:12:41
+
+      Year 155, day 319: total eclipse, rank 1
+        shadow arrives 06:14:54, greatest 08:42:18, shadow leaves 11:09:41
+        Far Anselm: partial, under 0.1% covered, at 20:24 local time, sun 0° up
+          first touch 09:29:41, greatest 09:30:02, sunset 09:30:02
+
+      Drew rank 1 (year 155, day 319) in eclipse.svg.
+
+      """
+  })
+}
+
+test "a town without a wish counts, but the wished town's darkness still breaks a tie"
+    with scenarios {
+  wish = Wish { town: "Oskerry", sees: :partial, min_cover_percent: 50.0 }
+
+  with_tool(() => {
+    expect list_for(World { ..ardra(), wishes: [wish] }, "--from 20 --to 20") == """
+      Ardra has 4 eclipses in year 20. Times are at longitude 0, on a 26-hour clock.
+
+      Year 20, day 128: total eclipse, rank 3 (0 of 1 wish points)
+        shadow arrives 03:34:05, greatest 05:55:32, shadow leaves 08:17:00
+        Far Anselm: total for 4m51s, at 17:50 local time, sun 8° up
+          first touch 05:40:38, totality begins 06:53:41, greatest 06:56:07, totality ends 06:58:31, sunset 07:37:09
+
+      Year 20, day 153: partial eclipse, rank 1 (1 of 1 wish points)
+        shadow arrives 04:14:59, greatest 06:16:40, shadow leaves 08:18:22
+        Velmar: partial, 21.6% covered, at 05:46 local time, sun 4° up
+          sunrise 04:31:24, greatest 04:54:35, last touch 05:35:27
+        Oskerry: partial, 62.9% covered, at 04:44 local time, sun 1° up
+          sunrise 05:16:39, greatest 05:23:38, last touch 06:14:53
+        Highfold: partial, 4.1% covered, at 08:29 local time, sun 34° up
+          first touch 04:36:29, greatest 05:05:46, last touch 05:36:13
+
+      Year 20, day 303: total eclipse, rank 2 (0 of 1 wish points)
+        shadow arrives 06:41:58, greatest 09:21:24, shadow leaves 12:00:50
+        Velmar: partial, 99.5% covered, at 08:42 local time, sun 14° up
+          first touch 06:42:36, greatest 07:50:29, last touch 09:05:11
+        Oskerry: partial, 21.6% covered, at 07:57 local time, sun 0° up
+          sunrise 08:36:41, greatest 08:36:41, last touch 08:56:42
+        Tamarind Bay: partial, 74.0% covered, at 11:19 local time, sun 54° up
+          first touch 07:10:58, greatest 08:35:06, last touch 10:07:37
+        Highfold: partial, 47.6% covered, at 11:58 local time, sun 30° up
+          first touch 07:21:44, greatest 08:35:18, last touch 09:52:21
+
+      Year 20, day 328: partial eclipse, rank 4 (0 of 1 wish points)
+        shadow arrives 08:31:10, greatest 09:42:44, shadow leaves 10:54:18
+
+      Drew rank 1 (year 20, day 153) in eclipse.svg.
+
+      """
+  })
+}
+
+test "if nobody sees any eclipse, they rank by date and one is still drawn" with scenarios {
+  with_tool(() => {
+    expect list_for(unwished(), "--from 11 --to 11 --draw 2") == """
+      Ardra has 4 eclipses in year 11. Times are at longitude 0, on a 26-hour clock.
+
+      Year 11, day 121: partial eclipse, rank 1
+        shadow arrives 21:40:59, greatest 23:13:42, shadow leaves 24:46:26
+
+      Year 11, day 146: total eclipse, rank 2
+        shadow arrives 21:00:16, greatest 23:34:57, shadow leaves 00:09:37+1d
+
+      Year 11, day 296: total eclipse, rank 3
+        shadow arrives 24:27:28, greatest 00:39:43+1d, shadow leaves 02:51:58+1d
+
+      Year 11, day 321: total eclipse, rank 4
+        shadow arrives 24:48:04, greatest 01:00:50+1d, shadow leaves 03:13:36+1d
+
+      Drew rank 2 (year 11, day 146) in eclipse.svg.
+
+      """
+
+    expect list_for(unwished(), "--from 11 --to 11")
+      .ends_with("Drew rank 1 (year 11, day 121) in eclipse.svg.\n")
+    expect (read_file("eclipse.svg") else "").contains("year 11, day 121")
   })
 }
 
@@ -486,12 +621,12 @@ test "a staged date is the town's own, and its entry is dated at longitude 0" wi
       Set the moon's node_degrees to 283.696705 and its start_degrees to 113.731774.
       This moves every other eclipse too. Times are at longitude 0, on a 26-hour clock.
 
-      Year 12, day 342: total eclipse, rank 4
+      Year 12, day 342: total eclipse, rank 1
         shadow arrives 22:02:44, greatest 24:48:25, shadow leaves 01:34:07+1d
         Far Anselm: total for 10m51s, at 08:15 local time, sun 30° up
           first touch 22:12:33, totality begins 23:15:17, greatest 23:20:40, totality ends 23:26:07, last touch 24:36:39
 
-      Drew rank 4 (year 12, day 342) in eclipse.svg.
+      Drew rank 1 (year 12, day 342) in eclipse.svg.
 
       """
   })

@@ -77,9 +77,13 @@ pub proof fn any_kind_is_something(wish: Wish, sighting: Sighting?) {
   }
 }
 
-// `granted` adds up the weights of the wishes that come true. `closeness` breaks ties, in favor of
-// darker skies where an eclipse is wished for and brighter ones where it isn't.
-pub data Score { granted: Int = 0, closeness: Int = 0 }
+// Each field breaks the ties of those above it. Points come first even if no town sees the eclipse,
+// since a wish for nothing earns it some, and more points never rank lower.
+pub data Score {
+  granted: Int = 0,       // the weights of the wishes that come true
+  is_seen: Bool = false,  // by any town, with a wish or without
+  closeness: Int = 0,     // darker where an eclipse is wished for, and brighter where it isn't
+}
 
 pub fn Score.add(edit self, wish: Wish, outcome: Outcome) {
   claim @granted == old @granted + if is_granted(wish, outcome) { wish.weight } else { 0 }
@@ -88,6 +92,15 @@ pub fn Score.add(edit self, wish: Wish, outcome: Outcome) {
   @closeness += wish.weight
     * if wish.sees == :nothing { 1000 - outcome.cover } else { outcome.cover }
 }
+
+pub spec fn beats(a: Score, b: Score) -> Bool {
+  if a.granted != b.granted { return a.granted > b.granted }
+  if a.is_seen != b.is_seen { return a.is_seen }
+  a.closeness > b.closeness
+}
+
+// The best score has the least of these.
+fn Score.order(self) -> (Int, Bool, Int) { (-@granted, not @is_seen, -@closeness) }
 
 // Returns the rank of each score, from 1 for the best. Of two equal scores, the earlier wins.
 pub fn ranks(scores: [Score]) -> List<Int> {
@@ -100,18 +113,13 @@ pub fn ranks(scores: [Score]) -> List<Int> {
     }
   }
 
-  // Ties go by closeness, and then by date.
   claim every later in 0..scores.size {
     every earlier in 0..later {
-      if scores[earlier].granted == scores[later].granted {
-        (result[earlier] < result[later]) == (scores[earlier].closeness >= scores[later].closeness)
-      }
+      (result[later] < result[earlier]) == beats(scores[later], scores[earlier])
     }
   }
 
-  best_first = List
-    .filled_by(scores.size, index => index)
-    .sorted_by(index => (-scores[index].granted, -scores[index].closeness))
+  best_first = List.filled_by(scores.size, index => index).sorted_by(index => scores[index].order())
 
   var ranked = List.filled(scores.size, 0)
   for place, index in best_first {

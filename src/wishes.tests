@@ -63,10 +63,12 @@ test "a near miss scores closeness but no weight" {
 
 type Small = Int where 0 <= it <= 2
 
-test "a rank is one more than the number of eclipses that beat it" (pairs: List<(Small, Small)>) {
-  found = ranks(pairs.map(((granted, closeness)) => Score { granted, closeness }))
-  for index, pair in pairs {
-    better = pairs.count(other => other > pair) + pairs[..index].count(other => other == pair)
+test "a rank is one more than the number of eclipses that beat it" (
+  rows: List<(Small, Bool, Small)>,
+) {
+  found = ranks(rows.map(((granted, is_seen, closeness)) => Score { granted, is_seen, closeness }))
+  for index, row in rows {
+    better = rows.count(other => other > row) + rows[..index].count(other => other == row)
     expect found[index] == better + 1
   }
 }
