@@ -109,7 +109,8 @@ fn score(setting: World, wished_towns: [Size], sightings: [Sighting?]) -> Score 
 
   claim result.granted == setting.wishes.sum(wish => points(setting, wish, sightings))
 
-  var total = Score { is_seen: sightings.any(seen => seen is not none) }
+  darkest = sightings.filter_map(seen => seen?.view.cover()).max()
+  var total = Score { is_seen: darkest is not none, darkest: darkest else 0 }
   for index, wish in setting.wishes { total.add(wish, Outcome(sightings[wished_towns[index]])) }
   total
 }

@@ -98,19 +98,25 @@ fn is_unseen(entry: Entry) -> Bool { entry.sightings.all(seen => seen is none) }
 
 fn cover_in(entry: Entry, town: Int) -> Int { entry.sightings[town]?.view.cover() else 0 }
 
+fn most_cover(entry: Entry) -> Int {
+  List.filled_by(entry.sightings.size, town => cover_in(entry, town)).max() else 0
+}
+
 fn expect_best_first(entries: [Entry]) {
   expect entries.map(entry => entry.rank) == List.filled_by(entries.size, index => index + 1)
 }
 
-test "of two near misses, the darker ranks higher, and then the earlier" {
+test "of two near misses, the darker ranks higher, then the darker in any town, and then the earlier" {
   entries = two_centuries(World { ..ardra(), wishes: [Wish { town: "Velmar", sees: :annular }] })
-  expect_best_first(entries.sorted_by(entry => (is_unseen(entry), -cover_in(entry, 0))))
+  expect_best_first(
+    entries.sorted_by(entry => (is_unseen(entry), -cover_in(entry, 0), -most_cover(entry)))
+  )
 }
 
-test "with no wishes, the eclipses that nobody sees rank last" {
+test "with no wishes, the darkest eclipses rank first, and those that nobody sees last" {
   entries = two_centuries(World { ..ardra(), wishes: [] })
   expect entries.size == 660 and entries.count(is_unseen) == 347
-  expect_best_first(entries.sorted_by(is_unseen))
+  expect_best_first(entries.sorted_by(entry => (is_unseen(entry), -most_cover(entry))))
 }
 
 test "with no towns, the earlier eclipse ranks higher" {

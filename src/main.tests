@@ -72,6 +72,13 @@ fn expect_town(setting: World, town: Town, eclipse: Span, summary: Str, times: S
   phase.name
 }
 
+// Returns the cover in a town's first line, in thousandths.
+fn listed_cover(summary: Str) -> Int {
+  if summary.contains(": total for ") { return 1000 }
+  if summary.contains("under 0.1%") { return 0 }
+  summary.cut('%').0.cut_last(' ').1?.replace(".", "").to_int() else panic("it gives a cover")
+}
+
 test "in odd worlds, the printed list has the model's eclipses, towns and times" with scenarios {
   with_tool(() => {
     var verdicts = Set<Text>()
@@ -86,7 +93,7 @@ test "in odd worlds, the printed list has the model's eclipses, towns and times"
         model.eclipses(setting, Span { first: start, last: year_start(setting, year + 1) - 1 })
       expect outcome.exit_code == 0 and entries.size == eclipses.size
 
-      var merits = List<(Bool, Int)>()
+      var merits = List<(Bool, Int, Int)>()
       for index, eclipse in eclipses {
         lines = entries[index].lines()
         day = (eclipse.first - start) / quick_day + 1
@@ -102,7 +109,8 @@ test "in odd worlds, the printed list has the model's eclipses, towns and times"
           verdicts.add(expect_town(setting, town, eclipse, summary, times))
         }
 
-        merits.push((not towns.is_empty(), -index))
+        darkest = lines[2..].chunks(2).map(pair => listed_cover(pair[0])).max() else 0
+        merits.push((not towns.is_empty(), darkest, -index))
       }
 
       for index, merit in merits {
@@ -382,6 +390,102 @@ test "a town without a wish counts, but the wished town's darkness still breaks 
         shadow arrives 08:31:10, greatest 09:42:44, shadow leaves 10:54:18
 
       Drew rank 1 (year 20, day 153) in eclipse.svg.
+
+      """
+  })
+}
+
+test "totality is as dark in one town as in several, so the earlier wins" with scenarios {
+  with_tool(() => {
+    expect list_for(unwished(), "--from 2 --to 20 --top 2") == """
+      Ardra has 63 eclipses in years 2 to 20. Times are at longitude 0, on a 26-hour clock.
+
+      Year 9, day 303: total eclipse, rank 1
+        shadow arrives 10:35:47, greatest 13:17:34, shadow leaves 15:59:21
+        Velmar: partial, 23.3% covered, at 14:09 local time, sun 35° up
+          first touch 12:08:59, greatest 13:17:16, last touch 14:24:02
+        Oskerry: partial, 20.0% covered, at 11:49 local time, sun 22° up
+          first touch 11:32:32, greatest 12:28:35, last touch 13:26:31
+        Tamarind Bay: partial, 86.3% covered, at 17:24 local time, sun 22° up
+          first touch 13:17:20, greatest 14:39:25, last touch 15:51:01
+        Highfold: partial, 12.9% covered, at 17:34 local time, sun 6° up
+          first touch 13:24:03, greatest 14:10:21, sunset 14:46:16
+        Saltgate: total for 8m11s, at 10:04 local time, sun 35° up
+          first touch 10:43:58, totality begins 11:57:31, greatest 12:01:35, totality ends 12:05:41, last touch 13:28:35
+
+      Year 20, day 128: total eclipse, rank 2
+        shadow arrives 03:34:05, greatest 05:55:32, shadow leaves 08:17:00
+        Far Anselm: total for 4m51s, at 17:50 local time, sun 8° up
+          first touch 05:40:38, totality begins 06:53:41, greatest 06:56:07, totality ends 06:58:31, sunset 07:37:09
+
+      Drew rank 1 (year 9, day 303) in eclipse.svg.
+
+      """
+  })
+}
+
+test "a tie goes to the eclipse with more cover in its darkest town" with scenarios {
+  setting = World { ..ardra(), wishes: [Wish { town: "Velmar", sees: :total }] }
+
+  with_tool(() => {
+    expect list_for(setting, "--from 14 --to 15 --draw 5") == """
+      Ardra has 7 eclipses in years 14 to 15. Times are at longitude 0, on a 26-hour clock.
+
+      Year 14, day 123: partial eclipse, rank 5 (0 of 1 wish points)
+        shadow arrives 15:34:06, greatest 17:27:41, shadow leaves 19:21:15
+
+      Year 14, day 148: total eclipse, rank 1 (0 of 1 wish points)
+        shadow arrives 15:22:29, greatest 17:48:50, shadow leaves 20:15:11
+        Velmar: partial, 35.2% covered, at 20:21 local time, sun 1° up
+          first touch 18:41:14, greatest 19:29:14, sunset 19:36:06
+        Oskerry: partial, 56.1% covered, at 18:32 local time, sun 23° up
+          first touch 18:09:17, greatest 19:11:06, last touch 20:08:47
+
+      Year 14, day 298: total eclipse, rank 6 (0 of 1 wish points)
+        shadow arrives 18:29:51, greatest 20:53:38, shadow leaves 23:17:24
+
+      Year 14, day 323: partial eclipse, rank 4 (0 of 1 wish points)
+        shadow arrives 19:16:40, greatest 21:14:46, shadow leaves 23:12:53
+        Far Anselm: partial, 1.2% covered, at 05:27 local time, sun 0° up
+          sunrise 20:32:44, greatest 20:32:44, last touch 20:36:08
+
+      Year 15, day 132: total eclipse, rank 2 (0 of 1 wish points)
+        shadow arrives 21:38:49, greatest 24:19:29, shadow leaves 01:00:08+1d
+        Far Anselm: partial, 84.5% covered, at 07:35 local time, sun 4° up
+          sunrise 22:21:36, greatest 22:40:59, last touch 23:47:46
+
+      Year 15, day 157: partial eclipse, rank 7 (0 of 1 wish points)
+        shadow arrives 23:37:24, greatest 24:40:51, shadow leaves 25:44:18
+
+      Year 15, day 307: total eclipse, rank 3 (0 of 1 wish points)
+        shadow arrives 24:57:25, greatest 01:45:16+1d, shadow leaves 04:33:08+1d
+        Far Anselm: partial, 28.3% covered, at 12:50 local time, sun 76° up
+          first touch 00:47:58+1d, greatest 01:56:22+1d, last touch 03:05:45+1d
+
+      Drew rank 5 (year 14, day 123) in eclipse.svg.
+
+      """
+  })
+}
+
+test "a staged eclipse's rank follows the darkest town too" with scenarios {
+  var setting = unwished()
+  setting.towns.truncate(2)
+
+  with_tool(() => {
+    expect list_for(setting, "--stage Velmar --year 12 --day 300 --at 13:00") == """
+      Staged over Velmar in year 12, day 300, at 13:00 local time.
+      Set the moon's node_degrees to 224.527364 and its start_degrees to 64.131644.
+      This moves every other eclipse too. Times are at longitude 0, on a 26-hour clock.
+
+      Year 12, day 300: total eclipse, rank 1
+        shadow arrives 09:50:45, greatest 12:16:47, shadow leaves 14:42:48
+        Velmar: total for 14m21s, at 13:00 local time, sun 38° up
+          first touch 10:35:51, totality begins 12:00:50, greatest 12:08:00, totality ends 12:15:10, last touch 13:40:41
+        Oskerry: partial, 97.2% covered, at 10:51 local time, sun 19° up
+          first touch 10:13:22, greatest 11:30:19, last touch 12:51:56
+
+      Drew rank 1 (year 12, day 300) in eclipse.svg.
 
       """
   })

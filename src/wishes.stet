@@ -83,6 +83,7 @@ pub data Score {
   granted: Int = 0,       // the weights of the wishes that come true
   is_seen: Bool = false,  // by any town, with a wish or without
   closeness: Int = 0,     // darker where an eclipse is wished for, and brighter where it isn't
+  darkest: Cover = 0,     // the most cover in any town, with a wish or without
 }
 
 pub fn Score.add(edit self, wish: Wish, outcome: Outcome) {
@@ -96,11 +97,12 @@ pub fn Score.add(edit self, wish: Wish, outcome: Outcome) {
 pub spec fn beats(a: Score, b: Score) -> Bool {
   if a.granted != b.granted { return a.granted > b.granted }
   if a.is_seen != b.is_seen { return a.is_seen }
-  a.closeness > b.closeness
+  if a.closeness != b.closeness { return a.closeness > b.closeness }
+  a.darkest > b.darkest
 }
 
 // The best score has the least of these.
-fn Score.order(self) -> (Int, Bool, Int) { (-@granted, not @is_seen, -@closeness) }
+fn Score.order(self) -> (Int, Bool, Int, Int) { (-@granted, not @is_seen, -@closeness, -@darkest) }
 
 // Returns the rank of each score, from 1 for the best. Of two equal scores, the earlier wins.
 pub fn ranks(scores: [Score]) -> List<Int> {

@@ -64,9 +64,15 @@ test "a near miss scores closeness but no weight" {
 type Small = Int where 0 <= it <= 2
 
 test "a rank is one more than the number of eclipses that beat it" (
-  rows: List<(Small, Bool, Small)>,
+  rows: List<(Small, Bool, Small, Small)>,
 ) {
-  found = ranks(rows.map(((granted, is_seen, closeness)) => Score { granted, is_seen, closeness }))
+  found = ranks(rows.map(((granted, is_seen, closeness, darkest)) => Score {
+    granted,
+    is_seen,
+    closeness,
+    darkest,
+  }))
+
   for index, row in rows {
     better = rows.count(other => other > row) + rows[..index].count(other => other == row)
     expect found[index] == better + 1
