@@ -94,13 +94,23 @@ class Sighting:
         return "none"
 
 
+def run(world, *options):
+    """Returns the list."""
+    pathlib.Path("world.json").write_text(json.dumps(world))
+    command = [os.environ["PROGRAM"], "world.json", *options]
+    return subprocess.run(command, check=True, capture_output=True, text=True).stdout
+
+
+def first_eclipse(world):
+    """Returns the options that draw the first eclipse of year 1, whatever its rank."""
+    return "--to", "1", "--draw", re.search(r"^Year .*, rank (\d+)", run(world, "--to", "1", "--still"), re.M)[1]
+
+
 class Drawing:
     """A picture in eclipse.svg, and the list's entry for the eclipse that it shows."""
 
     def __init__(self, world, *options):
-        pathlib.Path("world.json").write_text(json.dumps(world))
-        command = [os.environ["PROGRAM"], "world.json", *options]
-        listing = subprocess.run(command, check=True, capture_output=True, text=True).stdout
+        listing = run(world, *options)
         self.world = world
         self.names = [town["name"] for town in world["towns"]]
         self.day = round(world["planet"]["day_hours"] * 3600)

@@ -2,7 +2,7 @@
 """Checks that the band and the center line in the built program's SVG are where totality goes."""
 import math
 
-from reading import EDGE, Drawing, Shape, ardra, distance_to_line, of_class
+from reading import EDGE, Drawing, Shape, ardra, distance_to_line, first_eclipse, of_class
 
 GLOBE_RADIUS = 290
 
@@ -136,5 +136,5 @@ def grazing(degrees, **changes):
 
 
 # The core clips the planet though its middle misses. Then the shadow only falls where the horizon cuts the sun.
-check_key(CORE | {"band": "band of totality"}, grazing(1.02), "--to", "1")
-check_key({}, grazing(15.9, sun={"radius_km": 4e7}), "--to", "1")
+for expected, world in [(CORE | {"band": "band of totality"}, grazing(1.02)), ({}, grazing(15.9, sun={"radius_km": 4e7}))]:
+    check_key(expected, world, *first_eclipse(world))
