@@ -54,12 +54,60 @@ pub proof fn points_are_worth(setting: World, entry: Entry) {
     == worth(setting, Sky(setting), entry.eclipse.span)
 }
 
+spec fn is_seen(sightings: [Sighting?]) -> Bool {
+  any seen in sightings { seen is not none }
+}
+
+// No town has more cover than this, and one has just this much, unless none sees the eclipse.
+spec fn is_darkest(cover: Int, sightings: [Sighting?]) -> Bool {
+  (every town in sightings {
+    if town is some(seen) { seen.view.cover() <= cover }
+  })
+    and if is_seen(sightings) {
+      any town in sightings { town is some(seen) and seen.view.cover() == cover }
+    } else {
+      cover == 0
+    }
+}
+
 pub fn compile(setting: World, years: Span) -> List<Entry> {
   claim if succeeds { are_in_date_order(result) }
   claim if succeeds {
     every a in result {
       every b in result {
         if a.score.granted > b.score.granted { a.rank < b.rank }
+      }
+    }
+  }
+
+  // The ranks run from 1, with no gap or repeat.
+  claim if succeeds {
+    every entry in result { 1 <= entry.rank <= result.size }
+  }
+
+  claim if succeeds {
+    every rank in 1..=result.size {
+      any entry in result { entry.rank == rank }
+    }
+  }
+
+  // A later eclipse only ranks ahead of an earlier one by beating it.
+  claim if succeeds {
+    every later, b in result {
+      every a in result[..later] {
+        if wishes.beats(b.score, a.score) { b.rank < a.rank } else { a.rank < b.rank }
+      }
+    }
+  }
+
+  // An eclipse that nobody sees never crowds out one that's seen, except by a wish for nothing.
+  claim if succeeds {
+    every seen in result {
+      every unseen in result {
+        if is_seen(seen.sightings) and not is_seen(unseen.sightings) and unseen.rank <= seen.rank {
+          unseen.score.granted > seen.score.granted
+            and any wish in setting.wishes { wish.sees == :nothing }
+        }
       }
     }
   }
@@ -78,6 +126,8 @@ pub fn compile(setting: World, years: Span) -> List<Entry> {
   claim if succeeds {
     every entry in result {
       entry.score.granted == setting.wishes.sum(wish => points(setting, wish, entry.sightings))
+        and entry.score.is_seen == is_seen(entry.sightings)
+        and is_darkest(entry.score.darkest, entry.sightings)
     }
   }
 
@@ -108,6 +158,11 @@ fn score(setting: World, wished_towns: [Size], sightings: [Sighting?]) -> Score 
   }
 
   claim result.granted == setting.wishes.sum(wish => points(setting, wish, sightings))
+  claim result.is_seen == is_seen(sightings) and is_darkest(result.darkest, sightings)
+  claim result.granted >= 0
+  claim if result.granted > 0 and not result.is_seen {
+    any wish in setting.wishes { wish.sees == :nothing }
+  }
 
   darkest = sightings.filter_map(seen => seen?.view.cover()).max()
   var total = Score { is_seen: darkest is not none, darkest: darkest else 0 }

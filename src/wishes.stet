@@ -108,6 +108,7 @@ fn Score.order(self) -> (Int, Bool, Int, Int) { (-@granted, not @is_seen, -@clos
 pub fn ranks(scores: [Score]) -> List<Int> {
   claim result.size == scores.size
   claim every rank in result { 1 <= rank <= scores.size }
+  claim every rank in 1..=scores.size { result.has(rank) }
   claim every a in 0..scores.size {
     every b in 0..scores.size {
       (a == b or result[a] != result[b])
