@@ -88,7 +88,14 @@ Start from [examples/ardra.json](examples/ardra.json). Days and years are the pl
 | | `min_minutes` | Optional: the least unbroken length of the phase that you wished for, such as totality. For `something`, it's the whole visit of the shadow, from first touch or sunrise to last touch or sunset. |
 | | `weight` | The points for this wish. It's 1 by default. |
 
-The eclipse with the most points ranks first. A tie goes to the one that's darker where you wished for an eclipse and brighter where you wished for none, and then to the earlier one. NOTES.md has the finer rules.
+Eclipses are ranked by these, each of which breaks the ties of those above it:
+1. The most wish points.
+2. Being seen by any of your towns, with a wish or without, however slight the bite.
+3. Being darker where you wished for an eclipse, and brighter where you wished for none.
+4. The most cover in the darkest of all your towns, as it's listed, with totality as 100%.
+5. The earlier date.
+
+So the eclipses that nobody sees come last, unless you wish for `nothing` somewhere. They grant that wish, and stay ahead of any eclipse with fewer points. NOTES.md has the finer rules.
 
 ## What's proved, and what's tested
 The proofs are about the sky as the program computes it. That it computes the right sky is only tested. A town only counts as seeing an eclipse while the whole sun is above its horizon.
@@ -100,6 +107,7 @@ Proved:
 - Within a frame, the map's shadow, the clock, and each panel's sky, local time and cursor are worked out for the same instant. A panel's sky and local time are for one town, and a caption is given the sighting of the town that it names. Where those go on the page is only tested.
 - The track has the outline of the shadow's core from the greatest moment of each town that's credited with totality or a ring. That the outline then holds the town's dot is only tested.
 - An eclipse's points are the weights of the wishes that are granted, each in the town that it names, and a wish is only granted by its own kind of eclipse. That it's granted whenever it should be is only tested. More points never rank lower, and the eclipse that's drawn has the rank that you asked for.
+- The ranks run from 1 with no gap or repeat, and follow the five steps above, by the sightings and covers that are handed to the printing code. Working out the darkness of step 3 is only tested. An eclipse that nobody sees only ranks ahead of one that's seen if you wished for `nothing` and it has more points.
 - Whenever a wish for `total`, `annular` or `partial` is granted, the same wish for `something` is granted too.
 - A staged eclipse's entry is one that a plain search of the staged world has, with the same times, points and rank. That world and that entry are what's handed to the drawing and printing code. That the saved file reads back as that world is only tested.
 - The try that's staged is one that counts, at a minute that you allowed, and no try that counts has more points. If any counts, one is staged. A try counts if the town sees an eclipse at that second, the shadow arrives within the calendar, and a plain search of that year isn't refused. Aiming the moon, and which second a local time stands for, are only tested.
@@ -114,7 +122,7 @@ Only tested:
 - The geometry and the printed list. They're compared with a separate model of the shadow's cones, which looks at every second in dozens of odd worlds, as late as year 100,000.
 - The calendar: when each year starts, and so which seconds `--from` and `--to` stand for.
 - The share of the sun that's covered, the greatest moments, and whether an eclipse as a whole is called total, annular or partial.
-- A wish's minimums, the darkness that breaks a tie, and matching names whatever their case.
+- A wish's minimums, the darkness in the wished towns that breaks a tie, and matching names whatever their case.
 - Staging's aim, which is compared with that model in 400 worlds, and its ties, its reasons for a refusal and the field that a wish fails on. In odd worlds, its choice is compared with a plain search of every try, and its entry and picture with a search of the saved file. That the saved file keeps your other values is tested too.
 - The drawing. Scripts read every frame of several SVGs, and compare the captions, bars, cursors, local times, bitten suns, the map's shadow, the band and the center line with the list and with each other. The shadow's outline is checked for moons up to 100,000 times as wide as the planet.
 - The key's marks, and whether it calls the band one of totality, of a ring or of both.
