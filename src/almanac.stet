@@ -54,6 +54,12 @@ pub proof fn points_are_worth(setting: World, entry: Entry) {
     == worth(setting, Sky(setting), entry.eclipse.span)
 }
 
+// A world's moon only changes the points through the sky.
+pub proof fn same_worth(a: World, b: World, system: Sky, eclipse: Span) {
+  require identical(a.towns, b.towns) and identical(a.wishes, b.wishes)
+  claim worth(a, system, eclipse) == worth(b, system, eclipse)
+}
+
 spec fn is_seen(sightings: [Sighting?]) -> Bool {
   any seen in sightings { seen is not none }
 }
@@ -165,7 +171,23 @@ fn score(setting: World, wished_towns: [Size], sightings: [Sighting?]) -> Score 
   }
 
   darkest = sightings.filter_map(seen => seen?.view.cover()).max()
-  var total = Score { is_seen: darkest is not none, darkest: darkest else 0 }
+  Score {
+    ..score_wishes(setting, wished_towns, sightings),
+    is_seen: darkest is not none,
+    darkest: darkest else 0,
+  }
+}
+
+// This only looks at the towns that have wishes.
+fn score_wishes(setting: World, wished_towns: [Size], sightings: [Sighting?]) -> Score {
+  proved require wished_towns.size == setting.wishes.size
+  proved require every index, wish in setting.wishes {
+    setting.find_town(wish.town) == wished_towns[index]
+  }
+
+  claim result.granted == setting.wishes.sum(wish => points(setting, wish, sightings))
+
+  var total = Score {}
   for index, wish in setting.wishes { total.add(wish, Outcome(sightings[wished_towns[index]])) }
   total
 }
@@ -200,7 +222,7 @@ pub fn Jury.points(self, system: Sky, eclipse: Span) -> Int {
   claim result == worth(@setting, system, eclipse)
 
   sightings = @zeniths.map(zenith => sighting.follow(system, try zenith, eclipse))
-  score(@setting, @wished_towns, sightings).granted
+  score_wishes(@setting, @wished_towns, sightings).granted
 }
 
 // Keeps the best `count` entries, without reordering them.

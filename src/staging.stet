@@ -206,5 +206,7 @@ fn show(setting: World, chosen: Try) -> Staged {
     else panic("a search finds every eclipse of its year")
 
   proof almanac.points_are_worth(staged, entry)
+  prove entry.score.granted == almanac.worth(staged, Sky(staged), chosen.span)
+  proof almanac.same_worth(setting, staged, Sky(staged), chosen.span)
   Staged { minute: chosen.minute, placement: chosen.placement, setting: staged, entry }
 }
