@@ -98,33 +98,37 @@ Eclipses are ranked by these, each of which breaks the ties of those above it:
 So the eclipses that nobody sees come last, unless you wish for `nothing` somewhere. They grant that wish, and stay ahead of any eclipse with fewer points. NOTES.md has the finer rules.
 
 ## What's proved, and what's tested
-The proofs are about the sky as the program computes it. That it computes the right sky is only tested. A town only counts as seeing an eclipse while the whole sun is above its horizon.
+The proofs are about the sky as the program computes it, and about what it hands to the code that prints and draws. Computing that sky, printing and drawing are only tested. A town only counts as seeing an eclipse while the whole sun is above its horizon.
 
 Proved:
-- A town is credited with totality only if the moon's disk wholly covers the sun and the whole sun is above the horizon. That holds at its greatest moment, and at each second given for "totality begins" and "totality ends". A verdict begins with "total", and a panel says "totality", just when that's so. The cover is 100% only when the sun is wholly covered.
-- The list that's handed to the printing code has every eclipse that the search found, or with `--top N` just those ranked N or better. Each ends before the next begins, so none is there twice, and each town's sighting is worked out from that town's own place.
+- A town is credited with totality only if the moon's disk wholly covers the sun and the whole sun is above the horizon. That holds at its greatest moment, at "totality begins" and at "totality ends". A town is called "total", and its panel says "totality", just when that's so. The cover is 100% only when the sun is wholly covered.
+- The list has every eclipse that the search found, or with `--top N` just those ranked N or better. Each ends before the next begins, so none is there twice. What a town sees is worked out from its own place.
 - A town's contact times never go backward, and all lie within the eclipse.
-- Within a frame, the map's shadow, the clock, and each panel's sky, local time and cursor are worked out for the same instant. A panel's sky and local time are for one town, and a caption is given the sighting of the town that it names. Where those go on the page is only tested.
-- The track has the outline of the shadow's core from the greatest moment of each town that's credited with totality or a ring. That the outline then holds the town's dot is only tested.
-- An eclipse's points are the weights of the wishes that are granted, each in the town that it names, and a wish is only granted by its own kind of eclipse. That it's granted whenever it should be is only tested. More points never rank lower, and the eclipse that's drawn has the rank that you asked for.
-- The ranks run from 1 with no gap or repeat, and follow the five steps above, by the sightings and covers that are handed to the printing code. Working out the darkness of step 3 is only tested. An eclipse that nobody sees only ranks ahead of one that's seen if you wished for `nothing` and it has more points.
+- In each frame, the map's shadow, the clock and the panels are worked out for the same instant. A panel's sky and local time are for one town, and a caption tells what the town that it names sees.
+- If a town is credited with totality or a ring, the band includes the shadow's core from that town's greatest moment. The core's shape is only tested, so it isn't proved that the band covers that town, or that it stays off the others.
+- An eclipse's points are the weights of the wishes that it grants, and a wish is only granted by its own kind of eclipse. That it's granted whenever it should be is only tested.
 - Whenever a wish for `total`, `annular` or `partial` is granted, the same wish for `something` is granted too.
-- A staged eclipse's entry is one that a plain search of the staged world has, with the same times, points and rank. That world and that entry are what's handed to the drawing and printing code. That the saved file reads back as that world is only tested.
-- The try that's staged is one that counts, at a minute that you allowed, and no try that counts has more points. If any counts, one is staged. A try counts if the town sees an eclipse at that second, the shadow arrives within the calendar, and a plain search of that year isn't refused. Aiming the moon, and which second a local time stands for, are only tested.
-- No file is written until the program has found that it isn't the world file that it read. A run that exits 2 writes no file and prints no list.
+- The ranks run from 1 with no gap or repeat, and follow the five steps above, so more points never rank lower. An eclipse that nobody sees only ranks ahead of one that's seen if you wished for `nothing` and it has more points. Working out the darkness of step 3 is only tested.
+- The eclipse that's drawn has the rank that you asked for.
+- A staged eclipse has the same times, points and rank as in a plain search of the staged world. That the saved file reads back as that world is only tested.
+- Staging picks a try at a minute that you allowed, in which the town sees an eclipse at that second and the shadow arrives within the calendar. No other such try has more points, unless it was passed over. That a try is only passed over when a plain search of its year would be refused is only tested.
+- No file is written until the program has found that it isn't your world file.
+- A run that's refused for a mistake writes no file and prints no list.
 
-The search skips ahead, by a limit on how fast the sun, the moon and the horizon can move. These are proved provided that those limits hold, which is only tested, in 300 worlds of all sizes:
+The search skips ahead, by limits on how fast the sun, the moon and the horizon can move. Those limits are only tested, in 300 worlds of all sizes. If they hold, these are proved too:
 - Every arrival of the shadow in your years is found, with its first second and its last. A search only gives up if the shadow stays for over a year. The same goes for the eclipse of each try, when you stage one.
-- During each eclipse, no town's view is missed. A town is judged by the deepest phase that it sees at any second, and that phase lasts just as long as the length that's found for it. So does the visit that holds its greatest moment.
+- During each eclipse, no town's view is missed. A town is judged by the deepest phase that it sees at any second. That phase, and the shadow's visit around it, are each measured to the second.
 - Every contact is found, with its right name, at the very second at which it happens. That leaves out "greatest", which is only tested.
 
 Only tested:
 - The geometry and the printed list. They're compared with a separate model of the shadow's cones, which looks at every second in dozens of odd worlds, as late as year 100,000.
-- The calendar: when each year starts, and so which seconds `--from` and `--to` stand for.
+- The calendar: how long each year is, and which seconds your years, days and local times stand for.
+- Reading your options and your world, finding a town by its name, and the exit codes.
+- Whether a town sees a ring, a partial eclipse or none at a given second.
 - The share of the sun that's covered, the greatest moments, and whether an eclipse as a whole is called total, annular or partial.
-- A wish's minimums, the darkness in the wished towns that breaks a tie, and matching names whatever their case.
-- Staging's aim, which is compared with that model in 400 worlds, and its ties, its reasons for a refusal and the field that a wish fails on. In odd worlds, its choice is compared with a plain search of every try, and its entry and picture with a search of the saved file. That the saved file keeps your other values is tested too.
-- The drawing. Scripts read every frame of several SVGs, and compare the captions, bars, cursors, local times, bitten suns, the map's shadow, the band and the center line with the list and with each other. The shadow's outline is checked for moons up to 100,000 times as wide as the planet.
+- A wish's minimums.
+- Staging's aim, its ties, its reasons for a refusal, and the field that a wish fails on. The aim is compared with the model of the cones in 400 worlds. In odd worlds, the choice is compared with a plain search of every try, and the entry and picture with a search of the saved file. That the saved file keeps your other values is tested too.
+- The drawing. Scripts read every frame of several SVGs, and compare the captions, bars, cursors, local times, bitten suns, the map's shadow, the band and the center line with the list and with each other. The shadow's outline is checked for moons up to 100,000 times as wide as the planet. It can be wrong under a sun that's 30° wide or more: see REVIEWS.md.
 - The key's marks, and whether it calls the band one of totality, of a ring or of both.
 - That the moon is black in totality and otherwise only a bite, and that nothing shows under the ground. A script has Chromium paint the panels, if that's installed.
 - That no town's name is cut off, or lies over a panel, the title, the clock or the key. A script has Chromium measure about 2,000 names, if that's installed. It has only been run with the font DejaVu Serif, and not with the first choice, Georgia, which is narrower. A name's height isn't limited, so dozens of accents stacked on one letter could still stick out.
