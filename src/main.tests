@@ -913,3 +913,25 @@ test "the picture is spared even on a disk that ignores case" with scenarios {
     expect (read_file("eclipse.svg") else "").contains("</svg>")
   })
 }
+
+fn under_wide_sun() -> World {
+  var setting = ardra()
+  setting.sun.radius_km = 8e7
+  setting.moon.radius_km = 23_000.0
+  setting.moon.orbit_radius_km = 30_000.0
+  setting.moon.tilt_degrees = 90.0
+  setting
+}
+
+test "under a very wide sun, an eclipse that's partial everywhere has no core and no band"
+    with scenarios {
+  with_tool(() => {
+    scenarios.write_file("wide.json", json.encode(under_wide_sun()))
+    outcome = run_command("wide.json --to 1 --top 1 --draw 9 {each("--still", "")}")
+    expect outcome.stdout.ends_with("Drew rank 9 (year 1, day 193) in eclipse.svg.\n")
+
+    picture = read_file("eclipse.svg") else ""
+    expect picture.contains("The partial eclipse") and picture.contains(">partial shadow<")
+    expect picture.count("class='core'") == 0 and picture.count("class='band' d='M") == 0
+  })
+}
