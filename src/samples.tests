@@ -71,6 +71,23 @@ pub fn wide_world(seed: Int) -> World {
   setting
 }
 
+// Returns a quick world whose sun is 5 to 160 degrees wide, and whose moon may fill half the sky.
+// An eclipse there can go on while the moon is more than a right angle from the sun.
+pub fn looming_world(seed: Int) -> World {
+  var rng = random.new(seed + 1_000_000), setting = quick_world(seed)
+  moon_radius = 6000.0 * scaled(edit rng, 0.1, 30.0)
+  moon_distance = (6000.0 + moon_radius) * (1.0 + scaled(edit rng, 0.02, 3.0))
+  sun_size = between(edit rng, 2.5, 80.0).to_radians().sin()
+  sun_distance = (moon_distance + moon_radius) / (1.0 - sun_size) * scaled(edit rng, 1.1, 100.0)
+
+  setting.sun.radius_km = sun_distance * sun_size
+  setting.planet.orbit_radius_km = sun_distance
+  setting.moon.radius_km = moon_radius
+  setting.moon.orbit_radius_km = moon_distance
+  setting.moon.tilt_degrees = between(edit rng, 0.0, 180.0)
+  setting
+}
+
 // Our own sun, planet and moon, on circular orbits.
 pub fn earth() -> World {
   World {

@@ -1,6 +1,6 @@
 import random
 import vectors
-import ./samples { ardra, quick_world }
+import ./samples { ardra, looming_world, quick_world }
 import ./search
 import ./sighting
 import ./sky { Sky }
@@ -79,6 +79,43 @@ test "a place is inside an outline just when its own sky says so" {
   }
 
   expect phases.size == Phase.all.size
+}
+
+// Calls `check` at moments all through a looming world's years, in an eclipse or not.
+fn each_looming_moment(seed: Int, check: fn(Snapshot)) {
+  var rng = random.new(seed)
+  system = Sky(looming_world(seed))
+  for _ in 0..30 {
+    check(system.snapshot(rng.below(system.calendar.years(1, 10).last)))
+  }
+}
+
+test "under any sun, an outline holds just the places that see its phase" {
+  var rng = random.new(3), cores = 0
+  for seed in 0..300 {
+    each_looming_moment(seed, now => {
+      // A wide sun leaves little of the day side, so these crowd toward its middle.
+      noon = unit(now.sun.center)
+      places = List.filled_by(30, _ => unit(noon + anywhere(edit rng) * rng.float()))
+      expect_true_outlines(now, places.filter(place => place.dot(noon) >= 0.0))
+      if not footprint(now, 1.0).is_empty() { cores += 1 }
+    })
+  }
+
+  expect cores > 500
+}
+
+// The line around the core is drawn, and the key names it, even if it holds no ground.
+test "under any sun, every corner of an outline sees its phase, but for rounding" {
+  each_looming_moment(each(0..300), now => {
+    for (reach, sign) in [(0.0, 1.0), (1.0, -1.0)] {
+      for corner in footprint(now, reach) {
+        seen = View(now, corner)
+        expect seen.separation <= (seen.moon_radius + sign * seen.sun_radius).abs() + 1e-9
+        expect seen.altitude >= seen.sun_radius - 1e-9
+      }
+    }
+  })
 }
 
 // Calls `check` whenever a rim of the shadow is passing one of a few places, with that place.
