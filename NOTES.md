@@ -18,6 +18,7 @@
 12. No try that counts earns more wish points than the one chosen.
 13. A run that exits 2 writes nothing.
 14. Ranking drops no eclipse, and the ranks run from 1 with no gap or repeat.
+15. The shadow's core lies only over places that have totality or a ring at that instant.
 
 ## Other rules that a user would notice
 - A town sees an eclipse of any kind only while the whole sun is above its level horizon, with no refraction. A town whose sun is bitten only while the horizon cuts it sees nothing, though its panel shows the bite.

@@ -128,7 +128,7 @@ Only tested:
 - The share of the sun that's covered, the greatest moments, and whether an eclipse as a whole is called total, annular or partial.
 - A wish's minimums.
 - Staging's aim, its ties, its reasons for a refusal, and the field that a wish fails on. The aim is compared with the model of the cones in 400 worlds. In odd worlds, the choice is compared with a plain search of every try, and the entry and picture with a search of the saved file. That the saved file keeps your other values is tested too.
-- The drawing. Scripts read every frame of several SVGs, and compare the captions, bars, cursors, local times, bitten suns, the map's shadow, the band and the center line with the list and with each other. The shadow's outline is checked for moons up to 100,000 times as wide as the planet. It can be wrong under a sun that's 30° wide or more: see REVIEWS.md.
+- The drawing. Scripts read every frame of several SVGs, and compare the captions, bars, cursors, local times, bitten suns, the map's shadow, the band and the center line with the list and with each other. The shadow's outline is checked for moons up to 100,000 times as wide as the planet, and under suns up to 160° wide.
 - The key's marks, and whether it calls the band one of totality, of a ring or of both.
 - That the moon is black in totality and otherwise only a bite, and that nothing shows under the ground. A script has Chromium paint the panels, if that's installed.
 - That no town's name is cut off, or lies over a panel, the title, the clock or the key. A script has Chromium measure about 2,000 names, if that's installed. It has only been run with the font DejaVu Serif, and not with the first choice, Georgia, which is narrower. A name's height isn't limited, so dozens of accents stacked on one letter could still stick out.

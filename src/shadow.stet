@@ -13,7 +13,7 @@ pub fn daylight(now: Snapshot, altitude: F64) -> Outline {
   (across, up) = frame_around(noon)
   radius = day_radius(now) - altitude
   if radius <= 0.0 { return [] }
-  trace_ring(1.0, angle => toward(noon, toward(across, up, angle), radius))
+  trace_ring(1.0, _ => true, angle => toward(noon, toward(across, up, angle), radius))
 }
 
 // Returns the angle from the place with the sun overhead to where the horizon starts to cut it.
@@ -43,30 +43,31 @@ pub fn footprint(now: Snapshot, reach: F64) -> Outline {
 
   noon = unit(now.sun.center)
   day = day_radius(now)
-  ring = trace_ring(1.0 + off_axis, angle => {
-    side = toward(across, up, angle)
-    graze = now.moon.center + toward(side, -axis, spread) * now.moon.radius
-    ray = toward(axis, side, spread)
-    place = now.landing(graze, ray)
+  ring = trace_ring(
+    1.0 + off_axis,
+    place => is_within(place, noon, day),
+    angle => {
+      side = toward(across, up, angle)
+      graze = now.moon.center + toward(side, -axis, spread) * now.moon.radius
+      ray = toward(axis, side, spread)
+      place = now.landing(graze, ray)
 
-    // Where the cone leaves the day side, the outline follows the edge of the day instead.
-    if not now.is_hit(graze, ray) or angle_between(place, noon) > day {
-      return toward(noon, away_from(noon, place), day)
-    }
+      // Where the cone leaves the day side, the outline follows the edge of the day instead.
+      if not now.is_hit(graze, ray) or angle_between(place, noon) > day {
+        return toward(noon, away_from(noon, place), day)
+      }
 
-    place
-  })
+      place
+    },
+  )
 
-  // That can take it past the cone and back, and those parts are left out. The point at which the
-  // rim meets the edge of the day stays, on whichever side of the rim it fell.
-  is_on_rim = ring.map(place => not angle_between(place, noon).is_near(day, 1e-9))
-  var outline = List<Vector>()
-  for index, place in ring {
-    is_by_rim = [-1, 0, 1].any(offset => is_on_rim[(index + offset).floor_mod(ring.size)])
-    if is_by_rim or is_inside(now, place, sun_offset) { outline.push(place) }
-  }
+  // That can take it past the cone and back, and those parts are left out.
+  ring.filter(place => is_within(place, noon, day) or is_inside(now, place, sun_offset))
+}
 
-  outline
+// A place that was put on the circle isn't within it, however that was rounded.
+fn is_within(place: Vector, center: Vector, radius: F64) -> Bool {
+  angle_between(place, center) < radius - 1e-9
 }
 
 fn is_inside(now: Snapshot, zenith: Vector, sun_offset: F64) -> Bool {
@@ -86,8 +87,8 @@ pub const tolerance = 0.002  // This is in planet radii, and comes to about half
 
 // Follows a closed curve, with more points where it bends or hurries. It's cast by a circle of
 // about `size` planet radii, and the larger that is, the smaller the share of it that meets the
-// ground.
-fn trace_ring(size: F64, point_at: fn(F64) -> Vector) -> Outline {
+// ground. It has a corner wherever it leaves that circle's rim or rejoins it.
+fn trace_ring(size: F64, is_on_rim: fn(Vector) -> Bool, point_at: fn(F64) -> Vector) -> Outline {
   halvings = 10 + size.log2().ceil().to_int_clamped(0, 36)
   steps = first_sides << halvings
   var here = point_at(0.0), outline = List<Vector>(), step = 0
@@ -109,9 +110,26 @@ fn trace_ring(size: F64, point_at: fn(F64) -> Vector) -> Outline {
     }
 
     outline.push(here)
+    if is_on_rim(here) != is_on_rim(next) {
+      (from, to) = (tau * F64(step) / F64(steps), tau * F64(step + stride) / F64(steps))
+      (on, off) = if is_on_rim(here) { (from, to) } else { (to, from) }
+      outline.push(point_at(last_where(on, off, angle => is_on_rim(point_at(angle)))))
+    }
+
     here = next
     step += stride
   }
 
   outline
+}
+
+// Closes in on the last angle that `holds`, between one that does and one that doesn't.
+fn last_where(does: F64, does_not: F64, holds: fn(F64) -> Bool) -> F64 {
+  var last = does, step = does_not - does
+  for _ in 0..16 {
+    step /= 2.0
+    if holds(last + step) { last += step }
+  }
+
+  last
 }

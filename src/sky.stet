@@ -139,9 +139,10 @@ fn rounded_degrees(radians: F64) -> Angle {
 // Returns the unit vector from the sun through the moon.
 pub fn Snapshot.shadow_axis(self) -> Vector { unit(@moon.center - @sun.center) }
 
-// Says whether a ray meets the ground. `direction` is a unit vector.
+// Says whether a ray from above the ground meets it. `direction` is a unit vector. The ground may
+// lie on the ray's line but behind its start, as when the planet is between the sun and the moon.
 pub fn Snapshot.is_hit(self, from: Vector, direction: Vector) -> Bool {
-  from.cross(direction).length() <= @planet_radius
+  from.dot(direction) < 0.0 and from.cross(direction).length() <= @planet_radius
 }
 
 // Returns the zenith of the place where a ray meets the ground, or else that it passes closest to.
