@@ -79,10 +79,11 @@ fn listed_cover(summary: Str) -> Int {
   summary.cut('%').0.cut_last(' ').1?.replace(".", "").to_int() else panic("it gives a cover")
 }
 
-test "in odd worlds, the printed list has the model's eclipses, towns and times" with scenarios {
+test "in odd worlds, the printed list has the model's eclipses, towns, times and warnings"
+    with scenarios {
   with_tool(() => {
-    var verdicts = Set<Text>()
-    for seed in 0..16 {
+    var verdicts = Set<Text>(), warnings = Set<Text>()
+    for seed in 0..32 {
       setting = quick_world(seed)
       year = [2, 77, 100_000][seed % 3]
       scenarios.write_file("odd.json", json.encode(setting))
@@ -102,15 +103,24 @@ test "in odd worlds, the printed list has the model's eclipses, towns and times"
         expect lines[1].ends_with(", shadow leaves {quick_clock(eclipse, eclipse.last)}")
         expect eclipse.has(greatest_in(lines[1], eclipse))
 
-        towns = setting.towns.filter(town => not model.contacts(setting, town, eclipse).is_empty())
-        expect lines.size == 2 + 2 * towns.size
-        for place, town in towns {
-          (summary, times) = (lines[2 + 2 * place], lines[3 + 2 * place])
-          verdicts.add(expect_town(setting, town, eclipse, summary, times))
+        var next = 2, covers = List<Int>()
+        for town in setting.towns {
+          if not model.contacts(setting, town, eclipse).is_empty() {
+            verdicts.add(expect_town(setting, town, eclipse, lines[next], lines[next + 1]))
+            covers.push(listed_cover(lines[next]))
+            next += 2
+          }
+
+          phase = model.uncounted(setting, town, eclipse) else continue
+          word = ["bitten", "ringed", "black"][phase.depth - 1]
+          expect lines.get(next) == "  {town.name}: sun {word} on the horizon, not counted"
+          warnings.add(word)
+          next += 1
         }
 
-        darkest = lines[2..].chunks(2).map(pair => listed_cover(pair[0])).max() else 0
-        merits.push((not towns.is_empty(), darkest, -index))
+        // The ranks below take no notice of the warnings.
+        expect lines.size == next
+        merits.push((not covers.is_empty(), covers.max() else 0, -index))
       }
 
       for index, merit in merits {
@@ -121,7 +131,7 @@ test "in odd worlds, the printed list has the model's eclipses, towns and times"
       }
     }
 
-    expect verdicts.size == 3
+    expect verdicts.size == 3 and warnings.size == 3
   })
 }
 
@@ -159,6 +169,7 @@ test "a sun that's bitten only while the horizon cuts it counts as nothing" with
 
       Year 158, day 145: total eclipse, rank 2 (1 of 1 wish points)
         shadow arrives 22:53:21, greatest 25:30:19, shadow leaves 02:07:17+1d
+        Northwatch: sun bitten on the horizon, not counted
 
       Year 158, day 296: total eclipse, rank 3 (1 of 1 wish points)
         shadow arrives 00:27:21, greatest 02:35:04, shadow leaves 04:42:48
@@ -994,5 +1005,18 @@ test "a warning comes after the town's own lines" with scenarios {
       Drew rank 1 (year 124, day 140) in eclipse.svg.
 
       """
+  })
+}
+
+test "a staged entry has its warnings, and they don't spoil a wish for nothing" with scenarios {
+  var setting = velmar_alone([Wish { town: "Dawnside", sees: :nothing }])
+  setting.towns.insert(0, Town { name: "Dawnside", latitude: 25.0, longitude: -46.0 })
+
+  with_tool(() => {
+    lines = list_for(setting, "--stage Velmar --year 12 --day 100 --at 09:54").lines()
+    expect lines[4] == "Year 12, day 100: total eclipse, rank 1 (1 of 1 wish points)"
+    expect lines[6] == "  Dawnside: sun bitten on the horizon, not counted"
+    expect lines[7].starts_with("  Velmar: total for 11m58s")
+    expect (read_file("eclipse.svg") else "").contains(">sun bitten on the horizon<")
   })
 }

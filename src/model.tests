@@ -120,8 +120,11 @@ pub fn can_reach(setting: World, town: Town, at: Int) -> Bool {
 pub fn phase(setting: World, town: Town, at: Int) -> Phase {
   zenith = town_zenith(setting, town, at)
   point = planet_center(setting, at) + zenith * setting.planet.radius_km
-  if -point.dot(zenith) < setting.sun.radius_km { return :sun_down }
+  if -point.dot(zenith) < setting.sun.radius_km { :sun_down } else { cone_at(setting, at, point) }
+}
 
+// Returns which of the shadow's cones a point is in, as if the planet were made of glass.
+fn cone_at(setting: World, at: Int, point: Point) -> Phase {
   place = locate(setting, at, point)
   if not is_near_penumbra(setting, place, 0.0) { return :clear }
 
@@ -129,6 +132,21 @@ pub fn phase(setting: World, town: Town, at: Int) -> Phase {
   umbra_radius = (setting.moon.radius_km - place.behind * slope.sin()) / slope.cos()
   if place.aside > umbra_radius.abs() { return :partial }
   if umbra_radius > 0.0 { :total } else { :annular }
+}
+
+// Returns the deepest phase while the plane of a town's horizon passes through the sun, if that's
+// deeper than any that it has while the whole sun is up.
+pub fn uncounted(setting: World, town: Town, span: Span) -> Phase? {
+  var counted = Phase.clear, cut = Phase.clear
+  for at in span.first..=span.last {
+    zenith = town_zenith(setting, town, at)
+    point = planet_center(setting, at) + zenith * setting.planet.radius_km
+    (height, cone) = (-point.dot(zenith), cone_at(setting, at, point))
+    if height >= setting.sun.radius_km and cone.depth > counted.depth { counted = cone }
+    if height.abs() < setting.sun.radius_km and cone.depth > cut.depth { cut = cone }
+  }
+
+  if cut.depth > counted.depth { cut } else { none }
 }
 
 // Returns a town's contacts, second by second, apart from the greatest.

@@ -4,7 +4,7 @@ import math
 import pathlib
 import re
 
-from reading import Drawing, Shape, ardra, children, numbers, of_class
+from reading import Drawing, Shape, ardra, children, numbers, of_class, run
 
 ROUNDING = 0.051  # Lengths are written to a tenth of a pixel.
 BAR_WIDTH = 270
@@ -198,6 +198,15 @@ check(ardra(planet={"day_hours": 5.55}, moon={"orbit_days": 250}), "--from", "99
 world = ardra()
 world["towns"] += [{"name": f"Town {n}", "latitude": n * 9 - 80, "longitude": n * 47 % 180 - 80} for n in range(18)]
 check(world, "--to", "200")
+
+# In the polar winter, the horizon cuts the sun all through an eclipse, and the captions say how deep it goes.
+world = ardra() | {"wishes": []}
+places = [(73.5, 180), (73, 150), (73, 190), (89, 180)]
+world["towns"] = [{"name": f"Town {n}", "latitude": north, "longitude": east} for n, (north, east) in enumerate(places)]
+rank = re.search(r"day 296: .* rank (\d)", run(world, "--from", "11", "--to", "11", "--still"))[1]
+check(world, "--from", "11", "--to", "11", "--draw", rank)
+for words in ("sun black on the horizon", "sun bitten on the horizon", "partial, 89.5% covered at greatest", "sees no eclipse"):
+    assert f">{words}<" in pathlib.Path("eclipse.svg").read_text(), words
 
 # A name is only ever text.
 world = ardra(planet={"name": "</title><script>"})

@@ -123,7 +123,11 @@ class Drawing:
         self.date, self.kind = re.match(r"(.*): (\w+) eclipse", heading.lower()).groups()
         self.first, greatest, self.last = [at for _, at in self.events(shadow)]
         assert self.first <= greatest <= self.last and f"({self.date}) in eclipse.svg" in listing
-        self.sightings = {name: Sighting("sees no eclipse", []) for name in self.names}
+
+        # A warning only stands in for the verdict of a town that has none.
+        warnings = dict(re.findall(r"^  (.*): (sun \w+ on the horizon), not counted$", entry, re.M))
+        lines = [line for line in lines if not line.endswith(", not counted")]
+        self.sightings = {name: Sighting(warnings.get(name, "sees no eclipse"), []) for name in self.names}
         for summary, contacts in zip(lines[::2], lines[1::2]):
             name, verdict = re.match(r"  (.*): (.*), at \S+ local time", summary).groups()
             self.sightings[name] = Sighting(verdict, self.events(contacts))
