@@ -19,9 +19,11 @@
 13. A run that exits 2 writes nothing.
 14. Ranking drops no eclipse, and the ranks run from 1 with no gap or repeat.
 15. The shadow's core lies only over places that have totality or a ring at that instant.
+16. A warning changes no time, cover, point or rank.
 
 ## Other rules that a user would notice
-- A town sees an eclipse of any kind only while the whole sun is above its level horizon, with no refraction. A town whose sun is bitten only while the horizon cuts it sees nothing, though its panel shows the bite.
+- A town sees an eclipse of any kind only while the whole sun is above its level horizon, with no refraction. A town whose sun is bitten only while the horizon cuts it sees nothing, though its panel shows the bite and it gets a warning.
+- The horizon cuts the sun from when its upper edge rises until its lower edge does, and the same at sunset. A warning only looks at the seconds from the shadow's arrival on the planet to its leaving.
 - A wish's least cover and least height of the sun are judged at the town's greatest moment, whatever it wishes for.
 - A wish for `something` measures the visit that holds the town's greatest moment, counting its first second and its last. Visits aren't added together, and a longer one doesn't stand in for it. Meeting a minimum exactly is enough.
 - Of eclipses with equal points, one that some town sees ranks before one that none does. Any town counts, with a wish or without, even if its cover is under 0.1%.
@@ -39,7 +41,7 @@
 - North is the pole from which the planet spins counterclockwise, so the sun always rises in the east.
 - An eclipse as a whole is called total, annular or partial by the best place at its greatest moment, of those where the whole sun is up. So a town near the end of a total eclipse's track may see a ring.
 - A town's greatest moment is when the moon's edge has come farthest across the sun, within its deepest phase. Its cover is given for that moment, though a near moon may hide more at another.
-- A town that the shadow visits more than once gets contacts for each visit, and is judged by the deepest. Towns that see nothing are left out of the list, but keep their panels.
+- A town that the shadow visits more than once gets contacts for each visit, and is judged by the deepest. Towns that see nothing are left out of the list, unless they have a warning, but keep their panels.
 - Cover is a share of the sun's area, taking the disks as flat, and is rounded down to 0.1%.
 - Town names are matched whatever their case, and two towns can't share one.
 - A search in which the moon stays in front of the sun for more than a year is refused.

@@ -18,6 +18,12 @@ Build it with `stet release -o out/eclipse`. Then:
 
     Drew rank 1 (year 125, day 298) in eclipse.svg.
 
+A town only counts as seeing an eclipse while its whole sun is up. If the eclipse goes deeper while the horizon cuts the sun, you're warned, after any lines of the town's own:
+
+      Nordhavn: sun black on the horizon, not counted
+
+The word is `bitten` for a partial eclipse, `ringed` for a ring and `black` for totality, even if the bite is under the ground. If that's all that the town has, its caption says so too. A warning changes no time, cover, point or rank.
+
 Open eclipse.svg in a browser to see it move. For one moment of the runner-up, to print:
 
     out/eclipse examples/ardra.json --to 200 --top 3 --draw 2 --still -o runner-up.svg
@@ -104,7 +110,8 @@ Proved:
 - A town is credited with totality only if the moon's disk wholly covers the sun and the whole sun is above the horizon. That holds at its greatest moment, at "totality begins" and at "totality ends". A town is called "total", and its panel says "totality", just when that's so. The cover is 100% only when the sun is wholly covered.
 - The list has every eclipse that the search found, or with `--top N` just those ranked N or better. Each ends before the next begins, so none is there twice. What a town sees is worked out from its own place.
 - A town's contact times never go backward, and all lie within the eclipse.
-- In each frame, the map's shadow, the clock and the panels are worked out for the same instant. A panel's sky and local time are for one town, and a caption tells what the town that it names sees.
+- In each frame, the map's shadow, the clock and the panels are worked out for the same instant. A panel's sky and local time are for one town, and a caption tells what the town that it names sees, or is given that town's warning.
+- If a town is warned of a phase on the horizon, there's a second of the eclipse with that phase while the horizon cuts its sun, and it's deeper than the phase that it's compared with.
 - If a town is credited with totality or a ring, the band includes the shadow's core from that town's greatest moment. The core's shape is only tested, so it isn't proved that the band covers that town, or that it stays off the others.
 - An eclipse's points are the weights of the wishes that it grants, and a wish is only granted by its own kind of eclipse. That it's granted whenever it should be is only tested.
 - Whenever a wish for `total`, `annular` or `partial` is granted, the same wish for `something` is granted too.
@@ -119,6 +126,7 @@ The search skips ahead, by limits on how fast the sun, the moon and the horizon 
 - Every arrival of the shadow in your years is found, with its first second and its last. A search only gives up if the shadow stays for over a year. The same goes for the eclipse of each try, when you stage one.
 - During each eclipse, no town's view is missed. A town is judged by the deepest phase that it sees at any second. That phase, and the shadow's visit around it, are each measured to the second.
 - Every contact is found, with its right name, at the very second at which it happens. That leaves out "greatest", which is only tested.
+- No second on the horizon is deeper than both the town's warning and the phase that it's compared with.
 
 Only tested:
 - The geometry and the printed list. They're compared with a separate model of the shadow's cones, which looks at every second in dozens of odd worlds, as late as year 100,000.
@@ -127,6 +135,7 @@ Only tested:
 - Whether a town sees a ring, a partial eclipse or none at a given second.
 - The share of the sun that's covered, the greatest moments, and whether an eclipse as a whole is called total, annular or partial.
 - A wish's minimums.
+- That a warning is compared with the town's own credit, has the right word, and is printed in its place.
 - Staging's aim, its ties, its reasons for a refusal, and the field that a wish fails on. The aim is compared with the model of the cones in 400 worlds. In odd worlds, the choice is compared with a plain search of every try, and the entry and picture with a search of the saved file. That the saved file keeps your other values is tested too.
 - The drawing. Scripts read every frame of several SVGs, and compare the captions, bars, cursors, local times, bitten suns, the map's shadow, the band and the center line with the list and with each other. The shadow's outline is checked for moons up to 100,000 times as wide as the planet, and under suns up to 160° wide.
 - The key's marks, and whether it calls the band one of totality, of a ring or of both.

@@ -62,7 +62,7 @@ fn status(seen: View) -> Text {
     :annular => "ring, {cover_text(seen.cover())} covered"
     :partial => "{cover_text(seen.cover())} covered"
     :clear => "full sun"
-    :sun_down => if seen.altitude > -seen.sun_radius { "sun on the horizon" } else { "sun is down" }
+    :sun_down => if seen.is_cut() { "sun on the horizon" } else { "sun is down" }
   }
 }
 
@@ -135,11 +135,12 @@ fn bar(eclipse: Span, first: Int, last: Int, color: Str) -> Html {
   "<rect x='{px(left)}' y='166' width='{px(length)}' height='5' fill='{color}'/>"
 }
 
-// Draws the town's name, what it sees in the end, and when on the bar it sees it.
-pub fn caption(name: Str, sighting: Sighting?, eclipse: Span) -> Html {
+// Draws the town's name, what it sees in the end, and when on the bar it sees it. A warning only
+// shows if there's no sighting.
+pub fn caption(name: Str, sighting: Sighting?, warning: Text?, eclipse: Span) -> Html {
   var visits: List<Html> = [bar(eclipse, eclipse.first, eclipse.last, "#1c2545")]
   var cores = List<Html>()
-  var verdict = "sees no eclipse", class = "muted"
+  var verdict: Text = warning else "sees no eclipse", class = "muted"
   if sighting is some(seen) {
     verdict = report.verdict(seen) + if seen.kind() == :partial { " at greatest" } else { "" }
     if seen.kind() != :partial { class = "gold" }

@@ -10,6 +10,7 @@ import ./labels { Area, Box }
 import ./lettering
 import ./map
 import ./panel
+import ./report
 import ./search
 import ./shadow
 import ./sky { Sky, Vector, zenith_at }
@@ -129,16 +130,20 @@ fn Scene.on_panels(self, content: fn(Int) -> Html) -> List<Html> {
 
 fn Scene.backdrop(self) -> Html {
   // A town's name is only ever written with what that town sees.
-  claim before panel.caption(name, sighting, span) {
+  claim before panel.caption(name, sighting, warning, span) {
     span == @entry.eclipse.span and any town in @setting.towns {
-      town.name == name and identical(sighting, almanac.seen_from(@system, town, @entry.eclipse))
+      town.name == name
+        and identical(sighting, almanac.seen_from(@system, town, @entry.eclipse))
+        and warning == report.warning(@system, town, span, sighting)
     }
   }
 
   eclipse = @entry.eclipse
   air: Html = "<circle r='{px(globe.radius * 1.1)}' fill='url(#air)'/>"
   captions = @on_panels(index => {
-    panel.caption(@setting.towns[index].name, @entry.sightings[index], eclipse.span)
+    (town, sighting) = (@setting.towns[index], @entry.sightings[index])
+    warning = report.warning(@system, town, eclipse.span, sighting)
+    panel.caption(town.name, sighting, warning, eclipse.span)
   })
 
   title_room = Grid(@zeniths.size).right_edge() - 2.0 * 28.0

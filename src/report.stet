@@ -1,11 +1,12 @@
 // The list of eclipses, in words.
 import ./almanac { Entry }
-import ./calendar { Calendar, duration_text, minute_text }
+import ./calendar { Calendar, Span, duration_text, minute_text }
 import ./sighting { Sighting }
+import ./sky { Sky, zenith_at }
 import ./staging { Request, Staged }
 import ./view { cover_text, is_wholly_covered, is_wholly_risen }
 import ./wishes { Outcome }
-import ./world { World }
+import ./world { Town, World }
 
 pub fn heading(setting: World, count: Int, from: Int, to: Int) -> Text {
   years = if from == to { "year {from}" } else { "years {from} to {to}" }
@@ -44,7 +45,8 @@ pub fn drawn(setting: World, entry: Entry, file: Str) -> Text {
 }
 
 pub fn entry_text(setting: World, entry: Entry) -> Text {
-  dates = Calendar(setting.planet)
+  system = Sky(setting)
+  dates = system.calendar
   eclipse = entry.eclipse
   start = eclipse.span.first
   date = dates.date(start)
@@ -59,15 +61,34 @@ pub fn entry_text(setting: World, entry: Entry) -> Text {
   text.add("shadow leaves {dates.clock_since(start, eclipse.span.last)}\n")
 
   for index, town in setting.towns {
-    seen = entry.sightings[index] else continue
-    local_time = dates.local_clock(seen.greatest, town.longitude)
-    height = seen.view.altitude.to_degrees().to_fixed(0)
-    contacts = seen.contacts.map(c => "{c.event.label} {dates.clock_since(start, c.at)}")
-    text.add("  {town.name}: {verdict(seen)}, at {local_time} local time, sun {height}° up\n")
-    text.add("    {contacts.join(", ")}\n")
+    if entry.sightings[index] is some(seen) {
+      local_time = dates.local_clock(seen.greatest, town.longitude)
+      height = seen.view.altitude.to_degrees().to_fixed(0)
+      contacts = seen.contacts.map(c => "{c.event.label} {dates.clock_since(start, c.at)}")
+      text.add("  {town.name}: {verdict(seen)}, at {local_time} local time, sun {height}° up\n")
+      text.add("    {contacts.join(", ")}\n")
+    }
+
+    if warning(system, town, eclipse.span, entry.sightings[index]) is some(words) {
+      text.add("  {town.name}: {words}, not counted\n")
+    }
   }
 
   text
+}
+
+// Says how the sun looks on a town's horizon, if that's darker than its sighting. This is only
+// worked out for what's printed or drawn, so it can have no say in points, ranks or staging.
+pub fn warning(system: Sky, town: Town, eclipse: Span, credit: Sighting?) -> Text? {
+  zenith = zenith_at(town.latitude, town.longitude)
+  word = match try sighting.uncounted(system, zenith, eclipse, credit?.kind() else :clear) {
+    :total => "black"
+    :annular => "ringed"
+    :partial => "bitten"
+    :clear | :sun_down => panic("only an eclipse is deeper than another phase")
+  }
+
+  "sun {word} on the horizon"
 }
 
 pub fn verdict(seen: Sighting) -> Text {

@@ -40,6 +40,9 @@ pub spec fn is_wholly_covered(view: View) -> Bool {
 
 pub spec fn is_wholly_risen(view: View) -> Bool { view.altitude >= view.sun_radius }
 
+// Says whether the horizon crosses the sun's disk, so that only some of it is up.
+pub fn View.is_cut(self) -> Bool { @altitude.abs() < @sun_radius }
+
 // Returns how the disks lie, as if the ground weren't in the way.
 pub fn View.overlap(self) -> Phase {
   if @separation + @sun_radius <= @moon_radius { return :total }
