@@ -7,7 +7,7 @@ import ./samples { ardra, ardra_json, quick_world }
 import ./sighting { view_at }
 import ./sky { Sky, zenith_at }
 import ./view { cover_text }
-import ./world { Town, Wish }
+import ./world { Moon, Planet, Sun, Town, Wish }
 
 const year_1_list: Str = embed "../test/year-1.txt"
 
@@ -1018,5 +1018,76 @@ test "a staged entry has its warnings, and they don't spoil a wish for nothing" 
     expect lines[6] == "  Dawnside: sun bitten on the horizon, not counted"
     expect lines[7].starts_with("  Velmar: total for 11m58s")
     expect (read_file("eclipse.svg") else "").contains(">sun bitten on the horizon<")
+  })
+}
+
+test "of two deep bites in one visit, the deeper is the greatest" with scenarios {
+  setting = World {
+    sun: Sun { radius_km: 979_633.0 },
+    planet: Planet {
+      name: "P",
+      radius_km: 7826.0,
+      orbit_radius_km: 159_627_222.0,
+      year_days: 448.61,
+      day_hours: 24.0,
+      tilt_degrees: 33.9943,
+      start_degrees: 183.0388,
+    },
+    moon: Moon {
+      radius_km: 1208.6,
+      orbit_radius_km: 289_376.0,
+      orbit_days: 39.47608,
+      tilt_degrees: 1.7602,
+      node_degrees: 213.560775,
+      start_degrees: 334.137122,
+    },
+    towns: [Town { name: "T4", latitude: -24.387, longitude: 163.487 }],
+    wishes: [Wish { town: "T4", sees: :partial, min_sun_degrees: 25.0 }],
+  }
+
+  with_tool(() => {
+    expect list_for(setting, "--from 11 --to 11") == """
+      P has 11 eclipses in year 11. Times are at longitude 0, on a 24-hour clock.
+
+      Year 11, day 15: annular eclipse, rank 3 (0 of 1 wish points)
+        shadow arrives 20:00:14, greatest 01:57:32+1d, shadow leaves 07:54:49+1d
+
+      Year 11, day 59: annular eclipse, rank 4 (0 of 1 wish points)
+        shadow arrives 02:44:33, greatest 08:44:45, shadow leaves 14:44:58
+
+      Year 11, day 102: annular eclipse, rank 5 (0 of 1 wish points)
+        shadow arrives 10:49:20, greatest 15:33:56, shadow leaves 20:18:32
+
+      Year 11, day 145: partial eclipse, rank 6 (0 of 1 wish points)
+        shadow arrives 18:55:17, greatest 22:26:39, shadow leaves 01:58:02+1d
+
+      Year 11, day 189: annular eclipse, rank 7 (0 of 1 wish points)
+        shadow arrives 00:59:09, greatest 05:19:55, shadow leaves 09:40:42
+
+      Year 11, day 232: annular eclipse, rank 8 (0 of 1 wish points)
+        shadow arrives 06:22:40, greatest 12:10:01, shadow leaves 17:57:22
+
+      Year 11, day 275: annular eclipse, rank 9 (0 of 1 wish points)
+        shadow arrives 12:50:57, greatest 18:57:21, shadow leaves 01:03:45+1d
+
+      Year 11, day 318: annular eclipse, rank 1 (1 of 1 wish points)
+        shadow arrives 20:43:58, greatest 01:45:55+1d, shadow leaves 06:47:52+1d
+        T4: partial, 46.7% covered, at 10:52 local time, sun 31° up
+          first touch 20:54:54, greatest 23:58:50, sunset 05:45:48+1d
+
+      Year 11, day 362: partial eclipse, rank 10 (0 of 1 wish points)
+        shadow arrives 05:00:36, greatest 08:38:06, shadow leaves 12:15:37
+
+      Year 11, day 405: annular eclipse, rank 11 (0 of 1 wish points)
+        shadow arrives 11:27:20, greatest 15:31:37, shadow leaves 19:35:53
+
+      Year 11, day 448: annular eclipse, rank 2 (0 of 1 wish points)
+        shadow arrives 16:47:29, greatest 22:22:24, shadow leaves 03:57:20+1d
+        T4: partial, 20.7% covered, at 07:17 local time, sun 18° up
+          sunrise 19:03:42, greatest 20:23:25, last touch 23:49:44
+
+      Drew rank 1 (year 11, day 318) in eclipse.svg.
+
+      """
   })
 }
