@@ -88,6 +88,27 @@ pub fn looming_world(seed: Int) -> World {
   setting
 }
 
+// Returns a quick world whose ground about keeps up with the shadow, so that the moon can cross a
+// town's sun, back off and cross it again.
+pub fn lingering_world(seed: Int) -> World {
+  var rng = random.new(seed + 2_000_000), setting = quick_world(seed)
+  setting.sun.radius_km = 1.5e8 * between(edit rng, 0.004, 0.012)
+  setting.planet.orbit_radius_km = 1.5e8
+  setting.planet.year_days = 400.0
+  setting.planet.tilt_degrees = between(edit rng, 0.0, 35.0)
+  setting.moon.radius_km = between(edit rng, 1000.0, 3000.0)
+  setting.moon.orbit_radius_km = 240_000.0
+  setting.moon.orbit_days = between(edit rng, 40.0, 70.0)
+  setting.moon.tilt_degrees = between(edit rng, 0.0, 2.0)
+  setting.towns = List.filled_by(40, index => Town {
+    name: "Town {index}",
+    latitude: between(edit rng, -40.0, 40.0),
+    longitude: between(edit rng, -180.0, 180.0),
+  })
+
+  setting
+}
+
 // Our own sun, planet and moon, on circular orbits.
 pub fn earth() -> World {
   World {

@@ -1,6 +1,6 @@
 import random
 import ./model
-import ./samples { ardra, earth, quick_world, wide_world }
+import ./samples { ardra, earth, looming_world, quick_world, wide_world }
 import ./world { World }
 
 fn find(setting: World, from: Int, to: Int) -> List<Eclipse> {
@@ -165,4 +165,23 @@ test "an eclipse is called by the best that any place sees at its greatest momen
   }
 
   expect kinds.size == 3
+}
+
+test "however often the moon circles in one eclipse, it's nearest the sun at the greatest" {
+  var circling = 0
+  for seed in 0..300 {
+    var setting = looming_world(seed)
+    setting.moon.orbit_days /= 4.0
+    system = Sky(setting)
+    for eclipse in (find(setting, 1, 1) catch _ { [] }).first_items(5) {
+      if F64(eclipse.span.seconds()) < system.moon.cycle.period { continue }
+      circling += 1
+      least = misalignment(system.snapshot(eclipse.greatest))
+      for at in eclipse.span.first..=eclipse.span.last {
+        expect misalignment(system.snapshot(at)) >= least
+      }
+    }
+  }
+
+  expect circling > 20
 }

@@ -1,6 +1,6 @@
 import random
 import ./model
-import ./samples { ardra, quick_world, wide_world }
+import ./samples { ardra, lingering_world, looming_world, quick_world, wide_world }
 import ./search
 import ./world { Town, World }
 
@@ -153,6 +153,31 @@ test "no second of the climax is deeper than the greatest" {
       expect view_at(system, zenith, at).magnitude() <= seen.view.magnitude()
     }
   })
+}
+
+test "however many times the moon comes on and backs off, it's farthest across at the greatest" {
+  var with_humps = 0
+  for setting in List.filled_by(20, seed => lingering_world(seed))
+      + List.filled_by(40, seed => looming_world(seed)) {
+    system = Sky(setting)
+    each_visit(setting, 1, (town, _, sighting) => {
+      seen = sighting else return
+      zenith = sky.zenith_at(town.latitude, town.longitude)
+      heights = List.filled_by(seen.climax.seconds(), second => {
+        view_at(system, zenith, seen.climax.first + second).magnitude()
+      })
+
+      expect heights.max() == seen.view.magnitude()
+      var dips = 0
+      for at in 1..heights.size - 1 {
+        if heights[at] < min(heights[at - 1], heights[at + 1]) { dips += 1 }
+      }
+
+      if dips > 0 { with_humps += 1 }
+    }) catch search.Endless(_) {}
+  }
+
+  expect with_humps > 300
 }
 
 test "in a polar day that lasts for weeks, the greatest is on the darkest of its days" {
