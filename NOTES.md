@@ -20,6 +20,7 @@
 14. Ranking drops no eclipse, and the ranks run from 1 with no gap or repeat.
 15. The shadow's core lies only over places that have totality or a ring at that instant.
 16. A warning changes no time, cover, point or rank.
+17. In the unbroken phase around a town's greatest moment, the moon never comes farther across the sun.
 
 ## Other rules that a user would notice
 - A town sees an eclipse of any kind only while the whole sun is above its level horizon, with no refraction. A town whose sun is bitten only while the horizon cuts it sees nothing, though its panel shows the bite and it gets a warning.
@@ -39,6 +40,7 @@
 - A beginning is the first second of its phase, and an end is the last.
 - "Sunrise" and "sunset" are when the sun's lower edge is on the horizon. They stand in for a first or last touch that the horizon hides.
 - North is the pole from which the planet spins counterclockwise, so the sun always rises in the east.
+- The greatest moment of an eclipse as a whole is when the moon's center is nearest the sun's, from the planet's center. Here and in a town, a tie goes to the earlier second.
 - An eclipse as a whole is called total, annular or partial by the best place at its greatest moment, of those where the whole sun is up. So a town near the end of a total eclipse's track may see a ring.
 - A town's greatest moment is when the moon's edge has come farthest across the sun, within its deepest phase. Its cover is given for that moment, though a near moon may hide more at another.
 - A town that the shadow visits more than once gets contacts for each visit, and is judged by the deepest. Towns that see nothing are left out of the list, unless they have a warning, but keep their panels.

@@ -122,10 +122,11 @@ Proved:
 - No file is written until the program has found that it isn't your world file.
 - A run that's refused for a mistake writes no file and prints no list.
 
-The search skips ahead, by limits on how fast the sun, the moon and the horizon can move. Those limits are only tested, in 300 worlds of all sizes. If they hold, these are proved too:
+The search skips ahead, by limits on how fast the sun, the moon and the horizon can move, and how sharply the disks can change course. Those limits are only tested, in 300 worlds of all sizes. If they hold, these are proved too:
 - Every arrival of the shadow in your years is found, with its first second and its last. A search only gives up if the shadow stays for over a year. The same goes for the eclipse of each try, when you stage one.
 - During each eclipse, no town's view is missed. A town is judged by the deepest phase that it sees at any second. That phase, and the shadow's visit around it, are each measured to the second.
-- Every contact is found, with its right name, at the very second at which it happens. That leaves out "greatest", which is only tested.
+- Every contact is found, with its right name, at the very second at which it happens.
+- In the unbroken phase around a town's greatest moment, the moon never comes farther across the sun.
 - No second on the horizon is deeper than both the town's warning and the phase that it's compared with.
 
 Only tested:
@@ -133,7 +134,8 @@ Only tested:
 - The calendar: how long each year is, and which seconds your years, days and local times stand for.
 - Reading your options and your world, finding a town by its name, and the exit codes.
 - Whether a town sees a ring, a partial eclipse or none at a given second.
-- The share of the sun that's covered, the greatest moments, and whether an eclipse as a whole is called total, annular or partial.
+- The share of the sun that's covered, how far the moon is across it at a given second, and which is judged of two equally deep phases.
+- The greatest moment of an eclipse as a whole, and whether that's called total, annular or partial.
 - A wish's minimums.
 - That a warning is compared with the town's own credit, has the right word, and is printed in its place.
 - Staging's aim, its ties, its reasons for a refusal, and the field that a wish fails on. The aim is compared with the model of the cones in 400 worlds. In odd worlds, the choice is compared with a plain search of every try, and the entry and picture with a search of the saved file. That the saved file keeps your other values is tested too.

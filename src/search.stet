@@ -1,5 +1,6 @@
 // Finds the eclipses in a span of time, for the planet as a whole.
 import ./calendar { Span }
+import ./ceiling
 import ./shadow
 import ./sky { Sky, Snapshot, Vector, angle_between }
 import ./timeline { Reading }
@@ -151,7 +152,13 @@ pub fn span_around(system: Sky, at: Int) -> Span? {
 fn Eclipse.new(system: Sky, span: Span) -> Eclipse {
   claim result.span == span
 
-  greatest = timeline.peak(span, at => -misalignment(system.snapshot(at)))
+  greatest = timeline.peak(
+    span,
+    at => misalignment(system.snapshot(at)),
+    angle => -angle,
+    (from, to, seconds) => -ceiling.least_misalignment(system, from, to, seconds),
+  )
+
   Eclipse { span, greatest, kind: best_phase(system.snapshot(greatest)) }
 }
 
@@ -171,13 +178,8 @@ fn is_shadowed(system: Sky, at: Int) -> Reading<Bool> {
   limit = angular_radius(system.sun.body_radius - system.planet_radius, system.sun.radius)
     + angular_radius(system.moon.body_radius + system.planet_radius, system.moon.radius)
 
-  // The angle can't change faster than the difference of the two orbits' angular velocities.
-  moon_rate = system.moon.cycle.radians_per_second()
-  sun_rate = system.sun.cycle.radians_per_second()
-  rate = (moon_rate * system.moon_tilt.cos - sun_rate).hypot(moon_rate * system.moon_tilt.sin)
-
   gap = misalignment(system.snapshot(at)) - limit
-  Reading { state: gap < 0.0, steady_seconds: gap.abs() / rate }
+  Reading { state: gap < 0.0, steady_seconds: gap.abs() / system.drift() }
 }
 
 // Returns the zenith of the place that's nearest to the middle of the shadow.

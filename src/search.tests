@@ -169,7 +169,7 @@ test "an eclipse is called by the best that any place sees at its greatest momen
 
 test "however often the moon circles in one eclipse, it's nearest the sun at the greatest" {
   var circling = 0
-  for seed in 0..300 {
+  for seed in 0..1000 {
     var setting = looming_world(seed)
     setting.moon.orbit_days /= 4.0
     system = Sky(setting)

@@ -2,6 +2,7 @@
 part proofs/sighting
 
 import ./calendar { Span }
+import ./ceiling { Ceiling }
 import ./sky { Orbit, Sky, Vector }
 import ./timeline { Reading, Stretch }
 import ./view { Phase, View, angular_radius, is_wholly_covered, is_wholly_risen }
@@ -134,6 +135,13 @@ pub fn follow(system: Sky, zenith: Vector, eclipse: Span) -> Sighting? {
     is_visit(system, zenith, eclipse, seen.visit)
   }
 
+  // In the unbroken phase around the greatest moment, the moon never comes farther across the sun.
+  claim if result is some(seen) and keeps_under_ceiling(system, zenith, seen.climax) {
+    every at in seen.climax.first..=seen.climax.last {
+      not (view_at(system, zenith, at).magnitude() > seen.view.magnitude())
+    }
+  }
+
   // Each contact is listed at the very second at which it happens, and at no other.
   claim if keeps_speed_limit(system, zenith, eclipse) and result is some(seen) {
     every contact in seen.contacts {
@@ -218,27 +226,31 @@ fn visit_around(stretches: [Stretch<Phase>], climax: Stretch<Phase>) -> Span {
   Span { first: stretches[first].span.first, last: stretches[last].span.last }
 }
 
+// The moon never comes farther across the town's sun than its `Ceiling` allows for.
+pub spec fn keeps_under_ceiling(system: Sky, zenith: Vector, span: Span) -> Bool {
+  timeline.stays_under(
+    span,
+    at => view_at(system, zenith, at),
+    seen => seen.magnitude(),
+    (from, to, seconds) => Ceiling(system, zenith).magnitude(from, to, seconds),
+  )
+}
+
 fn deepest(system: Sky, zenith: Vector, span: Span) -> Int {
   claim span.has(result)
-
-  // Where the sun doesn't set, a long eclipse has a hump each day, which is more than `peak` can
-  // tell apart. So it's given half a day at a time.
-  half_day = system.calendar.day_seconds.ceil_div(2)
-  var best = span.first
-  for first in span.first..=span.last by half_day {
-    piece = Span { first, last: min(first + half_day - 1, span.last) }
-    top = timeline.peak(piece, at => magnitude_at(system, zenith, at))
-    if first == span.first
-        or magnitude_at(system, zenith, top) > magnitude_at(system, zenith, best) {
-      best = top
+  claim if keeps_under_ceiling(system, zenith, span) {
+    every at in span.first..=span.last {
+      not (view_at(system, zenith, at).magnitude() > view_at(system, zenith, result).magnitude())
     }
   }
 
-  best
-}
-
-fn magnitude_at(system: Sky, zenith: Vector, at: Int) -> F64 {
-  view_at(system, zenith, at).magnitude()
+  limit = Ceiling(system, zenith)
+  timeline.peak(
+    span,
+    at => view_at(system, zenith, at),
+    seen => seen.magnitude(),
+    (from, to, seconds) => limit.magnitude(from, to, seconds),
+  )
 }
 
 spec fn belongs_to(contact: Contact, stretch: Stretch<Phase>) -> Bool {
@@ -411,8 +423,7 @@ pub fn uncounted(system: Sky, zenith: Vector, eclipse: Span, credited: Phase) ->
 data Rates { disks: F64, horizon: F64 }
 
 fn Rates.new(system: Sky, zenith: Vector) -> Rates {
-  spin = system.day.radians_per_second() + system.sun.cycle.radians_per_second()
-  turning = spin * zenith.xy().length()
+  turning = system.fastest_spin() * zenith.xy().length()
   sun = edge_rate(system.sun, system.planet_radius, turning)
   moon = edge_rate(system.moon, system.planet_radius, turning)
   Rates { disks: sun + moon, horizon: sun + turning }

@@ -95,6 +95,16 @@ fn Sky.spin(self, at: Int, season: F64) -> F64 {
   @day.angle(at) + if @axis_tilt.cos < 0.0 { -season } else { season }
 }
 
+// Returns the fastest that the planet can turn against the stars, in radians a second.
+pub fn Sky.fastest_spin(self) -> F64 { @day.radians_per_second() + @sun.cycle.radians_per_second() }
+
+// Returns the difference of the two orbits' angular velocities. From the planet's center, the angle
+// between the sun and the moon can't change faster than that.
+pub fn Sky.drift(self) -> F64 {
+  (moon_rate, sun_rate) = (@moon.cycle.radians_per_second(), @sun.cycle.radians_per_second())
+  (moon_rate * @moon_tilt.cos - sun_rate).hypot(moon_rate * @moon_tilt.sin)
+}
+
 // The moon climbs through the half of its orbit that's around its node.
 pub type Way = climbing | descending
 

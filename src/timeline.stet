@@ -96,26 +96,82 @@ pub fn part_way(span: Span, step: Int, steps: Int) -> Int {
   span.first + (span.last - span.first) * step / steps
 }
 
-const peak_samples = 16
-
-// Returns the second at which `height` is greatest. It samples the span and then closes in on the
-// best sample, so that a curve with two humps doesn't mislead it.
-pub fn peak(span: Span, height: fn(Int) -> F64) -> Int {
-  claim span.has(result)
-
-  var best = span.first, best_height = height(best), around = span
-  loop {
-    for step in 0..=peak_samples {
-      at = part_way(around, step, peak_samples)
-      here = height(at)
-      if here > best_height {
-        best = at
-        best_height = here
+// Between any two seconds, the height stays under the ceiling that's worked out from those two.
+// Like a reading's promise, that rests on the geometry, and the tests check it.
+pub spec fn stays_under<T: Copy>(
+  span: Span,
+  probe: fn(Int) -> T,
+  height: fn(T) -> F64,
+  ceiling: fn(T, T, Int) -> F64,
+) -> Bool {
+  every from in span.first..=span.last {
+    every to in from..=min(span.last, from + Int.max_value()) {
+      every at in from + 1..to {
+        height(probe(at)) <= ceiling(probe(from), probe(to), to - from)
       }
     }
-
-    if around.seconds() <= peak_samples { return best }
-    gap = around.seconds().ceil_div(peak_samples)
-    around = Span { first: max(span.first, best - gap), last: min(span.last, best + gap) }
   }
+}
+
+data Sample<T> { at: Int, seen: T, height: F64 }
+
+fn take_sample<T: Copy + Owned>(at: Int, probe: fn(Int) -> T, height: fn(T) -> F64) -> Sample<T> {
+  seen = probe(at)
+  Sample { at, seen, height: height(seen) }
+}
+
+// Returns the first second at which what `probe` sees has its greatest height. A gap between two
+// samples is halved until its ceiling shows that it holds nothing better, so no hump is missed,
+// however many there are and however alike.
+pub fn peak<T: Copy + Owned>(
+  span: Span,
+  probe: fn(Int) -> T,
+  height: fn(T) -> F64,
+  ceiling: fn(T, T, Int) -> F64,
+) -> Int {
+  claim span.has(result)
+  claim if stays_under(span, probe, height, ceiling) {
+    every at in span.first..=span.last { not (height(probe(at)) > height(probe(result))) }
+  }
+
+  (first, last) = (take_sample(span.first, probe, height), take_sample(span.last, probe, height))
+  best_in_gap(first, last, better(first, last), probe, height, ceiling).at
+}
+
+// Returns `best`, or the best of the seconds between `from` and `to` if that's better.
+fn best_in_gap<T: Copy + Owned>(
+  from: Sample<T>,
+  to: Sample<T>,
+  best: Sample<T>,
+  probe: fn(Int) -> T,
+  height: fn(T) -> F64,
+  ceiling: fn(T, T, Int) -> F64,
+) -> Sample<T> {
+  proved require from.at <= to.at
+  proved require identical(from.seen, probe(from.at)) and identical(to.seen, probe(to.at))
+  claim identical(result, best)
+    or (from.at < result.at < to.at and identical(result.height, height(probe(result.at))))
+  claim result.height >= best.height or identical(result.height, best.height)
+  claim if stays_under(Span { first: from.at, last: to.at }, probe, height, ceiling) {
+    every at in from.at + 1..to.at { not (height(probe(at)) > result.height) }
+  }
+
+  seconds = to.at - from.at
+  if seconds <= 1 or ceiling(from.seen, to.seen, seconds) < best.height { return best }
+
+  middle = take_sample(from.at + seconds / 2, probe, height)
+  var found = better(best, middle)
+
+  // The higher half goes first, since what it holds is likely to rule out the other.
+  if from.height >= to.height {
+    found = best_in_gap(from, middle, found, probe, height, ceiling)
+    best_in_gap(middle, to, found, probe, height, ceiling)
+  } else {
+    found = best_in_gap(middle, to, found, probe, height, ceiling)
+    best_in_gap(from, middle, found, probe, height, ceiling)
+  }
+}
+
+fn better<T: Copy + Owned>(a: Sample<T>, b: Sample<T>) -> Sample<T> {
+  if b.height > a.height or (b.height == a.height and b.at < a.at) { b } else { a }
 }

@@ -31,16 +31,28 @@ test "a promise with no end takes one stride" {
     == [Stretch { state: true, span: window }]
 }
 
+// Finds the peak of a curve that changes by at most 1 a second.
+fn gentle_peak(last: Int, curve: fn(Int) -> F64) -> Int {
+  peak(
+    Span { first: 0, last },
+    curve,
+    height => height,
+    (from, to, seconds) => { (from + to + F64(seconds)) / 2.0 },
+  )
+}
+
 test "a peak is found to the second, or at the end that's nearest" (length: Length, top: i16) {
-  found = peak(Span { first: 0, last: length }, at => -F64(at - top).abs())
-  expect found == Int(top).clamp(0, length)
+  expect gentle_peak(length, at => -F64(at - top).abs()) == Int(top).clamp(0, length)
 }
 
 test "the higher of two humps wins" {
-  found = peak(
-    Span { first: 0, last: 10_000 },
-    at => max(-F64(at - 4000).abs(), 700.0 - F64(at - 9123).abs()),
-  )
+  expect gentle_peak(10_000, at => max(-F64(at - 4000).abs(), 700.0 - F64(at - 9123).abs())) == 9123
+}
 
-  expect found == 9123
+test "the highest of any number of humps wins, and of equals the first" (tops: [(Length, u8)]) {
+  heights = List.filled_by(
+    5001,
+    at => tops.map(((top, height)) => height % 4 - (at - top).abs()).max() else 0,
+  )
+  expect gentle_peak(5000, at => F64(heights[at])) == heights.find(heights.max() else 0)
 }
