@@ -1206,3 +1206,57 @@ test "it's mentioned when nothing is listed, but not by staging" with scenarios 
     expect run_command("new --from 2 --to 2 --still").stdout.contains("under way as year 2 begins")
   })
 }
+
+// Checks that a year's list has the notice just if some second of shadow is in none of its entries,
+// and says whether it has.
+fn expect_no_shadow_unmentioned(setting: World, year: Int) -> Bool {
+  seconds = Span { first: year_start(setting, year), last: year_start(setting, year + 1) - 1 }
+  listed = model.eclipses(setting, seconds)
+  var is_left_out = false
+  for at in seconds.first..=seconds.last {
+    if model.is_planet_shadowed(setting, at) and not listed.any(span => span.has(at)) {
+      is_left_out = true
+    }
+  }
+
+  lines = list_for(setting, "--from {year} --to {year}").lines()
+  notice = "An eclipse is already under way as year {year} begins, and isn't listed."
+  expect lines.count(line => line.starts_with("Year ")) == listed.size
+  expect (lines[1] == notice) == is_left_out
+  is_left_out
+}
+
+test "in odd worlds, no second of shadow goes unmentioned" with scenarios {
+  with_tool(() => {
+    var notices = 0
+    for seed in 0..40 {
+      if expect_no_shadow_unmentioned(quick_world(seed), [1, 77, 100_000][seed % 3]) {
+        notices += 1
+      }
+    }
+
+    expect 0 < notices < 40
+  })
+}
+
+test "nor does one, if the shadow comes or goes within seconds of the start" with scenarios {
+  var setting = aligned_at_start()
+  setting.planet.day_hours = 1.0
+  setting.planet.year_days = 10.0
+  setting.moon.orbit_days = 2.0
+  setting.moon.tilt_degrees = 0.0
+  var half_length = 0
+  while model.is_planet_shadowed(setting, half_length + 1) { half_length += 1 }
+
+  with_tool(() => {
+    // The moon gains 0.04 degrees on the sun each second.
+    notices = [-half_length - 1, -half_length, -half_length + 1, half_length, half_length + 1].map(
+      ahead => {
+        moon = Moon { ..setting.moon, start_degrees: F64(ahead) * 0.04 }
+        expect_no_shadow_unmentioned(World { ..setting, moon }, 1)
+      }
+    )
+
+    expect notices == [false, false, true, true, false]
+  })
+}
