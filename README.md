@@ -24,6 +24,8 @@ A town only counts as seeing an eclipse while its whole sun is up. If the eclips
 
 The word is `bitten` for a partial eclipse, `ringed` for a ring and `black` for totality, even if the bite is under the ground. If that's all that the town has, its caption says so too. A warning changes no time, cover, point or rank.
 
+An eclipse belongs to the year in which its shadow arrives. If an earlier one is still on the planet as your first year begins, a line under the heading says so, but it isn't counted, ranked or drawn.
+
 Open eclipse.svg in a browser to see it move. For one moment of the runner-up, to print:
 
     out/eclipse examples/ardra.json --to 200 --top 3 --draw 2 --still -o runner-up.svg
@@ -137,6 +139,7 @@ Only tested:
 - The share of the sun that's covered, how far the moon is across it at a given second, and which is judged of two equally deep phases.
 - The greatest moment of an eclipse as a whole, and whether that's called total, annular or partial.
 - A wish's minimums.
+- The notice of an eclipse that's already under way.
 - That a warning is compared with the town's own credit, has the right word, and is printed in its place.
 - Staging's aim, its ties, its reasons for a refusal, and the field that a wish fails on. The aim is compared with the model of the cones in 400 worlds. In odd worlds, the choice is compared with a plain search of every try, and the entry and picture with a search of the saved file. That the saved file keeps your other values is tested too.
 - The drawing. Scripts read every frame of several SVGs, and compare the captions, bars, cursors, local times, bitten suns, the map's shadow, the band and the center line with the list and with each other. The shadow's outline is checked for moons up to 100,000 times as wide as the planet, and under suns up to 160° wide.

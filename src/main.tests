@@ -1124,7 +1124,7 @@ test "an eclipse that's under way as year 1 begins is mentioned" with scenarios 
   })
 }
 
-test "so is one that's under way as a later year begins" with scenarios {
+test "an eclipse that's under way as a later year begins is mentioned" with scenarios {
   var setting = unwished()
   setting.moon.radius_km = 1400.0
   setting.moon.tilt_degrees = 2.5
@@ -1161,7 +1161,7 @@ test "so is one that's under way as a later year begins" with scenarios {
   })
 }
 
-test "it's mentioned with --top, as in this list under a very wide sun" with scenarios {
+test "an eclipse under way is mentioned with --top, here under a very wide sun" with scenarios {
   with_tool(() => {
     expect list_for(under_wide_sun(), "--to 1 --top 1 --draw 9") == """
       Ardra has 11 eclipses in year 1. Times are at longitude 0, on a 26-hour clock.
@@ -1188,7 +1188,7 @@ test "it's mentioned with --top, as in this list under a very wide sun" with sce
   })
 }
 
-test "it's mentioned when nothing is listed, but not by staging" with scenarios {
+test "an eclipse under way is mentioned when nothing is listed, but not by staging" with scenarios {
   var slow = aligned_at_start()
   slow.moon.orbit_days = 200.0
 
@@ -1239,7 +1239,7 @@ test "in odd worlds, no second of shadow goes unmentioned" with scenarios {
   })
 }
 
-test "nor does one, if the shadow comes or goes within seconds of the start" with scenarios {
+test "no shadow goes unmentioned, though it comes or goes right at the start" with scenarios {
   var setting = aligned_at_start()
   setting.planet.day_hours = 1.0
   setting.planet.year_days = 10.0

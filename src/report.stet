@@ -1,6 +1,7 @@
 // The list of eclipses, in words.
 import ./almanac { Entry }
-import ./calendar { Calendar, Span, duration_text, minute_text }
+import ./calendar { Calendar, Span, Year, duration_text, minute_text }
+import ./search
 import ./sighting { Sighting }
 import ./sky { Sky, zenith_at }
 import ./staging { Request, Staged }
@@ -8,10 +9,17 @@ import ./view { cover_text, is_wholly_covered, is_wholly_risen }
 import ./wishes { Outcome }
 import ./world { Town, World }
 
-pub fn heading(setting: World, count: Int, from: Int, to: Int) -> Text {
+pub fn heading(setting: World, count: Int, from: Year, to: Year) -> Text {
   years = if from == to { "year {from}" } else { "years {from} to {to}" }
-  "{setting.planet.name} has {count.with_noun("eclipse", "eclipses")} in {years}. "
+  var text = "{setting.planet.name} has {count.with_noun("eclipse", "eclipses")} in {years}. "
     + clock_note(setting)
+
+  system = Sky(setting)
+  if search.is_under_way(system, system.calendar.years(from, to).first) {
+    text.add("An eclipse is already under way as year {from} begins, and isn't listed.\n")
+  }
+
+  text
 }
 
 fn clock_note(setting: World) -> Text {

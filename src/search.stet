@@ -105,6 +105,12 @@ pub fn eclipses(system: Sky, years: Span) -> List<Eclipse> {
   found
 }
 
+// Says whether the shadow is on the planet at a second, having arrived earlier. `eclipses` leaves
+// out an eclipse that's under way as its years begin.
+pub fn is_under_way(system: Sky, at: Int) -> Bool {
+  is_shadowed(system, at).state and is_shadowed(system, at - 1).state
+}
+
 // Returns the span of the eclipse that's under way at one second, or none if there's none. This
 // looks only a little past its ends, where `eclipses` looks a year each way.
 pub fn span_around(system: Sky, at: Int) -> Span? {
