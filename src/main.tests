@@ -1260,3 +1260,52 @@ test "no shadow goes unmentioned, though it comes or goes right at the start" wi
     expect notices == [false, false, true, true, false]
   })
 }
+
+test "three years of 341.33333333333334 days have a leap day" with scenarios {
+  with_tool(() => {
+    scenarios.write_file("third.json", ardra_json.replace("341.25", "341.33333333333334"))
+    expect run_command("third.json --from 4 --to 4 --still").stdout == """
+      Ardra has 3 eclipses in year 4. Times are at longitude 0, on a 26-hour clock.
+
+      Year 4, day 132: total eclipse, rank 3 (0 of 6 wish points)
+        shadow arrives 25:01:20, greatest 01:43:28+1d, shadow leaves 04:25:36+1d
+        Far Anselm: partial, 49.4% covered, at 11:48 local time, sun 37° up
+          first touch 25:37:47, greatest 00:54:07+1d, last touch 02:15:25+1d
+
+      Year 4, day 158: partial eclipse, rank 1 (1 of 6 wish points)
+        shadow arrives 01:13:38, greatest 02:04:11, shadow leaves 02:54:43
+
+      Year 4, day 308: total eclipse, rank 2 (0 of 6 wish points)
+        shadow arrives 02:16:15, greatest 05:04:23, shadow leaves 07:52:31
+        Tamarind Bay: partial, 24.7% covered, at 06:40 local time, sun 0° up
+          sunrise 03:56:07, greatest 03:56:07, last touch 04:17:34
+        Far Anselm: partial, 47.4% covered, at 17:24 local time, sun 33° up
+          first touch 05:22:26, greatest 06:29:56, last touch 07:31:37
+
+      Drew rank 1 (year 4, day 158) in eclipse.svg.
+
+      """
+
+    expect run_command("third.json --stage Velmar --year 3 --day 342 --still").stdout == """
+      Staged over Velmar in year 3, day 342, at 13:00 local time.
+      Set the moon's node_degrees to 268.343781 and its start_degrees to 44.729696.
+      This moves every other eclipse too. Times are at longitude 0, on a 26-hour clock.
+
+      Year 3, day 342: total eclipse, rank 1 (6 of 6 wish points)
+        shadow arrives 09:32:52, greatest 11:56:42, shadow leaves 14:20:31
+        Velmar: total for 14m15s, at 13:00 local time, sun 35° up
+          first touch 10:35:02, totality begins 12:00:53, greatest 12:08:00, totality ends 12:15:07, last touch 13:39:50
+        Oskerry: partial, 81.6% covered, at 10:57 local time, sun 16° up
+          first touch 10:19:02, greatest 11:36:16, last touch 12:57:34
+        Tamarind Bay: partial, 12.1% covered, at 15:40 local time, sun 42° up
+          first touch 12:01:25, greatest 12:55:58, last touch 13:46:33
+        Highfold: partial, 86.6% covered, at 16:30 local time, sun 14° up
+          first touch 11:48:41, greatest 13:06:22, last touch 14:17:25
+        Saltgate: partial, 66.3% covered, at 08:44 local time, sun 18° up
+          first touch 09:33:42, greatest 10:41:54, last touch 11:58:42
+
+      Drew rank 1 (year 3, day 342) in eclipse.svg.
+
+      """
+  })
+}
