@@ -1,9 +1,14 @@
 import random
-import ./samples { ardra }
+import ./samples { ardra, ardra_json }
+import ./world
 
 const day = 26 * 3600
 
 fn ardran() -> Calendar { Calendar(ardra().planet) }
+
+fn with_year_days(written: Str) -> Calendar {
+  Calendar(world.parse(ardra_json.replace("341.25", written)).planet)
+}
 
 test "a year of 341.25 days has a leap day every fourth year" {
   lengths = [1, 2, 3, 4, 5].map(year => ardran().years(year, year).seconds() / day)
@@ -11,7 +16,7 @@ test "a year of 341.25 days has a leap day every fourth year" {
 }
 
 test "a year of 360.4 days has its leap days in the same years of every five" {
-  calendar = Calendar(Planet { ..ardra().planet, year_days: 360.4 })
+  calendar = with_year_days("360.4")
   first = each(1, 41)
   lengths = List.filled_by(5, later => calendar.years(first + later, first + later).seconds() / day)
   expect lengths == [360, 360, 361, 360, 361]
@@ -81,19 +86,42 @@ test "the years follow each other with no gap" (planet: Planet, year: Year) {
   expect calendar.date(span.last + 1) == Date { year: year + 1, day: 1 }
 }
 
-test "a year starts when the days, as she wrote them, have added up" {
-  scale = 10.pow(each(0..=8))
-  var rng = random.new(each(0..40))
-  written = scale + rng.below(19_999 * scale + 1)
-  calendar = Calendar(Planet { ..ardra().planet, year_days: F64(written) / F64(scale) })
-
+// `written` is in units of the last of its `places`.
+fn expect_adds_up(calendar: Calendar, written: Int, places: Int) {
   // After every `cycle` years the fractions come to whole days, where any rounding would show.
+  scale = 10.pow(places)
   cycle = scale / written.gcd(scale)
   for count in 0..100 {
     for past in [count, count * cycle % 100_000, 99_999 - count] {
-      start = past * written / scale * day
+      start = Int(i128(past) * written / scale) * day
       expect calendar.years(past + 1, past + 1).first == start
       expect calendar.date(start) == Date { year: past + 1, day: 1 }
+    }
+  }
+}
+
+fn decimal_text(written: Int, places: Int) -> Text {
+  scale = 10.pow(places)
+  if places == 0 { "{written}" } else { "{written / scale}.{(written % scale).zero_pad(places)}" }
+}
+
+test "a year starts when the days, as she wrote them, have added up" {
+  places = each(0..=14)
+  scale = 10.pow(places)
+  var rng = random.new(each(0..40))
+  written = scale + rng.below(19_999 * scale + 1)
+  expect_adds_up(with_year_days(decimal_text(written, places)), written, places)
+}
+
+test "the last digit decides a leap day, when a fraction such as a third is cut short" {
+  places = each(1..=14)
+  scale = 10.pow(places)
+  var rng = random.new(each(0..20))
+  years = 2 + rng.below(30)
+  below = (1 + rng.below(19_999)) * scale + rng.below(years) * scale / years
+  for written in [below, below + 1] {
+    for text in [decimal_text(written, places), "{written}e-{places}"] {
+      expect_adds_up(with_year_days(text), written, places)
     }
   }
 }
