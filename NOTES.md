@@ -34,7 +34,7 @@
 - The program looks at where the list is printed, only to keep the picture and the staged world out of it.
 - Orbits and spin never change: the moon's node doesn't drift, light takes no time, and the periods needn't obey gravity.
 - Time is counted in whole seconds, and a day is rounded to one. A phase that falls between two seconds isn't seen.
-- Every year starts at midnight at longitude 0, so a fraction in `year_days` gives leap days. It's added up exactly as written, to 14 places, so 365.333 isn't quite a leap day in every three years.
+- Every year starts at midnight at longitude 0, so a fraction in `year_days` gives leap days. It's added up exactly as written, to 14 places, so 365.333 isn't quite a leap day in every three years. Any further places are rounded off, with a half going to the even digit.
 - An eclipse is dated by the shadow's arrival, and belongs to the search only if that's within its years. One that arrives at their very first second is listed, and gets no notice of being under way. A time on a later day is marked, as in `00:12:40+1d`.
 - Local time is mean time, so the sun is highest at about half the day's length.
 - A beginning is the first second of its phase, and an end is the last.

@@ -1,6 +1,6 @@
 // The planet's calendar. A time is a count of seconds from midnight at longitude 0 on the first day
 // of year 1.
-import ./world { Degrees, Planet }
+import ./world { Degrees, ExactDays, Planet }
 
 pub type Year = Int where 1 <= it <= 100_000, "must be from 1 to 100000"
 
@@ -11,17 +11,13 @@ pub fn Span.seconds(self) -> Int { @last - @first + 1 }
 
 pub fn Span.has(self, at: Int) -> Bool { @first <= at <= @last }
 
-// A float would add up 45 years of 360.4 days to just under 16,218, and start the next a day early.
-type ExactDays = Decimal(14)
-
 pub type Calendar { pub readonly day_seconds: Int, year_days: ExactDays } where day_seconds > 0
 
 pub data Date { year: Int, day: Int }
 
 pub fn Calendar.new(planet: Planet) -> Calendar {
   day_seconds = (planet.day_hours * 3600.0).round().to_int() else panic("a day's length is finite")
-  year_days = ExactDays.from_float(planet.year_days, :half_even) else panic("a year's length fits")
-  Calendar { day_seconds, year_days }
+  Calendar { day_seconds, year_days: planet.year_days.days }
 }
 
 pub fn Calendar.year_seconds(self) -> F64 { F64(@year_days) * F64(@day_seconds) }

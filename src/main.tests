@@ -7,7 +7,7 @@ import ./samples { ardra, ardra_json, quick_world }
 import ./sighting { view_at }
 import ./sky { Sky, zenith_at }
 import ./view { cover_text }
-import ./world { Moon, Planet, Sun, Town, Wish }
+import ./world { Moon, Planet, Sun, Town, Wish, YearLength }
 
 const year_1_list: Str = embed "../test/year-1.txt"
 
@@ -35,7 +35,8 @@ fn quick_clock(eclipse: Span, at: Int) -> Text {
 }
 
 fn year_start(setting: World, year: Int) -> Int {
-  days = (F64(year - 1) * setting.planet.year_days).floor().to_int() else panic("it's finite")
+  days =
+    (F64(year - 1) * F64(setting.planet.year_days.days)).floor().to_int() else panic("it's finite")
   days * quick_day
 }
 
@@ -287,7 +288,7 @@ test "of two visits, only the one with the greatest moment is measured" with sce
     Wish { town: "Velmar", sees: :total, weight: 8 },
   ])
 
-  setting.planet.year_days = 2957.5
+  setting.planet.year_days.days = 2957.5
   setting.planet.day_hours = 3.0
   setting.moon.radius_km = 3000.0
   setting.moon.orbit_days = 202.0
@@ -1028,7 +1029,7 @@ test "of two deep bites in one visit, the deeper is the greatest" with scenarios
       name: "P",
       radius_km: 7826.0,
       orbit_radius_km: 159_627_222.0,
-      year_days: 448.61,
+      year_days: YearLength { days: 448.61 },
       day_hours: 24.0,
       tilt_degrees: 33.9943,
       start_degrees: 183.0388,
@@ -1242,7 +1243,7 @@ test "in odd worlds, no second of shadow goes unmentioned" with scenarios {
 test "no shadow goes unmentioned, though it comes or goes right at the start" with scenarios {
   var setting = aligned_at_start()
   setting.planet.day_hours = 1.0
-  setting.planet.year_days = 10.0
+  setting.planet.year_days.days = 10
   setting.moon.orbit_days = 2.0
   setting.moon.tilt_degrees = 0.0
   var half_length = 0

@@ -19,7 +19,8 @@ const orbit_pole: Point = vec3(0.0, 0.0, 1.0)
 fn days(setting: World, at: Int) -> F64 { F64(at) / (setting.planet.day_hours * 3600.0) }
 
 fn season(setting: World, at: Int) -> F64 {
-  setting.planet.start_degrees.to_radians() + tau * days(setting, at) / setting.planet.year_days
+  setting.planet.start_degrees.to_radians()
+    + tau * days(setting, at) / F64(setting.planet.year_days.days)
 }
 
 fn planet_center(setting: World, at: Int) -> Point {

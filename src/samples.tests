@@ -1,12 +1,16 @@
 // Worlds that several modules' tests share.
 import random
-import ./world { Moon, Planet, Sun, Town, World }
+import ./world { ExactDays, Moon, Planet, Sun, Town, World, YearLength }
 
 pub const ardra_json: Str = embed "../examples/ardra.json"
 
 pub fn ardra() -> World { world.parse(ardra_json) }
 
 fn between(edit rng: random.Rng, low: F64, high: F64) -> F64 { low + (high - low) * rng.float() }
+
+fn year_of(days: F64) -> YearLength {
+  YearLength { days: ExactDays.from_float(days, :half_even) else panic("a year's length fits") }
+}
 
 // Returns a world whose year is short enough to look at every second of it. They include huge suns,
 // close moons, moons that outrun the day, backward orbits and planets that lie on their sides.
@@ -28,7 +32,7 @@ pub fn quick_world(seed: Int) -> World {
       name: "World {seed}",
       radius_km: 6000.0,
       orbit_radius_km: sun_distance,
-      year_days: between(edit rng, 10.0, 20.0),
+      year_days: year_of(between(edit rng, 10.0, 20.0)),
       day_hours: 1.0,
       tilt_degrees: between(edit rng, 0.0, 180.0),
       start_degrees: between(edit rng, 0.0, 360.0),
@@ -62,7 +66,7 @@ pub fn wide_world(seed: Int) -> World {
   setting.sun.radius_km = sun_distance * sun_size
   setting.planet.radius_km = radius
   setting.planet.orbit_radius_km = sun_distance
-  setting.planet.year_days = year_days
+  setting.planet.year_days = year_of(year_days)
   setting.planet.day_hours = scaled(edit rng, 1.0, 1000.0).round()
   setting.moon.radius_km =
     min(moon_distance * sun_size * scaled(edit rng, 0.3, 3.0), (moon_distance - radius) * 0.9)
@@ -94,7 +98,7 @@ pub fn lingering_world(seed: Int) -> World {
   var rng = random.new(seed + 2_000_000), setting = quick_world(seed)
   setting.sun.radius_km = 1.5e8 * between(edit rng, 0.004, 0.012)
   setting.planet.orbit_radius_km = 1.5e8
-  setting.planet.year_days = 400.0
+  setting.planet.year_days.days = 400
   setting.planet.tilt_degrees = between(edit rng, 0.0, 35.0)
   setting.moon.radius_km = between(edit rng, 1000.0, 3000.0)
   setting.moon.orbit_radius_km = 240_000.0
@@ -117,7 +121,7 @@ pub fn earth() -> World {
       name: "Earth",
       radius_km: 6371.0,
       orbit_radius_km: 149_600_000.0,
-      year_days: 365.25,
+      year_days: YearLength { days: 365.25 },
       day_hours: 24.0,
       tilt_degrees: 23.44,
     },
