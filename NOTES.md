@@ -1,7 +1,7 @@
 # Notes
 
 ## Open questions about the spec
-- Should an eclipse that no town sees rank last even if it has more wish points? A wish for `nothing` earns it points, so putting it after every seen eclipse would break rule 6. Rule 6 is kept: it goes after each seen eclipse with at least its points, but stays ahead of those with fewer. Without a wish for `nothing`, it's always after all the seen ones.
+None.
 
 ## Rules that must always hold
 1. A town is credited with totality only when the moon's disk wholly covers the sun above its horizon.
@@ -25,8 +25,10 @@
 ## Other rules that a user would notice
 - A town sees an eclipse of any kind only while the whole sun is above its level horizon, with no refraction. A town whose sun is bitten only while the horizon cuts it sees nothing, though its panel shows the bite and it gets a warning.
 - The horizon cuts the sun from when its upper edge rises until its lower edge does, and the same at sunset. A warning only looks at the seconds from the shadow's arrival on the planet to its leaving.
-- A wish's least cover and least height of the sun are judged at the town's greatest moment, whatever it wishes for.
+- A wish's least cover and least height of the sun are judged at the town's greatest moment, whatever it wishes for. The height is printed to the nearest degree, but judged exactly, so "sun 44° up" may fail a minimum of 44.
+- A wish is judged on one visit of the shadow, the one that holds the town's greatest moment, even if another would grant it.
 - A wish for `something` measures the visit that holds the town's greatest moment, counting its first second and its last. Visits aren't added together, and a longer one doesn't stand in for it. Meeting a minimum exactly is enough.
+- Points come first, so an eclipse that no town sees stays ahead of a seen one with fewer. Only a wish for `nothing` can earn it any.
 - Of eclipses with equal points, one that some town sees ranks before one that none does. Any town counts, with a wish or without, even if its cover is under 0.1%.
 - A tie that's left after that, and after the darkness in the wished towns, goes to the most cover in any one town, and then to the earlier eclipse. That's the cover as it's listed, with totality as 100%.
 - The list is in date order, and each entry carries its rank. Eclipses of the moon don't count.
@@ -42,7 +44,7 @@
 - North is the pole from which the planet spins counterclockwise, so the sun always rises in the east.
 - The greatest moment of an eclipse as a whole is when the moon's center is nearest the sun's, from the planet's center. Here and in a town, a tie goes to the earlier second.
 - An eclipse as a whole is called total, annular or partial by the best place at its greatest moment, of those where the whole sun is up. So a town near the end of a total eclipse's track may see a ring.
-- A town's greatest moment is when the moon's edge has come farthest across the sun, within its deepest phase. Its cover is given for that moment, though a near moon may hide more at another.
+- A town's greatest moment is when the moon's edge has come farthest across the sun, within its deepest phase. Its cover is given and judged for that moment, a ring's too, though a near moon may hide more at another.
 - A town that the shadow visits more than once gets contacts for each visit, and is judged by the deepest. Towns that see nothing are left out of the list, unless they have a warning, but keep their panels.
 - Cover is a share of the sun's area, taking the disks as flat, and is rounded down to 0.1%.
 - Town names are matched whatever their case, and two towns can't share one.
@@ -51,8 +53,8 @@
 - The animation loops in 24 seconds, and slows around each town's totality or ring. With more than 39 towns, only the 39 darkest are sure of a frame at their greatest moment.
 - The band and its center line stop where the horizon starts to cut the sun. A track that winds around the planet many times is drawn coarsely, and may have gaps between the towns.
 - The key is clear of the globes and the panels. It has those of the partial shadow, the core, the band and the center line that the map shows at any time in this eclipse, so a still has the same key as the animation. It calls the band one of totality, of a ring or of both, by what's seen anywhere in it.
-- A still shows the greatest moment in the town with the most points wished on it, of those that see the eclipse, or else in the darkest town.
-- On both globes, a name is beside its dot, and clear of the title, the clock and the key. It's only set smaller if it fits on no side of its dot. A caption or a title that's too long is set smaller too.
+- A still shows the greatest moment in the town with the most points wished on it, of those that see the eclipse, or else in the darkest town. A wish for `nothing` doesn't count toward that.
+- On both globes, a name is beside its dot, and clear of the title, the clock and the key. It's only set smaller if it fits on no side of its dot. A caption or a title that's too long is set smaller too. Where towns crowd together, their dots and their names may overlap.
 - A name with any character beyond the common Latin letters is stretched or squeezed to a set width, since its font can't be known.
 - A panel is a close-up with the zenith at the top. The disks are true to scale, but the sun's height is only true when it's near the horizon. The roofs and the stars are made up.
 - Until the sun is wholly covered, only the moon's bite shows, though the moon hides any stars behind it. Then the moon is black all over, even if the horizon cuts the sun.

@@ -82,7 +82,7 @@ Start from [examples/ardra.json](examples/ardra.json). Days and years are the pl
 | `sun` | `radius_km` | |
 | `planet` | `name`, `radius_km`, `orbit_radius_km` | |
 | | `day_hours` | Its spin, from noon to noon: 1 to 1,000. |
-| | `year_days` | One orbit: 1 to 20,000. |
+| | `year_days` | One orbit: 1 to 20,000. Its fraction gives leap days, and is exact to 14 places. |
 | | `tilt_degrees` | The tilt of its axis. Over 90, it spins backward. |
 | | `start_degrees` | The season as year 1 begins: 0 is the northern spring equinox, and 90 midsummer. |
 | `moon` | `radius_km`, `orbit_radius_km` | |
