@@ -113,7 +113,7 @@ Proved:
 - The list has every eclipse that the search found, or with `--top N` just those ranked N or better. Each ends before the next begins, so none is there twice. What a town sees is worked out from its own place.
 - A town's contact times never go backward, and all lie within the eclipse.
 - In each frame, the map's shadow, the clock and the panels are worked out for the same instant. A panel's sky and local time are for one town, and a caption tells what the town that it names sees, or is given that town's warning.
-- If a town is warned of a phase on the horizon, there's a second of the eclipse with that phase while the horizon cuts its sun, and it's deeper than the phase that it's compared with.
+- No warning is made up: some second of the eclipse has its phase while the horizon cuts the sun.
 - If a town is credited with totality or a ring, the band includes the shadow's core from that town's greatest moment. The core's shape is only tested, so it isn't proved that the band covers that town, or that it stays off the others.
 - An eclipse's points are the weights of the wishes that it grants, and a wish is only granted by its own kind of eclipse. That it's granted whenever it should be is only tested.
 - Whenever a wish for `total`, `annular` or `partial` is granted, the same wish for `something` is granted too.
@@ -129,7 +129,7 @@ The search skips ahead, by limits on how fast the sun, the moon and the horizon 
 - During each eclipse, no town's view is missed. A town is judged by the deepest phase that it sees at any second. That phase, and the shadow's visit around it, are each measured to the second.
 - Every contact is found, with its right name, at the very second at which it happens.
 - In the unbroken phase around a town's greatest moment, the moon never comes farther across the sun.
-- No second on the horizon is deeper than both the town's warning and the phase that it's compared with.
+- A warning is for the deepest phase on the horizon, and there's one just when that's deeper than the credit that it's checked against.
 
 Only tested:
 - The geometry and the printed list. They're compared with a separate model of the shadow's cones, which looks at every second in dozens of odd worlds, as late as year 100,000.
@@ -140,7 +140,7 @@ Only tested:
 - The greatest moment of an eclipse as a whole, and whether that's called total, annular or partial.
 - A wish's minimums.
 - The notice of an eclipse that's already under way.
-- That a warning is compared with the town's own credit, has the right word, and is printed in its place.
+- That a warning is for the town's own place and credit, has the right word, is printed in its place, and changes no rank.
 - Staging's aim, its ties, its reasons for a refusal, and the field that a wish fails on. The aim is compared with the model of the cones in 400 worlds. In odd worlds, the choice is compared with a plain search of every try, and the entry and picture with a search of the saved file. That the saved file keeps your other values is tested too.
 - The drawing. Scripts read every frame of several SVGs, and compare the captions, bars, cursors, local times, bitten suns, the map's shadow, the band and the center line with the list and with each other. The shadow's outline is checked for moons up to 100,000 times as wide as the planet, and under suns up to 160° wide.
 - The key's marks, and whether it calls the band one of totality, of a ring or of both.

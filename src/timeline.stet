@@ -97,7 +97,8 @@ pub fn part_way(span: Span, step: Int, steps: Int) -> Int {
 }
 
 // Between any two seconds, the height stays under the ceiling that's worked out from those two.
-// Like a reading's promise, that rests on the geometry, and the tests check it.
+// Like a reading's promise, that rests on the geometry, and the tests check it. A gap's length has
+// to fit in an Int.
 pub spec fn stays_under<T: Copy>(
   span: Span,
   probe: fn(Int) -> T,
