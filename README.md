@@ -24,13 +24,13 @@ A town only counts as seeing an eclipse while its whole sun is up. If the eclips
 
 The word is `bitten` for a partial eclipse, `ringed` for a ring and `black` for totality, even if the bite is under the ground. If that's all that the town has, its caption says so too. A warning changes no time, cover, point or rank.
 
-An eclipse belongs to the year in which its shadow arrives. If an earlier one is still on the planet as your first year begins, a line under the heading says so, but it isn't counted, ranked or drawn.
+An eclipse is dated by its shadow's arrival, and belongs to that year. A time on a later day is marked, as in `00:12:40+1d`. If an earlier one is still on the planet as your first year begins, a line under the heading says so, but it isn't counted, ranked or drawn.
 
 Open eclipse.svg in a browser to see it move. For one moment of the runner-up, to print:
 
     out/eclipse examples/ardra.json --to 200 --top 3 --draw 2 --still -o runner-up.svg
 
-A key under the map explains the marks that this eclipse has. Each town's name is beside its dot, and is set smaller if it's too long to fit. Where towns crowd together, as they easily do on the small globe of the far side, their names may overlap each other.
+A key under the map explains the marks that this eclipse has. Each town's name is beside its dot, and is set smaller if it's too long to fit. Where towns crowd together, as they easily do on the small globe of the far side, their dots and their names may overlap each other.
 
 | Option | Meaning |
 |-|-|
