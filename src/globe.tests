@@ -1,7 +1,6 @@
 import random
+import ./samples { anywhere }
 import ./sky { angle_between, zenith_at }
-
-fn anywhere(edit rng: random.Rng) -> Vector { unit(vec3(rng.normal(), rng.normal(), rng.normal())) }
 
 fn circle(center: Vector, size: F64) -> Outline {
   around = Globe(center)

@@ -3,7 +3,7 @@ import json
 import server/scenarios { CommandResult, read_file, run_command }
 import ./calendar { Span, duration_text }
 import ./model
-import ./samples { ardra, ardra_json, quick_world }
+import ./samples { aligned_at_start, ardra, ardra_json, quick_world }
 import ./sighting { view_at }
 import ./sky { Sky, zenith_at }
 import ./view { cover_text }
@@ -1091,17 +1091,6 @@ test "of two deep bites in one visit, the deeper is the greatest" with scenarios
 
       """
   })
-}
-
-// The sun and the moon line up at the calendar's first second, when it's noon at longitude 180.
-fn aligned_at_start() -> World {
-  var setting = ardra()
-  setting.planet.start_degrees = 0.0
-  setting.moon.node_degrees = 0.0
-  setting.moon.start_degrees = 0.0
-  setting.towns = [Town { name: "Noonmark", latitude: 0.0, longitude: 180.0 }]
-  setting.wishes = [Wish { town: "Noonmark", sees: :total }]
-  setting
 }
 
 test "an eclipse that's under way as year 1 begins is mentioned" with scenarios {

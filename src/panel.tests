@@ -1,14 +1,11 @@
-import ./samples { ardra }
+import ./samples { aligned_at_start }
 import ./sky { Sky, zenith_at }
 
-// A world whose sun and moon line up at second 0, when it's noon at longitude 180.
+// With no tilts, the sun and the moon both pass along the equator.
 fn aligned(at: Int) -> Snapshot {
-  var setting = ardra()
+  var setting = aligned_at_start()
   setting.planet.tilt_degrees = 0.0
-  setting.planet.start_degrees = 0.0
   setting.moon.tilt_degrees = 0.0
-  setting.moon.node_degrees = 0.0
-  setting.moon.start_degrees = 0.0
   Sky(setting).snapshot(at)
 }
 

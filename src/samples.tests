@@ -1,10 +1,23 @@
-// Worlds that several modules' tests share.
+// Worlds and places that several modules' tests share.
 import random
-import ./world { ExactDays, Moon, Planet, Sun, Town, World, YearLength }
+import vectors { vec3 }
+import ./sky { Vector, unit }
+import ./world { ExactDays, Moon, Planet, Sun, Town, Wish, World, YearLength }
 
 pub const ardra_json: Str = embed "../examples/ardra.json"
 
 pub fn ardra() -> World { world.parse(ardra_json) }
+
+// The sun and the moon line up at the calendar's first second, when it's noon at longitude 180.
+pub fn aligned_at_start() -> World {
+  var setting = ardra()
+  setting.planet.start_degrees = 0.0
+  setting.moon.node_degrees = 0.0
+  setting.moon.start_degrees = 0.0
+  setting.towns = [Town { name: "Noonmark", latitude: 0.0, longitude: 180.0 }]
+  setting.wishes = [Wish { town: "Noonmark", sees: :total }]
+  setting
+}
 
 fn between(edit rng: random.Rng, low: F64, high: F64) -> F64 { low + (high - low) * rng.float() }
 
@@ -134,3 +147,11 @@ pub fn earth() -> World {
     towns: [],
   }
 }
+
+// Returns a step of about a planet's radius or two, in any direction.
+pub fn random_step(edit rng: random.Rng) -> Vector {
+  vec3(rng.normal(), rng.normal(), rng.normal())
+}
+
+// Returns the zenith of any place on the planet.
+pub fn anywhere(edit rng: random.Rng) -> Vector { unit(random_step(edit rng)) }

@@ -1,6 +1,5 @@
 import random
-import vectors
-import ./samples { ardra, looming_world, quick_world }
+import ./samples { anywhere, ardra, looming_world, quick_world, random_step }
 import ./search
 import ./sighting
 import ./sky { Sky }
@@ -58,10 +57,6 @@ fn expect_true_outlines(now: Snapshot, places: [Vector]) {
   }
 }
 
-fn anywhere(edit rng: random.Rng) -> Vector {
-  vectors.vec3(rng.normal(), rng.normal(), rng.normal())
-}
-
 test "a place is inside an outline just when its own sky says so" {
   var rng = random.new(1), phases = Set<Phase>()
   for setting in List.filled_by(40, seed => quick_world(seed)) + [ardra()] {
@@ -69,7 +64,7 @@ test "a place is inside an outline just when its own sky says so" {
       places = List
         .filled_by(
           40,
-          _ => unit(search.under_shadow(now) + anywhere(edit rng) * rng.float().powi(2)),
+          _ => unit(search.under_shadow(now) + random_step(edit rng) * rng.float().powi(2)),
         )
         .filter(place => place.dot(now.sun.center) >= 0.0)
 
@@ -96,7 +91,7 @@ test "under any sun, an outline holds just the places that see its phase" {
     each_looming_moment(seed, now => {
       // A wide sun leaves little of the day side, so these crowd toward its middle.
       noon = unit(now.sun.center)
-      places = List.filled_by(30, _ => unit(noon + anywhere(edit rng) * rng.float()))
+      places = List.filled_by(30, _ => unit(noon + random_step(edit rng) * rng.float()))
       expect_true_outlines(now, places.filter(place => place.dot(noon) >= 0.0))
       if not footprint(now, 1.0).is_empty() { cores += 1 }
     })
@@ -124,7 +119,7 @@ fn each_crossing(setting: World, check: fn(Snapshot, Vector)) {
   var rng = random.new(1), count = 0
   for eclipse in search.eclipses(system, system.calendar.years(1, 2)).first_items(6) {
     for _ in 0..8 {
-      place = nearest_in_daylight(system.snapshot(eclipse.greatest), unit(anywhere(edit rng)))
+      place = nearest_in_daylight(system.snapshot(eclipse.greatest), anywhere(edit rng))
       seen = sighting.follow(system, place, eclipse.span) else continue
       for contact in seen.contacts { check(system.snapshot(contact.at), place) }
       count += 1
@@ -150,7 +145,7 @@ test "the outlines are true as a rim crosses the planet, however the moon dwarfs
   each_crossing(setting, (now, place) => {
     // Half of these are just inside the edge of the day, where a rim makes its corners.
     nearby = List.filled_by(40, _ => {
-      spot = nearest_in_daylight(now, unit(place + anywhere(edit rng) * rng.float()))
+      spot = nearest_in_daylight(now, unit(place + random_step(edit rng) * rng.float()))
       unit(spot + unit(now.sun.center) * (0.005 + 0.05 * rng.float()))
     })
 

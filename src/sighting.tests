@@ -1,6 +1,8 @@
 import random
 import ./model
-import ./samples { ardra, lingering_world, looming_world, quick_world, wide_world }
+import ./samples {
+  aligned_at_start, ardra, lingering_world, looming_world, quick_world, wide_world,
+}
 import ./search
 import ./world { Town, World }
 
@@ -222,11 +224,8 @@ test "a town that the shadow visits more than once is judged by its deepest visi
 }
 
 test "a town on the night side gets nothing, though the moon covers the sun beneath its feet" {
-  var setting = ardra()
+  var setting = aligned_at_start()
   setting.planet.tilt_degrees = 0.0
-  setting.planet.start_degrees = 0.0
-  setting.moon.node_degrees = 0.0
-  setting.moon.start_degrees = 0.0
   system = Sky(setting)
   span = Span { first: -20_000, last: 20_000 }
 

@@ -4,7 +4,7 @@ import math
 import pathlib
 
 import browser
-from reading import Drawing, ardra
+from reading import Drawing, ardra, spread_towns
 
 # A box is its left, top, right and bottom, in the picture's own units.
 MEASURE = """<script>
@@ -79,14 +79,8 @@ def check_apart(page, where):
 
 
 def scattered(names, **changes):
-    """Spreads towns evenly over the planet, which puts many of them at the globes' rims."""
-    world = ardra(**changes)
-    world["wishes"] = []
-    world["towns"] = [
-        {"name": name, "latitude": math.degrees(math.asin((2 * n + 1) / len(names) - 1)), "longitude": n * 137.508 % 360}
-        for n, name in enumerate(names)
-    ]
-    return world
+    """With towns all over the planet, many of them are at the globes' rims."""
+    return ardra(**changes) | {"towns": spread_towns(names), "wishes": []}
 
 
 pictures = []

@@ -21,6 +21,14 @@ def ardra(**changes):
     return world
 
 
+def spread_towns(names):
+    """Spreads towns evenly over the planet, in a spiral from pole to pole."""
+    return [
+        {"name": name, "latitude": math.degrees(math.asin((2 * n + 1) / len(names) - 1)), "longitude": n * 137.508 % 360}
+        for n, name in enumerate(names)
+    ]
+
+
 def of_class(parent, name):
     return [node for node in parent.iter() if name in node.get("class", "").split()]
 

@@ -2,17 +2,14 @@
 """Checks that the band and the center line in the built program's SVG are where totality goes."""
 import math
 
-from reading import EDGE, Drawing, Shape, ardra, distance_to_line, first_eclipse, of_class
+from reading import EDGE, Drawing, Shape, ardra, distance_to_line, first_eclipse, of_class, spread_towns
 
 GLOBE_RADIUS = 290
 
 
 def with_towns_everywhere(world, count):
-    """Spreads towns evenly over the planet, and wishes each of them a totality and a ring."""
-    world["towns"] = [
-        {"name": f"Town {n}", "latitude": math.degrees(math.asin((2 * n + 1) / count - 1)), "longitude": n * 137.508 % 360}
-        for n in range(count)
-    ]
+    """Wishes each of the towns a totality and a ring."""
+    world["towns"] = spread_towns([f"Town {n}" for n in range(count)])
     world["wishes"] = [{"town": town["name"], "sees": sight} for town in world["towns"] for sight in ("total", "annular")]
     return world
 
