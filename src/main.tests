@@ -1,28 +1,50 @@
-// These tests run the real main on a simulated machine.
+// Helpers for the tests in command/, which run the real main on a simulated machine.
 import json
 import server/scenarios { CommandResult, read_file, run_command }
 import ./calendar { Span, duration_text }
 import ./model
-import ./samples { aligned_at_start, ardra, ardra_json, quick_world }
+import ./samples { aligned_at_start, ardra, ardra_json, quick_world, velmar_alone }
 import ./sighting { view_at }
 import ./sky { Sky, zenith_at }
 import ./view { cover_text }
 import ./world { Moon, Planet, Sun, Town, Wish, YearLength }
 
-const year_1_list: Str = embed "../test/year-1.txt"
-
-fn with_tool(scene: fn()) {
+pub fn with_tool(scene: fn()) {
   files = [("ardra.json", ardra_json), ("empty.json", "\{}")]
   scenarios.run(main, autostart: false, files: files.map(x => (x.0, x.1.bytes)), scene)
 }
 
-fn refusal(message: Str) -> CommandResult {
+pub fn refusal(message: Str) -> CommandResult {
   CommandResult { exit_code: 2, stderr: "eclipse: {message}\n" }
+}
+
+// Returns what's printed for a world. The picture is a still, which is quick to draw.
+pub fn list_for(setting: World, options: Str) -> Text {
+  scenarios.write_file("world.json", json.encode(setting))
+  outcome = run_command("world.json {options} --still")
+  expect outcome.exit_code == 0
+  outcome.stdout
+}
+
+// Returns the entry for a date, such as "Year 1, day 306".
+pub fn entry_on(list: Str, date: Str) -> Text {
+  list.split_text("\n\n").first_where(part => part.starts_with("{date}: "))
+    else panic("the list has no entry for {date}")
+}
+
+const pinned_lists = embed "../test/lists/"
+
+// Returns a whole list from test/lists/. A test first checks the lines that it's about, and then
+// compares the list with this, so that no other line can change unnoticed.
+pub fn pinned(name: Str) -> Text {
+  (_, bytes) = pinned_lists.first_where(file => file.0 == "{name}.txt")
+    else panic("test/lists has no {name}.txt")
+  bytes.utf8() else panic("a list is text")
 }
 
 test "a year's eclipses are listed with what each town sees" with scenarios {
   with_tool(() => {
-    expect run_command("ardra.json --to 1") == CommandResult { stdout: year_1_list }
+    expect run_command("ardra.json --to 1") == CommandResult { stdout: pinned("year-1") }
   })
 }
 
@@ -147,13 +169,6 @@ test "--top lists the best, in date order" with scenarios {
   })
 }
 
-fn list_for(setting: World, options: Str) -> Text {
-  scenarios.write_file("world.json", json.encode(setting))
-  outcome = run_command("world.json {options} --still")
-  expect outcome.exit_code == 0
-  outcome.stdout
-}
-
 test "a sun that's bitten only while the horizon cuts it counts as nothing" with scenarios {
   setting = World {
     ..ardra(),
@@ -179,130 +194,6 @@ test "a sun that's bitten only while the horizon cuts it counts as nothing" with
         shadow arrives 00:39:18, greatest 02:56:12, shadow leaves 05:13:05
 
       Drew rank 1 (year 158, day 120) in eclipse.svg.
-
-      """
-  })
-}
-
-fn velmar_alone(take wishes: List<Wish>) -> World {
-  World { ..ardra(), towns: [Town { name: "Velmar", latitude: 34.5, longitude: 12.0 }], wishes }
-}
-
-test "a totality grants a wish for half an hour of something" with scenarios {
-  setting = velmar_alone([Wish { town: "Velmar", sees: :something, min_minutes: 30.0 }])
-
-  with_tool(() => {
-    expect list_for(setting, "--from 120 --to 130 --top 2") == """
-      Ardra has 36 eclipses in years 120 to 130. Times are at longitude 0, on a 26-hour clock.
-
-      Year 122, day 146: total eclipse, rank 2 (1 of 1 wish points)
-        shadow arrives 14:30:16, greatest 17:04:57, shadow leaves 19:39:37
-        Velmar: partial, 56.0% covered, at 19:37 local time, sun 9° up
-          first touch 17:48:19, greatest 18:45:49, sunset 19:34:48
-
-      Year 125, day 298: total eclipse, rank 1 (1 of 1 wish points)
-        shadow arrives 11:59:51, greatest 14:23:38, shadow leaves 16:47:24
-        Velmar: total for 7m30s, at 15:47 local time, sun 26° up
-          first touch 13:28:09, totality begins 14:51:52, greatest 14:55:37, totality ends 14:59:21, last touch 16:15:53
-
-      Drew rank 1 (year 125, day 298) in eclipse.svg.
-
-      """
-  })
-}
-
-test "a wish for something counts both touches, and one for totality only its phase"
-    with scenarios {
-  setting = velmar_alone([
-    Wish { town: "Velmar", sees: :something, min_minutes: 167.75, weight: 1 },
-    Wish { town: "Velmar", sees: :something, min_minutes: 167.76, weight: 2 },
-    Wish { town: "Velmar", sees: :total, min_minutes: 7.5, weight: 4 },
-    Wish { town: "Velmar", sees: :total, min_minutes: 8.0, weight: 8 },
-  ])
-
-  with_tool(() => {
-    expect list_for(setting, "--from 125 --to 125 --top 1") == """
-      Ardra has 4 eclipses in year 125. Times are at longitude 0, on a 26-hour clock.
-
-      Year 125, day 298: total eclipse, rank 1 (5 of 15 wish points)
-        shadow arrives 11:59:51, greatest 14:23:38, shadow leaves 16:47:24
-        Velmar: total for 7m30s, at 15:47 local time, sun 26° up
-          first touch 13:28:09, totality begins 14:51:52, greatest 14:55:37, totality ends 14:59:21, last touch 16:15:53
-
-      Drew rank 1 (year 125, day 298) in eclipse.svg.
-
-      """
-  })
-}
-
-test "a visit ends at sunset" with scenarios {
-  setting = velmar_alone([
-    Wish { town: "Velmar", sees: :something, min_minutes: 77.5, weight: 1 },
-    Wish { town: "Velmar", sees: :something, min_minutes: 77.6, weight: 2 },
-  ])
-
-  with_tool(() => {
-    expect list_for(setting, "--from 180 --to 180 --top 1") == """
-      Ardra has 4 eclipses in year 180. Times are at longitude 0, on a 26-hour clock.
-
-      Year 180, day 144: total eclipse, rank 1 (1 of 3 wish points)
-        shadow arrives 14:56:01, greatest 17:38:00, shadow leaves 20:19:58
-        Velmar: total for 7m10s, at 20:08 local time, sun 3° up
-          first touch 18:15:35, totality begins 19:12:39, greatest 19:16:14, totality ends 19:19:48, sunset 19:33:05
-
-      Drew rank 1 (year 180, day 144) in eclipse.svg.
-
-      """
-  })
-}
-
-test "a wish for a ring measures the ring, and one for something the visit" with scenarios {
-  var setting = velmar_alone([
-    Wish { town: "Velmar", sees: :something, min_minutes: 60.0, weight: 1 },
-    Wish { town: "Velmar", sees: :annular, min_minutes: 60.0, weight: 2 },
-    Wish { town: "Velmar", sees: :annular, min_minutes: 7.0, weight: 4 },
-  ])
-
-  setting.moon.radius_km = 1400.0
-
-  with_tool(() => {
-    expect list_for(setting, "--from 52 --to 52 --top 1") == """
-      Ardra has 3 eclipses in year 52. Times are at longitude 0, on a 26-hour clock.
-
-      Year 52, day 141: annular eclipse, rank 1 (5 of 7 wish points)
-        shadow arrives 10:57:14, greatest 13:36:26, shadow leaves 16:15:38
-        Velmar: annular for 7m33s, 78.4% covered, at 15:25 local time, sun 56° up
-          first touch 13:15:56, ring begins 14:29:32, greatest 14:33:18, ring ends 14:37:04, last touch 15:45:18
-
-      Drew rank 1 (year 52, day 141) in eclipse.svg.
-
-      """
-  })
-}
-
-test "of two visits, only the one with the greatest moment is measured" with scenarios {
-  var setting = velmar_alone([
-    Wish { town: "Velmar", sees: :something, min_minutes: 55.0, weight: 1 },
-    Wish { town: "Velmar", sees: :something, min_minutes: 55.01, weight: 2 },
-    Wish { town: "Velmar", sees: :something, min_minutes: 80.0, weight: 4 },
-    Wish { town: "Velmar", sees: :total, weight: 8 },
-  ])
-
-  setting.planet.year_days.days = 2957.5
-  setting.planet.day_hours = 3.0
-  setting.moon.radius_km = 3000.0
-  setting.moon.orbit_days = 202.0
-
-  with_tool(() => {
-    expect list_for(setting, "--from 19 --to 19 --top 1") == """
-      Ardra has 4 eclipses in year 19. Times are at longitude 0, on a 3-hour clock.
-
-      Year 19, day 1228: total eclipse, rank 1 (9 of 15 wish points)
-        shadow arrives 02:58:17, greatest 00:03:20+2d, shadow leaves 00:08:23+3d
-        Velmar: total for 6m40s, at 02:08 local time, sun 21° up
-          first touch 00:37:45+1d, last touch 01:09:52+1d, first touch 01:20:16+2d, totality begins 01:58:53+2d, greatest 02:02:18+2d, totality ends 02:05:32+2d, sunset 02:15:15+2d
-
-      Drew rank 1 (year 19, day 1228) in eclipse.svg.
 
       """
   })

@@ -8,6 +8,10 @@ pub const ardra_json: Str = embed "../examples/ardra.json"
 
 pub fn ardra() -> World { world.parse(ardra_json) }
 
+pub fn velmar_alone(take wishes: List<Wish>) -> World {
+  World { ..ardra(), towns: [Town { name: "Velmar", latitude: 34.5, longitude: 12.0 }], wishes }
+}
+
 // The sun and the moon line up at the calendar's first second, when it's noon at longitude 180.
 pub fn aligned_at_start() -> World {
   var setting = ardra()
