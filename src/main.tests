@@ -3,7 +3,7 @@ import json
 import server/scenarios { CommandResult, read_file, run_command }
 import ./calendar { Span, duration_text }
 import ./model
-import ./samples { aligned_at_start, ardra, ardra_json, quick_world, velmar_alone }
+import ./samples { aligned_at_start, ardra, ardra_json, quick_world, unwished, velmar_alone }
 import ./sighting { view_at }
 import ./sky { Sky, zenith_at }
 import ./view { cover_text }
@@ -158,17 +158,6 @@ test "in odd worlds, the printed list has the model's eclipses, towns, times and
   })
 }
 
-test "--top lists the best, in date order" with scenarios {
-  with_tool(() => {
-    lines = run_command("ardra.json --to 200 --top 3").stdout.lines()
-    expect lines.filter(line => line.starts_with("Year ")) == [
-      "Year 91, day 142: total eclipse, rank 2 (6 of 6 wish points)",
-      "Year 125, day 298: total eclipse, rank 1 (6 of 6 wish points)",
-      "Year 175, day 299: total eclipse, rank 3 (4 of 6 wish points)",
-    ]
-  })
-}
-
 test "a sun that's bitten only while the horizon cuts it counts as nothing" with scenarios {
   setting = World {
     ..ardra(),
@@ -196,228 +185,6 @@ test "a sun that's bitten only while the horizon cuts it counts as nothing" with
       Drew rank 1 (year 158, day 120) in eclipse.svg.
 
       """
-  })
-}
-
-fn unwished() -> World { World { ..ardra(), wishes: [] } }
-
-test "the eclipse that a town sees is drawn, and not the earliest" with scenarios {
-  with_tool(() => {
-    expect list_for(unwished(), "--to 1") == """
-      Ardra has 3 eclipses in year 1. Times are at longitude 0, on a 26-hour clock.
-
-      Year 1, day 131: total eclipse, rank 2
-        shadow arrives 05:24:21, greatest 08:01:46, shadow leaves 10:39:12
-
-      Year 1, day 156: partial eclipse, rank 3
-        shadow arrives 07:01:04, greatest 08:23:04, shadow leaves 09:45:03
-
-      Year 1, day 306: total eclipse, rank 1
-        shadow arrives 08:40:42, greatest 11:27:35, shadow leaves 14:14:28
-        Velmar: partial, 8.2% covered, at 11:17 local time, sun 33° up
-          first touch 09:39:42, greatest 10:25:01, last touch 11:12:34
-        Oskerry: partial, 4.7% covered, at 09:27 local time, sun 11° up
-          first touch 09:34:53, greatest 10:06:49, last touch 10:39:52
-        Tamarind Bay: partial, 31.3% covered, at 14:39 local time, sun 52° up
-          first touch 10:32:40, greatest 11:54:51, last touch 13:11:59
-        Saltgate: total for 9m16s, at 07:47 local time, sun 10° up
-          sunrise 08:54:44, totality begins 09:39:38, greatest 09:44:14, totality ends 09:48:53, last touch 10:54:32
-
-      Drew rank 1 (year 1, day 306) in eclipse.svg.
-
-      """
-  })
-}
-
-test "the slightest bite counts as being seen" with scenarios {
-  setting = World { ..unwished(), towns: [ardra().towns[5]] }
-
-  with_tool(() => {
-    expect list_for(setting, "--from 155 --to 155") == """
-      Ardra has 4 eclipses in year 155. Times are at longitude 0, on a 26-hour clock.
-
-      Year 155, day 119: partial eclipse, rank 2
-        shadow arrives 04:08:49, greatest 04:55:02, shadow leaves 05:41:15
-
-      Year 155, day 144: total eclipse, rank 3
-        shadow arrives 02:33:57, greatest 05:16:27, shadow leaves 07:58:57
-
-      Year 155, day 294: partial eclipse, rank 4
-        shadow arrives 06:29:34, greatest 08:21:08, shadow leaves 10:12:41
-
-      Year 155, day 319: total eclipse, rank 1
-        shadow arrives 06:14:54, greatest 08:42:18, shadow leaves 11:09:41
-        Far Anselm: partial, under 0.1% covered, at 20:24 local time, sun 0° up
-          first touch 09:29:41, greatest 09:30:02, sunset 09:30:02
-
-      Drew rank 1 (year 155, day 319) in eclipse.svg.
-
-      """
-  })
-}
-
-test "a town without a wish counts, but the wished town's darkness still breaks a tie"
-    with scenarios {
-  wish = Wish { town: "Oskerry", sees: :partial, min_cover_percent: 50.0 }
-
-  with_tool(() => {
-    expect list_for(World { ..ardra(), wishes: [wish] }, "--from 20 --to 20") == """
-      Ardra has 4 eclipses in year 20. Times are at longitude 0, on a 26-hour clock.
-
-      Year 20, day 128: total eclipse, rank 3 (0 of 1 wish points)
-        shadow arrives 03:34:05, greatest 05:55:32, shadow leaves 08:17:00
-        Far Anselm: total for 4m51s, at 17:50 local time, sun 8° up
-          first touch 05:40:38, totality begins 06:53:41, greatest 06:56:07, totality ends 06:58:31, sunset 07:37:09
-
-      Year 20, day 153: partial eclipse, rank 1 (1 of 1 wish points)
-        shadow arrives 04:14:59, greatest 06:16:40, shadow leaves 08:18:22
-        Velmar: partial, 21.6% covered, at 05:46 local time, sun 4° up
-          sunrise 04:31:24, greatest 04:54:35, last touch 05:35:27
-        Oskerry: partial, 62.9% covered, at 04:44 local time, sun 1° up
-          sunrise 05:16:39, greatest 05:23:38, last touch 06:14:53
-        Highfold: partial, 4.1% covered, at 08:29 local time, sun 34° up
-          first touch 04:36:29, greatest 05:05:46, last touch 05:36:13
-
-      Year 20, day 303: total eclipse, rank 2 (0 of 1 wish points)
-        shadow arrives 06:41:58, greatest 09:21:24, shadow leaves 12:00:50
-        Velmar: partial, 99.5% covered, at 08:42 local time, sun 14° up
-          first touch 06:42:36, greatest 07:50:29, last touch 09:05:11
-        Oskerry: partial, 21.6% covered, at 07:57 local time, sun 0° up
-          sunrise 08:36:41, greatest 08:36:41, last touch 08:56:42
-        Tamarind Bay: partial, 74.0% covered, at 11:19 local time, sun 54° up
-          first touch 07:10:58, greatest 08:35:06, last touch 10:07:37
-        Highfold: partial, 47.6% covered, at 11:58 local time, sun 30° up
-          first touch 07:21:44, greatest 08:35:18, last touch 09:52:21
-
-      Year 20, day 328: partial eclipse, rank 4 (0 of 1 wish points)
-        shadow arrives 08:31:10, greatest 09:42:44, shadow leaves 10:54:18
-
-      Drew rank 1 (year 20, day 153) in eclipse.svg.
-
-      """
-  })
-}
-
-test "totality is as dark in one town as in several, so the earlier wins" with scenarios {
-  with_tool(() => {
-    expect list_for(unwished(), "--from 2 --to 20 --top 2") == """
-      Ardra has 63 eclipses in years 2 to 20. Times are at longitude 0, on a 26-hour clock.
-
-      Year 9, day 303: total eclipse, rank 1
-        shadow arrives 10:35:47, greatest 13:17:34, shadow leaves 15:59:21
-        Velmar: partial, 23.3% covered, at 14:09 local time, sun 35° up
-          first touch 12:08:59, greatest 13:17:16, last touch 14:24:02
-        Oskerry: partial, 20.0% covered, at 11:49 local time, sun 22° up
-          first touch 11:32:32, greatest 12:28:35, last touch 13:26:31
-        Tamarind Bay: partial, 86.3% covered, at 17:24 local time, sun 22° up
-          first touch 13:17:20, greatest 14:39:25, last touch 15:51:01
-        Highfold: partial, 12.9% covered, at 17:34 local time, sun 6° up
-          first touch 13:24:03, greatest 14:10:21, sunset 14:46:16
-        Saltgate: total for 8m11s, at 10:04 local time, sun 35° up
-          first touch 10:43:58, totality begins 11:57:31, greatest 12:01:35, totality ends 12:05:41, last touch 13:28:35
-
-      Year 20, day 128: total eclipse, rank 2
-        shadow arrives 03:34:05, greatest 05:55:32, shadow leaves 08:17:00
-        Far Anselm: total for 4m51s, at 17:50 local time, sun 8° up
-          first touch 05:40:38, totality begins 06:53:41, greatest 06:56:07, totality ends 06:58:31, sunset 07:37:09
-
-      Drew rank 1 (year 9, day 303) in eclipse.svg.
-
-      """
-  })
-}
-
-test "a tie goes to the eclipse with more cover in its darkest town" with scenarios {
-  setting = World { ..ardra(), wishes: [Wish { town: "Velmar", sees: :total }] }
-
-  with_tool(() => {
-    expect list_for(setting, "--from 14 --to 15 --draw 5") == """
-      Ardra has 7 eclipses in years 14 to 15. Times are at longitude 0, on a 26-hour clock.
-
-      Year 14, day 123: partial eclipse, rank 5 (0 of 1 wish points)
-        shadow arrives 15:34:06, greatest 17:27:41, shadow leaves 19:21:15
-
-      Year 14, day 148: total eclipse, rank 1 (0 of 1 wish points)
-        shadow arrives 15:22:29, greatest 17:48:50, shadow leaves 20:15:11
-        Velmar: partial, 35.2% covered, at 20:21 local time, sun 1° up
-          first touch 18:41:14, greatest 19:29:14, sunset 19:36:06
-        Oskerry: partial, 56.1% covered, at 18:32 local time, sun 23° up
-          first touch 18:09:17, greatest 19:11:06, last touch 20:08:47
-
-      Year 14, day 298: total eclipse, rank 6 (0 of 1 wish points)
-        shadow arrives 18:29:51, greatest 20:53:38, shadow leaves 23:17:24
-
-      Year 14, day 323: partial eclipse, rank 4 (0 of 1 wish points)
-        shadow arrives 19:16:40, greatest 21:14:46, shadow leaves 23:12:53
-        Far Anselm: partial, 1.2% covered, at 05:27 local time, sun 0° up
-          sunrise 20:32:44, greatest 20:32:44, last touch 20:36:08
-
-      Year 15, day 132: total eclipse, rank 2 (0 of 1 wish points)
-        shadow arrives 21:38:49, greatest 24:19:29, shadow leaves 01:00:08+1d
-        Far Anselm: partial, 84.5% covered, at 07:35 local time, sun 4° up
-          sunrise 22:21:36, greatest 22:40:59, last touch 23:47:46
-
-      Year 15, day 157: partial eclipse, rank 7 (0 of 1 wish points)
-        shadow arrives 23:37:24, greatest 24:40:51, shadow leaves 25:44:18
-
-      Year 15, day 307: total eclipse, rank 3 (0 of 1 wish points)
-        shadow arrives 24:57:25, greatest 01:45:16+1d, shadow leaves 04:33:08+1d
-        Far Anselm: partial, 28.3% covered, at 12:50 local time, sun 76° up
-          first touch 00:47:58+1d, greatest 01:56:22+1d, last touch 03:05:45+1d
-
-      Drew rank 5 (year 14, day 123) in eclipse.svg.
-
-      """
-  })
-}
-
-test "a staged eclipse's rank follows the darkest town too" with scenarios {
-  var setting = unwished()
-  setting.towns.truncate(2)
-
-  with_tool(() => {
-    expect list_for(setting, "--stage Velmar --year 12 --day 300 --at 13:00") == """
-      Staged over Velmar in year 12, day 300, at 13:00 local time.
-      Set the moon's node_degrees to 224.527364 and its start_degrees to 64.131644.
-      This moves every other eclipse too. Times are at longitude 0, on a 26-hour clock.
-
-      Year 12, day 300: total eclipse, rank 1
-        shadow arrives 09:50:45, greatest 12:16:47, shadow leaves 14:42:48
-        Velmar: total for 14m21s, at 13:00 local time, sun 38° up
-          first touch 10:35:51, totality begins 12:00:50, greatest 12:08:00, totality ends 12:15:10, last touch 13:40:41
-        Oskerry: partial, 97.2% covered, at 10:51 local time, sun 19° up
-          first touch 10:13:22, greatest 11:30:19, last touch 12:51:56
-
-      Drew rank 1 (year 12, day 300) in eclipse.svg.
-
-      """
-  })
-}
-
-test "if nobody sees any eclipse, they rank by date and one is still drawn" with scenarios {
-  with_tool(() => {
-    expect list_for(unwished(), "--from 11 --to 11 --draw 2") == """
-      Ardra has 4 eclipses in year 11. Times are at longitude 0, on a 26-hour clock.
-
-      Year 11, day 121: partial eclipse, rank 1
-        shadow arrives 21:40:59, greatest 23:13:42, shadow leaves 24:46:26
-
-      Year 11, day 146: total eclipse, rank 2
-        shadow arrives 21:00:16, greatest 23:34:57, shadow leaves 00:09:37+1d
-
-      Year 11, day 296: total eclipse, rank 3
-        shadow arrives 24:27:28, greatest 00:39:43+1d, shadow leaves 02:51:58+1d
-
-      Year 11, day 321: total eclipse, rank 4
-        shadow arrives 24:48:04, greatest 01:00:50+1d, shadow leaves 03:13:36+1d
-
-      Drew rank 2 (year 11, day 146) in eclipse.svg.
-
-      """
-
-    expect list_for(unwished(), "--from 11 --to 11")
-      .ends_with("Drew rank 1 (year 11, day 121) in eclipse.svg.\n")
-    expect (read_file("eclipse.svg") else "").contains("year 11, day 121")
   })
 }
 

@@ -8,6 +8,8 @@ pub const ardra_json: Str = embed "../examples/ardra.json"
 
 pub fn ardra() -> World { world.parse(ardra_json) }
 
+pub fn unwished() -> World { World { ..ardra(), wishes: [] } }
+
 pub fn velmar_alone(take wishes: List<Wish>) -> World {
   World { ..ardra(), towns: [Town { name: "Velmar", latitude: 34.5, longitude: 12.0 }], wishes }
 }
