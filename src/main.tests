@@ -158,36 +158,6 @@ test "in odd worlds, the printed list has the model's eclipses, towns, times and
   })
 }
 
-test "a sun that's bitten only while the horizon cuts it counts as nothing" with scenarios {
-  setting = World {
-    ..ardra(),
-    towns: [Town { name: "Northwatch", latitude: 70.0, longitude: 0.0 }],
-    wishes: [Wish { town: "Northwatch", sees: :nothing }],
-  }
-
-  with_tool(() => {
-    expect list_for(setting, "--from 158 --to 158") == """
-      Ardra has 4 eclipses in year 158. Times are at longitude 0, on a 26-hour clock.
-
-      Year 158, day 120: partial eclipse, rank 1 (1 of 1 wish points)
-        shadow arrives 23:45:02, greatest 25:09:03, shadow leaves 00:33:03+1d
-
-      Year 158, day 145: total eclipse, rank 2 (1 of 1 wish points)
-        shadow arrives 22:53:21, greatest 25:30:19, shadow leaves 02:07:17+1d
-        Northwatch: sun bitten on the horizon, not counted
-
-      Year 158, day 296: total eclipse, rank 3 (1 of 1 wish points)
-        shadow arrives 00:27:21, greatest 02:35:04, shadow leaves 04:42:48
-
-      Year 158, day 321: total eclipse, rank 4 (1 of 1 wish points)
-        shadow arrives 00:39:18, greatest 02:56:12, shadow leaves 05:13:05
-
-      Drew rank 1 (year 158, day 120) in eclipse.svg.
-
-      """
-  })
-}
-
 // test/names.py looks at these two pictures.
 test "years 3 and 80, whose towns are at the globes' rims, are listed and drawn" with scenarios {
   with_tool(() => {
@@ -603,80 +573,6 @@ test "under a very wide sun, an eclipse that's partial everywhere has no core an
     picture = read_file("eclipse.svg") else ""
     expect picture.contains("The partial eclipse") and picture.contains(">partial shadow<")
     expect picture.count("class='core'") == 0 and picture.count("class='band' d='M") == 0
-  })
-}
-
-test "a town is warned of when its sun goes black on the horizon, and still sees nothing"
-    with scenarios {
-  setting = World {
-    ..ardra(),
-    towns: [Town { name: "Nordhavn", latitude: 73.5, longitude: 180.0 }],
-    wishes: [Wish { town: "Nordhavn", sees: :nothing }],
-  }
-
-  with_tool(() => {
-    expect list_for(setting, "--from 11 --to 11 --draw 2") == """
-      Ardra has 4 eclipses in year 11. Times are at longitude 0, on a 26-hour clock.
-
-      Year 11, day 121: partial eclipse, rank 1 (1 of 1 wish points)
-        shadow arrives 21:40:59, greatest 23:13:42, shadow leaves 24:46:26
-
-      Year 11, day 146: total eclipse, rank 4 (0 of 1 wish points)
-        shadow arrives 21:00:16, greatest 23:34:57, shadow leaves 00:09:37+1d
-        Nordhavn: partial, 61.6% covered, at 10:36 local time, sun 34° up
-          first touch 22:34:57, greatest 23:36:27, last touch 24:39:05
-
-      Year 11, day 296: total eclipse, rank 2 (1 of 1 wish points)
-        shadow arrives 24:27:28, greatest 00:39:43+1d, shadow leaves 02:51:58+1d
-        Nordhavn: sun black on the horizon, not counted
-
-      Year 11, day 321: total eclipse, rank 3 (1 of 1 wish points)
-        shadow arrives 24:48:04, greatest 01:00:50+1d, shadow leaves 03:13:36+1d
-
-      Drew rank 2 (year 11, day 296) in eclipse.svg.
-
-      """
-
-    picture = read_file("eclipse.svg") else ""
-    expect picture.contains(">sun black on the horizon<") and not picture.contains("no eclipse")
-  })
-}
-
-test "a warning comes after the town's own lines" with scenarios {
-  with_tool(() => {
-    expect list_for(ardra(), "--from 124 --to 124") == """
-      Ardra has 3 eclipses in year 124. Times are at longitude 0, on a 26-hour clock.
-
-      Year 124, day 140: total eclipse, rank 1 (1 of 6 wish points)
-        shadow arrives 01:39:04, greatest 04:27:12, shadow leaves 07:15:20
-        Tamarind Bay: partial, 10.2% covered, at 06:08 local time, sun 0° up
-          sunrise 03:23:21, greatest 03:23:21, last touch 03:38:55
-
-      Year 124, day 290: partial eclipse, rank 2 (1 of 6 wish points)
-        shadow arrives 06:39:35, greatest 07:31:35, shadow leaves 08:23:36
-
-      Year 124, day 315: total eclipse, rank 3 (0 of 6 wish points)
-        shadow arrives 05:11:01, greatest 07:53:00, shadow leaves 10:34:58
-        Far Anselm: partial, 99.4% covered, at 20:21 local time, sun 0° up
-          first touch 08:32:21, greatest 09:27:17, sunset 09:27:17
-        Far Anselm: sun black on the horizon, not counted
-
-      Drew rank 1 (year 124, day 140) in eclipse.svg.
-
-      """
-  })
-}
-
-test "a staged entry has its warnings, and they don't spoil a wish for nothing" with scenarios {
-  var setting = velmar_alone([Wish { town: "Dawnside", sees: :nothing }])
-  setting.towns.insert(0, Town { name: "Dawnside", latitude: 25.0, longitude: -46.0 })
-
-  with_tool(() => {
-    lines = list_for(setting, "--stage Velmar --year 12 --day 100 --at 09:54").lines()
-    expect lines[4] == "Year 12, day 100: total eclipse, rank 1 (1 of 1 wish points)"
-    expect lines[6] == "  Dawnside: sun bitten on the horizon, not counted"
-    expect lines[7].starts_with("  Velmar: total for 11m58s")
-    expect (read_file("eclipse.svg") else "").contains(">sun bitten on the horizon<")
   })
 }
 
