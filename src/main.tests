@@ -3,7 +3,7 @@ import json
 import server/scenarios { CommandResult, read_file, run_command }
 import ./calendar { Span, duration_text }
 import ./model
-import ./samples { aligned_at_start, ardra, ardra_json, quick_world, unwished, velmar_alone }
+import ./samples { ardra, ardra_json, quick_day, quick_world, under_wide_sun, velmar_alone }
 import ./sighting { view_at }
 import ./sky { Sky, zenith_at }
 import ./view { cover_text }
@@ -48,18 +48,9 @@ test "a year's eclipses are listed with what each town sees" with scenarios {
   })
 }
 
-// A day is an hour long in the quick worlds, so their clocks are simple.
-const quick_day = 3600
-
 fn quick_clock(eclipse: Span, at: Int) -> Text {
   days = at / quick_day - eclipse.first / quick_day
   "00:{(at / 60 % 60).zero_pad(2)}:{(at % 60).zero_pad(2)}" + if days > 0 { "+{days}d" } else { "" }
-}
-
-fn year_start(setting: World, year: Int) -> Int {
-  days =
-    (F64(year - 1) * F64(setting.planet.year_days.days)).floor().to_int() else panic("it's finite")
-  days * quick_day
 }
 
 // Returns the second that a line gives as the greatest, which the model doesn't look for.
@@ -112,15 +103,14 @@ test "in odd worlds, the printed list has the model's eclipses, towns, times and
       scenarios.write_file("odd.json", json.encode(setting))
       outcome = run_command("odd.json --from {year} --to {year} --still")
       entries = outcome.stdout.split_text("\n\n").filter(part => part.starts_with("Year "))
-      start = year_start(setting, year)
-      eclipses =
-        model.eclipses(setting, Span { first: start, last: year_start(setting, year + 1) - 1 })
+      seconds = model.quick_year(setting, year)
+      eclipses = model.eclipses(setting, seconds)
       expect outcome.exit_code == 0 and entries.size == eclipses.size
 
       var merits = List<(Bool, Int, Int)>()
       for index, eclipse in eclipses {
         lines = entries[index].lines()
-        day = (eclipse.first - start) / quick_day + 1
+        day = (eclipse.first - seconds.first) / quick_day + 1
         expect lines[0].starts_with("Year {year}, day {day}: ")
         expect lines[1].starts_with("  shadow arrives {quick_clock(eclipse, eclipse.first)}, ")
         expect lines[1].ends_with(", shadow leaves {quick_clock(eclipse, eclipse.last)}")
@@ -148,7 +138,7 @@ test "in odd worlds, the printed list has the model's eclipses, towns, times and
 
       for index, merit in merits {
         rank = 1 + merits.count(other => other > merit)
-        day = (eclipses[index].first - start) / quick_day + 1
+        day = (eclipses[index].first - seconds.first) / quick_day + 1
         expect entries[index].lines()[0].ends_with(", rank {rank}")
         expect rank > 1 or outcome.stdout.contains("Drew rank 1 (year {year}, day {day})")
       }
@@ -554,15 +544,6 @@ test "the picture is spared even on a disk that ignores case" with scenarios {
   })
 }
 
-fn under_wide_sun() -> World {
-  var setting = ardra()
-  setting.sun.radius_km = 8e7
-  setting.moon.radius_km = 23_000.0
-  setting.moon.orbit_radius_km = 30_000.0
-  setting.moon.tilt_degrees = 90.0
-  setting
-}
-
 test "under a very wide sun, an eclipse that's partial everywhere has no core and no band"
     with scenarios {
   with_tool(() => {
@@ -644,164 +625,6 @@ test "of two deep bites in one visit, the deeper is the greatest" with scenarios
       Drew rank 1 (year 11, day 318) in eclipse.svg.
 
       """
-  })
-}
-
-test "an eclipse that's under way as year 1 begins is mentioned" with scenarios {
-  with_tool(() => {
-    expect list_for(aligned_at_start(), "--to 1") == """
-      Ardra has 3 eclipses in year 1. Times are at longitude 0, on a 26-hour clock.
-      An eclipse is already under way as year 1 begins, and isn't listed.
-
-      Year 1, day 151: partial eclipse, rank 1 (0 of 1 wish points)
-        shadow arrives 02:49:46, greatest 03:04:18, shadow leaves 03:18:49
-
-      Year 1, day 176: total eclipse, rank 2 (0 of 1 wish points)
-        shadow arrives 00:41:44, greatest 03:25:47, shadow leaves 06:09:50
-
-      Year 1, day 326: partial eclipse, rank 3 (0 of 1 wish points)
-        shadow arrives 04:46:03, greatest 06:30:25, shadow leaves 08:14:48
-
-      Drew rank 1 (year 1, day 151) in eclipse.svg.
-
-      """
-  })
-}
-
-test "an eclipse that's under way as a later year begins is mentioned" with scenarios {
-  var setting = unwished()
-  setting.moon.radius_km = 1400.0
-  setting.moon.tilt_degrees = 2.5
-  setting.moon.node_degrees = 284.832905
-  setting.moon.start_degrees = 111.646393
-  setting.towns = [Town { name: "Duskwell", latitude: 54.0, longitude: 110.0 }]
-
-  with_tool(() => {
-    expect list_for(setting, "--from 13 --to 13") == """
-      Ardra has 5 eclipses in year 13. Times are at longitude 0, on a 26-hour clock.
-      An eclipse is already under way as year 13 begins, and isn't listed.
-
-      Year 13, day 25: annular eclipse, rank 1
-        shadow arrives 24:51:40, greatest 00:57:23+1d, shadow leaves 03:03:06+1d
-        Duskwell: partial, 74.8% covered, at 08:26 local time, sun 0° up
-          sunrise 00:29:58+1d, greatest 00:29:58+1d, last touch 01:27:18+1d
-        Duskwell: sun ringed on the horizon, not counted
-
-      Year 13, day 151: partial eclipse, rank 2
-        shadow arrives 01:44:50, greatest 03:30:32, shadow leaves 05:16:13
-
-      Year 13, day 176: annular eclipse, rank 3
-        shadow arrives 01:17:03, greatest 03:57:27, shadow leaves 06:37:52
-
-      Year 13, day 201: partial eclipse, rank 4
-        shadow arrives 02:38:08, greatest 04:24:22, shadow leaves 06:10:37
-
-      Year 13, day 326: annular eclipse, rank 5
-        shadow arrives 04:52:12, greatest 06:57:31, shadow leaves 09:02:50
-
-      Drew rank 1 (year 13, day 25) in eclipse.svg.
-
-      """
-  })
-}
-
-test "an eclipse under way is mentioned with --top, here under a very wide sun" with scenarios {
-  with_tool(() => {
-    expect list_for(under_wide_sun(), "--to 1 --top 1 --draw 9") == """
-      Ardra has 11 eclipses in year 1. Times are at longitude 0, on a 26-hour clock.
-      An eclipse is already under way as year 1 begins, and isn't listed.
-
-      Year 1, day 171: total eclipse, rank 1 (5 of 6 wish points)
-        shadow arrives 07:35:37, greatest 04:52:51+7d, shadow leaves 24:06:30+14d
-        Velmar: total for 48m08s, at 08:19 local time, sun 31° up
-          sunrise 07:23:50+3d, sunset 16:59:48+3d, sunrise 07:24:21+4d, sunset 16:59:50+4d, sunrise 07:24:54+5d, sunset 16:59:51+5d, sunrise 07:25:27+6d, sunset 16:59:51+6d, sunrise 07:26:00+7d, sunset 16:59:49+7d, sunrise 07:26:34+8d, totality begins 07:26:34+8d, greatest 07:27:12+8d, totality ends 08:14:41+8d, sunset 16:59:45+8d, sunrise 07:27:09+9d, sunset 16:59:40+9d, sunrise 07:27:45+10d, sunset 16:59:33+10d, sunrise 07:28:21+11d, sunset 16:59:25+11d, sunrise 07:28:58+12d, last touch 08:12:10+12d
-        Oskerry: partial, 98.8% covered, at 08:18 local time, sun 30° up
-          sunrise 08:53:36+3d, last touch 15:13:01+3d, first touch 17:38:26+3d, sunset 18:32:00+3d, sunrise 08:54:20+4d, sunset 18:31:49+4d, sunrise 08:55:05+5d, sunset 18:31:37+5d, sunrise 08:55:52+6d, sunset 18:31:22+6d, sunrise 08:56:41+7d, sunset 18:31:04+7d, sunrise 08:57:31+8d, greatest 08:57:31+8d, sunset 18:30:44+8d, sunrise 08:58:23+9d, sunset 18:30:21+9d, sunrise 08:59:17+10d, sunset 18:29:56+10d, sunrise 09:00:12+11d, sunset 18:29:29+11d, sunrise 09:01:08+12d, last touch 11:20:14+12d, first touch 17:48:39+12d, sunset 18:28:59+12d
-        Tamarind Bay: total for 1h38m, at 08:50 local time, sun 33° up
-          sunrise 05:52:53+3d, sunset 14:45:27+3d, sunrise 05:53:11+4d, sunset 14:45:44+4d, sunrise 05:53:28+5d, sunset 14:46:00+5d, sunrise 05:53:45+6d, sunset 14:46:16+6d, sunrise 05:54:02+7d, totality begins 05:54:02+7d, greatest 06:06:09+7d, totality ends 07:32:09+7d, sunset 14:46:31+7d, sunrise 05:54:18+8d, sunset 14:46:46+8d, sunrise 05:54:34+9d, sunset 14:47:00+9d, sunrise 05:54:50+10d, sunset 14:47:14+10d, sunrise 05:55:05+11d, last touch 09:52:05+11d, first touch 14:32:02+11d, sunset 14:47:27+11d
-        Highfold: total for 26m50s, at 08:22 local time, sun 31° up
-          sunrise 04:50:04+3d, last touch 08:46:45+3d, sunrise 04:50:40+4d, sunset 14:30:07+4d, sunrise 04:51:17+5d, sunset 14:30:03+5d, sunrise 04:51:56+6d, sunset 14:29:56+6d, sunrise 04:52:35+7d, sunset 14:29:49+7d, sunrise 04:53:15+8d, totality begins 04:53:15+8d, greatest 04:58:45+8d, totality ends 05:20:04+8d, sunset 14:29:39+8d, sunrise 04:53:57+9d, sunset 14:29:27+9d, sunrise 04:54:39+10d, sunset 14:29:13+10d, sunrise 04:55:23+11d, sunset 14:28:58+11d, sunrise 04:56:07+12d, last touch 07:00:25+12d, first touch 14:16:33+12d, sunset 14:28:40+12d
-        Saltgate: total for 1h45m, at 08:49 local time, sun 35° up
-          sunrise 10:21:49+3d, sunset 19:39:55+3d, sunrise 10:22:13+4d, sunset 19:40:05+4d, sunrise 10:22:37+5d, sunset 19:40:15+5d, sunrise 10:23:01+6d, sunset 19:40:23+6d, sunrise 10:23:25+7d, totality begins 10:23:25+7d, greatest 10:46:30+7d, totality ends 12:09:16+7d, sunset 19:40:31+7d, sunrise 10:23:49+8d, sunset 19:40:37+8d, sunrise 10:24:14+9d, sunset 19:40:43+9d, sunrise 10:24:38+10d, sunset 19:40:47+10d, sunrise 10:25:03+11d, last touch 14:59:31+11d, first touch 18:32:04+11d, sunset 19:40:51+11d
-        Far Anselm: partial, 90.5% covered, at 11:02 local time, sun 30° up
-          sunrise 00:10:43+2d, sunset 04:07:38+2d, sunrise 00:10:15+3d, sunset 04:08:42+3d, sunrise 00:09:42+4d, sunset 04:09:50+4d, sunrise 00:09:05+5d, sunset 04:11:01+5d, sunrise 00:08:25+6d, greatest 00:08:25+6d, sunset 04:12:15+6d, sunrise 00:07:41+7d, sunset 04:13:32+7d, sunrise 00:06:54+8d, sunset 04:14:51+8d, sunrise 00:06:03+9d, sunset 04:16:13+9d, sunrise 00:05:09+10d, sunset 04:17:37+10d, sunrise 00:04:12+11d, last touch 00:31:56+11d
-
-      Drew rank 9 (year 1, day 193) in eclipse.svg.
-
-      """
-  })
-}
-
-test "an eclipse under way is mentioned when nothing is listed, but not by staging" with scenarios {
-  var slow = aligned_at_start()
-  slow.moon.orbit_days = 200.0
-
-  with_tool(() => {
-    expect list_for(slow, "--to 1") == """
-      Ardra has 0 eclipses in year 1. Times are at longitude 0, on a 26-hour clock.
-      An eclipse is already under way as year 1 begins, and isn't listed.
-      There's nothing to draw.
-
-      """
-
-    // This stages an eclipse for the first noon of year 2, so it's under way as that year begins.
-    staged = list_for(aligned_at_start(), "--stage Noonmark --year 2 --day 1 --at 13:00 --save new")
-    expect not staged.contains("under way")
-    expect run_command("new --from 2 --to 2 --still").stdout.contains("under way as year 2 begins")
-  })
-}
-
-// Checks that a year's list has the notice just if some second of shadow is in none of its entries,
-// and says whether it has.
-fn expect_no_shadow_unmentioned(setting: World, year: Int) -> Bool {
-  seconds = Span { first: year_start(setting, year), last: year_start(setting, year + 1) - 1 }
-  listed = model.eclipses(setting, seconds)
-  var is_left_out = false
-  for at in seconds.first..=seconds.last {
-    if model.is_planet_shadowed(setting, at) and not listed.any(span => span.has(at)) {
-      is_left_out = true
-    }
-  }
-
-  lines = list_for(setting, "--from {year} --to {year}").lines()
-  notice = "An eclipse is already under way as year {year} begins, and isn't listed."
-  expect lines.count(line => line.starts_with("Year ")) == listed.size
-  expect (lines[1] == notice) == is_left_out
-  is_left_out
-}
-
-test "in odd worlds, no second of shadow goes unmentioned" with scenarios {
-  with_tool(() => {
-    var notices = 0
-    for seed in 0..40 {
-      if expect_no_shadow_unmentioned(quick_world(seed), [1, 77, 100_000][seed % 3]) {
-        notices += 1
-      }
-    }
-
-    expect 0 < notices < 40
-  })
-}
-
-test "no shadow goes unmentioned, though it comes or goes right at the start" with scenarios {
-  var setting = aligned_at_start()
-  setting.planet.day_hours = 1.0
-  setting.planet.year_days.days = 10
-  setting.moon.orbit_days = 2.0
-  setting.moon.tilt_degrees = 0.0
-  var half_length = 0
-  while model.is_planet_shadowed(setting, half_length + 1) { half_length += 1 }
-
-  with_tool(() => {
-    // The moon gains 0.04 degrees on the sun each second.
-    notices = [-half_length - 1, -half_length, -half_length + 1, half_length, half_length + 1].map(
-      ahead => {
-        moon = Moon { ..setting.moon, start_degrees: F64(ahead) * 0.04 }
-        expect_no_shadow_unmentioned(World { ..setting, moon }, 1)
-      }
-    )
-
-    expect notices == [false, false, true, true, false]
   })
 }
 

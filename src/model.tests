@@ -4,6 +4,7 @@
 import math { tau }
 import vectors { vec3 }
 import ./calendar { Span }
+import ./samples { quick_day }
 import ./sighting { Contact, Event }
 import ./view { Phase }
 import ./world { Town, World }
@@ -57,6 +58,16 @@ fn is_near_penumbra(setting: World, place: InShadow, reach: F64) -> Bool {
 pub fn is_planet_shadowed(setting: World, at: Int) -> Bool {
   center = locate(setting, at, planet_center(setting, at))
   is_near_penumbra(setting, center, setting.planet.radius_km)
+}
+
+// Returns the seconds of a year in a quick world.
+pub fn quick_year(setting: World, year: Int) -> Span {
+  Span { first: quick_start(setting, year), last: quick_start(setting, year + 1) - 1 }
+}
+
+fn quick_start(setting: World, year: Int) -> Int {
+  whole_days = (F64(year - 1) * F64(setting.planet.year_days.days)).floor()
+  (whole_days.to_int() else panic("it's finite")) * quick_day
 }
 
 // Returns the eclipses that begin in `years`, by looking at every second.

@@ -14,6 +14,16 @@ pub fn velmar_alone(take wishes: List<Wish>) -> World {
   World { ..ardra(), towns: [Town { name: "Velmar", latitude: 34.5, longitude: 12.0 }], wishes }
 }
 
+// The sun is 61 degrees wide.
+pub fn under_wide_sun() -> World {
+  var setting = ardra()
+  setting.sun.radius_km = 8e7
+  setting.moon.radius_km = 23_000.0
+  setting.moon.orbit_radius_km = 30_000.0
+  setting.moon.tilt_degrees = 90.0
+  setting
+}
+
 // The sun and the moon line up at the calendar's first second, when it's noon at longitude 180.
 pub fn aligned_at_start() -> World {
   var setting = ardra()
@@ -30,6 +40,9 @@ fn between(edit rng: random.Rng, low: F64, high: F64) -> F64 { low + (high - low
 fn year_of(days: F64) -> YearLength {
   YearLength { days: ExactDays.from_float(days, :half_even) else panic("a year's length fits") }
 }
+
+// A day is an hour long in the quick worlds, so their clocks are simple.
+pub const quick_day = 3600
 
 // Returns a world whose year is short enough to look at every second of it. They include huge suns,
 // close moons, moons that outrun the day, backward orbits and planets that lie on their sides.
