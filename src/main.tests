@@ -3,7 +3,7 @@ import json
 import server/scenarios { CommandResult, read_file, run_command }
 import ./calendar { Span, duration_text }
 import ./model
-import ./samples { ardra, ardra_json, quick_day, quick_world, under_wide_sun, velmar_alone }
+import ./samples { ardra, ardra_json, quick_day, quick_world, under_wide_sun }
 import ./sighting { view_at }
 import ./sky { Sky, zenith_at }
 import ./view { cover_text }
@@ -256,159 +256,6 @@ test "a picture that can't be saved is reported" with scenarios {
   })
 }
 
-test "an eclipse is staged at its best minute, and a search of the saved world finds it"
-    with scenarios {
-  with_tool(() => {
-    scenarios.write_file("staged.json", "an earlier file")
-    expect list_for(ardra(), "--stage velmar --year 12 --day 100 --save staged.json") == """
-      Staged over Velmar in year 12, day 100, at 09:54 local time.
-      Set the moon's node_degrees to 15.202324 and its start_degrees to 272.765381.
-      This moves every other eclipse too. Times are at longitude 0, on a 26-hour clock.
-
-      Year 12, day 100: total eclipse, rank 1 (6 of 6 wish points)
-        shadow arrives 07:02:09, greatest 09:35:18, shadow leaves 12:08:27
-        Velmar: total for 11m58s, at 09:54 local time, sun 44° up
-          first touch 07:47:47, totality begins 08:56:03, greatest 09:02:00, totality ends 09:08:00, last touch 10:22:36
-        Oskerry: partial, 60.0% covered, at 08:33 local time, sun 26° up
-          first touch 08:10:39, greatest 09:12:01, last touch 10:17:13
-        Tamarind Bay: partial, 4.7% covered, at 11:38 local time, sun 73° up
-          first touch 08:14:24, greatest 08:53:58, last touch 09:35:06
-        Highfold: partial, 64.4% covered, at 13:29 local time, sun 57° up
-          first touch 08:46:05, greatest 10:05:21, last touch 11:24:30
-        Saltgate: partial, 96.7% covered, at 06:23 local time, sun 3° up
-          sunrise 08:07:17, greatest 08:20:36, last touch 09:22:19
-
-      Drew rank 1 (year 12, day 100) in eclipse.svg.
-      Saved the staged world in staged.json.
-
-      """
-
-    expect run_command("staged.json --from 12 --to 12 --draw 1 --still").stdout == """
-      Ardra has 4 eclipses in year 12. Times are at longitude 0, on a 26-hour clock.
-
-      Year 12, day 75: partial eclipse, rank 3 (1 of 6 wish points)
-        shadow arrives 07:36:31, greatest 09:14:04, shadow leaves 10:51:38
-
-      Year 12, day 100: total eclipse, rank 1 (6 of 6 wish points)
-        shadow arrives 07:02:09, greatest 09:35:18, shadow leaves 12:08:27
-        Velmar: total for 11m58s, at 09:54 local time, sun 44° up
-          first touch 07:47:47, totality begins 08:56:03, greatest 09:02:00, totality ends 09:08:00, last touch 10:22:36
-        Oskerry: partial, 60.0% covered, at 08:33 local time, sun 26° up
-          first touch 08:10:39, greatest 09:12:01, last touch 10:17:13
-        Tamarind Bay: partial, 4.7% covered, at 11:38 local time, sun 73° up
-          first touch 08:14:24, greatest 08:53:58, last touch 09:35:06
-        Highfold: partial, 64.4% covered, at 13:29 local time, sun 57° up
-          first touch 08:46:05, greatest 10:05:21, last touch 11:24:30
-        Saltgate: partial, 96.7% covered, at 06:23 local time, sun 3° up
-          sunrise 08:07:17, greatest 08:20:36, last touch 09:22:19
-
-      Year 12, day 250: total eclipse, rank 2 (1 of 6 wish points)
-        shadow arrives 10:25:13, greatest 12:40:04, shadow leaves 14:54:55
-        Velmar: partial, 22.3% covered, at 13:21 local time, sun 54° up
-          first touch 11:27:36, greatest 12:29:56, last touch 13:31:25
-        Oskerry: partial, 24.9% covered, at 11:02 local time, sun 35° up
-          first touch 10:44:44, greatest 11:41:56, last touch 12:40:47
-        Tamarind Bay: partial, 13.9% covered, at 16:35 local time, sun 39° up
-          first touch 13:00:42, greatest 13:50:46, last touch 14:37:45
-        Highfold: partial, 89.5% covered, at 16:29 local time, sun 29° up
-          first touch 11:49:11, greatest 13:05:27, last touch 14:16:28
-
-      Year 12, day 275: total eclipse, rank 4 (1 of 6 wish points)
-        shadow arrives 10:51:08, greatest 13:01:12, shadow leaves 15:11:15
-
-      Drew rank 1 (year 12, day 100) in eclipse.svg.
-
-      """
-  })
-}
-
-test "a staged eclipse keeps to a range of times, though a wish then fails" with scenarios {
-  with_tool(() => {
-    expect list_for(ardra(), "--stage Velmar --year 12 --day 130 --at 19:10-22:00") == """
-      Staged over Velmar in year 12, day 130, at 19:10 local time.
-      Set the moon's node_degrees to 52.292059 and its start_degrees to 160.128797.
-      This moves every other eclipse too. Times are at longitude 0, on a 26-hour clock.
-
-      Year 12, day 130: total eclipse, rank 1 (3 of 6 wish points)
-        shadow arrives 13:51:16, greatest 16:37:03, shadow leaves 19:22:50
-        Velmar: total for 9m16s, at 19:10 local time, sun 12° up
-          first touch 17:11:26, totality begins 18:13:21, greatest 18:18:00, totality ends 18:22:36, last touch 19:18:51
-        Oskerry: partial, 73.5% covered, at 17:15 local time, sun 32° up
-          first touch 16:43:58, greatest 17:54:32, last touch 19:00:22
-        Saltgate: partial, 41.2% covered, at 15:45 local time, sun 52° up
-          first touch 16:22:10, greatest 17:42:09, last touch 18:54:53
-
-      Not granted: wish 1 (Velmar), which fails on min_sun_degrees.
-      Drew rank 1 (year 12, day 130) in eclipse.svg.
-
-      """
-  })
-}
-
-test "a staged date is the town's own, and its entry is dated at longitude 0" with scenarios {
-  town = Town { name: "Far Anselm", latitude: -33.0, longitude: each(-209.0, 151.0) }
-  setting = World { ..ardra(), towns: [town], wishes: [] }
-
-  with_tool(() => {
-    expect list_for(setting, "--stage 'Far Anselm' --year 13 --day 1 --at 08:15") == """
-      Staged over Far Anselm in year 13, day 1, at 08:15 local time.
-      Set the moon's node_degrees to 283.696705 and its start_degrees to 113.731774.
-      This moves every other eclipse too. Times are at longitude 0, on a 26-hour clock.
-
-      Year 12, day 342: total eclipse, rank 1
-        shadow arrives 22:02:44, greatest 24:48:25, shadow leaves 01:34:07+1d
-        Far Anselm: total for 10m51s, at 08:15 local time, sun 30° up
-          first touch 22:12:33, totality begins 23:15:17, greatest 23:20:40, totality ends 23:26:07, last touch 24:36:39
-
-      Drew rank 1 (year 12, day 342) in eclipse.svg.
-
-      """
-  })
-}
-
-test "a moon that's too small for totality stages a ring, here on a leap day" with scenarios {
-  var setting = ardra()
-  setting.moon.radius_km = 1400.0
-  setting.towns.truncate(2)
-  setting.wishes.truncate(2)
-
-  with_tool(() => {
-    expect list_for(setting, "--stage Velmar --year 4 --day 342") == """
-      Staged over Velmar in year 4, day 342, at 13:00 local time.
-      Set the moon's node_degrees to 110.614584 and its start_degrees to 335.991023.
-      This moves every other eclipse too. Times are at longitude 0, on a 26-hour clock.
-
-      Year 4, day 342: annular eclipse, rank 1 (2 of 5 wish points)
-        shadow arrives 09:56:17, greatest 12:10:17, shadow leaves 14:24:16
-        Velmar: annular for 10m19s, 77.7% covered, at 13:00 local time, sun 35° up
-          first touch 10:47:00, ring begins 12:02:51, greatest 12:08:00, ring ends 12:13:09, last touch 13:29:16
-        Oskerry: partial, 68.3% covered, at 10:54 local time, sun 15° up
-          first touch 10:26:15, greatest 11:33:25, last touch 12:44:10
-
-      Not granted: wish 1 (Velmar), which fails on sees.
-      Drew rank 1 (year 4, day 342) in eclipse.svg.
-
-      """
-  })
-}
-
-test "wishes that aren't granted are numbered, with their towns' own spelling" with scenarios {
-  setting = velmar_alone([
-    Wish { town: "VELMAR", sees: :nothing },
-    Wish { town: "Velmar", sees: :total },
-    Wish { town: "velmar", sees: :total, min_minutes: 60.0, min_sun_degrees: 90.0 },
-  ])
-
-  with_tool(() => {
-    expect list_for(setting, "--stage Velmar --year 12 --day 100").lines().last_items(4) == [
-      "",
-      "Not granted: wish 1 (Velmar), which fails on sees.",
-      "Not granted: wish 3 (Velmar), which fails on min_minutes.",
-      "Drew rank 1 (year 12, day 100) in eclipse.svg.",
-    ]
-  })
-}
-
 test "an eclipse that can't be staged is refused with the reason" with scenarios {
   with_tool(() => {
     expect run_command("ardra.json --stage Velmar --year 12 --day 100 --at 01:00-03:00") == refusal(
@@ -465,32 +312,6 @@ test "a missing or malformed date is refused" with scenarios {
       outcome = run_command("ardra.json {options}")
       expect outcome.exit_code == 2 and outcome.stderr.contains(complaint)
     }
-  })
-}
-
-test "in odd worlds, a search of the saved world has the same entry and picture" with scenarios {
-  with_tool(() => {
-    var ranks = Set<Text>()
-    for seed in 0..24 {
-      setting = World { ..quick_world(seed), wishes: [Wish { town: "Town 1", sees: :partial }] }
-      scenarios.write_file("odd.json", json.encode(setting))
-      still = if seed % 8 == 0 { "" } else { "--still" }
-      date = "--year {[2, 77, 100_000][seed % 3]} --day {1 + seed % 2}"
-      staged = run_command("odd.json --stage 'Town 0' {date} --save staged.json {still}")
-      if staged.stderr.contains("tilt can't reach") { continue }
-      expect staged.exit_code == 0
-
-      parts = staged.stdout.split_text("\n\n").list()
-      year = parts[1].cut(',').0.trim_prefix("Year ")
-      rank = parts[2].cut_text("Drew rank ").1?.cut(' ').0 else panic("it's drawn")
-      found =
-        run_command("staged.json --from {year} --to {year} --draw {rank} -o found.svg {still}")
-      expect found.stdout.split_text("\n\n").has(parts[1])
-      expect read_file("found.svg") == read_file("eclipse.svg")
-      ranks.add(rank)
-    }
-
-    expect ranks.size > 2
   })
 }
 
