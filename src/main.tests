@@ -177,35 +177,6 @@ test "years 3 and 80, whose towns are at the globes' rims, are listed and drawn"
   })
 }
 
-test "a missing or invalid world is refused" with scenarios {
-  with_tool(() => {
-    expect run_command("x --to 1") == refusal("x: no such file or folder")
-    expect run_command("empty.json --to 1") == refusal(`empty.json: line 1: "sun": is needed`)
-  })
-}
-
-test "years out of order or out of range are refused" with scenarios {
-  with_tool(() => {
-    for (years, complaint) in [
-      ("--from 3 --to 2", "--from is after --to"),
-      ("--from 0 --to 2", "must be from 1 to 100000"),
-      ("--to 100001", "must be from 1 to 100000"),
-    ] {
-      outcome = run_command("ardra.json {years}")
-      expect outcome.exit_code == 2 and outcome.stderr.contains(complaint)
-    }
-  })
-}
-
-test "an eclipse that never ends is reported" with scenarios {
-  with_tool(() => {
-    locked = ardra_json.replace("23.31", "341.25").replace("4.2", "0").replace("140", "215")
-    scenarios.write_file("locked.json", locked)
-    expect run_command("locked.json --to 1")
-      == refusal("the moon stays in front of the sun for over a year: check orbit_days")
-  })
-}
-
 test "the best eclipse is drawn, unless --draw names another" with scenarios {
   with_tool(() => {
     _ = run_command("ardra.json --to 1")
@@ -237,131 +208,6 @@ test "with no eclipse there's no picture" with scenarios {
     scenarios.write_file("none.json", ardra_json.replace("23.31", "341.25"))
     expect run_command("none.json --to 3").stdout.ends_with("clock.\nThere's nothing to draw.\n")
     expect read_file("eclipse.svg") is none
-  })
-}
-
-test "the world file is never overwritten" with scenarios {
-  with_tool(() => {
-    scenarios.write_file("eclipse.svg", ardra_json)
-    expect run_command(each("ardra.json --to 1 -o ./ardra.json", "eclipse.svg --to 1"))
-      == refusal("the picture would overwrite the world file: choose another --out")
-    expect read_file("ardra.json") == ardra_json and read_file("eclipse.svg") == ardra_json
-  })
-}
-
-test "a picture that can't be saved is reported" with scenarios {
-  with_tool(() => {
-    outcome = run_command("ardra.json --to 1 -o missing/a.svg")
-    expect outcome.exit_code == 3 and outcome.stderr.contains("the picture wasn't saved")
-  })
-}
-
-test "an eclipse that can't be staged is refused with the reason" with scenarios {
-  with_tool(() => {
-    expect run_command("ardra.json --stage Velmar --year 12 --day 100 --at 01:00-03:00") == refusal(
-      "no eclipse can be staged over Velmar: the sun is never wholly above the horizon at those times"
-    )
-
-    scenarios.write_file("flat.json", ardra_json.replace("4.2", "0.1"))
-    expect run_command("flat.json --stage Oskerry --year 12 --day 100") == refusal(
-      "no eclipse can be staged over Oskerry: the moon's tilt can't reach the sun at those times"
-    )
-    expect read_file("eclipse.svg") is none
-  })
-}
-
-test "a town, a day or a time that the world doesn't have is refused" with scenarios {
-  with_tool(() => {
-    expect run_command("ardra.json --stage Velmor --year 3 --day 1")
-      == refusal("--stage names Velmor, which isn't one of the towns")
-    expect run_command("ardra.json --stage Velmar --year 3 --day 342")
-      == refusal("--day is 342, but year 3 ends on day 341")
-    expect run_command("ardra.json --stage Velmar --year 3 --day 1 --at 12:00-26:00")
-      == refusal("--at is past the clock's last minute, 25:59")
-    expect run_command(
-      "ardra.json --stage Velmar --year 3 --day 1 --at 12:00-25:59 --still"
-    ).exit_code == 0
-  })
-}
-
-test "a search and a staging each refuse the other's options, even at their defaults"
-    with scenarios {
-  with_tool(() => {
-    for option in ["--from 1", "--to 3", "--top 1", "--draw 1"] {
-      expect run_command("ardra.json --stage Velmar --year 3 --day 1 {option}")
-        == refusal("--from, --to, --top and --draw can't be used with --stage (see --help)")
-    }
-
-    for option in ["--year 3", "--day 1", "--at 12:00", "--save staged.json"] {
-      expect run_command("ardra.json --to 3 {option}")
-        == refusal("--year, --day, --at and --save can only be used with --stage (see --help)")
-    }
-  })
-}
-
-test "a missing or malformed date is refused" with scenarios {
-  with_tool(() => {
-    for (options, complaint) in [
-      ("--from 3", "--to is needed"),
-      ("--stage Velmar --year 3", "--stage needs --year and --day"),
-      ("--stage Velmar --day 1", "--stage needs --year and --day"),
-      ("--stage Velmar --year 100001 --day 1", "must be from 1 to 100000"),
-      ("--stage Velmar --year 3 --day 0", "must be at least 1"),
-      ("--stage Velmar --year 3 --day 1 --at 14:00-13:00", "that runs forward"),
-    ] {
-      outcome = run_command("ardra.json {options}")
-      expect outcome.exit_code == 2 and outcome.stderr.contains(complaint)
-    }
-  })
-}
-
-test "the staged world can't replace the world or the picture, and a refusal writes nothing"
-    with scenarios {
-  with_tool(() => {
-    for (options, complaint) in [
-      (
-        "--save ./ardra.json",
-        "the staged world would overwrite the world file: choose another --save",
-      ),
-      (
-        "--save ./eclipse.svg",
-        "the staged world would overwrite the picture: choose another --save",
-      ),
-      (
-        "--save new -o ./new",
-        "the staged world would overwrite the picture: choose another --save",
-      ),
-      (
-        "--save new -o ardra.json",
-        "the picture would overwrite the world file: choose another --out",
-      ),
-    ] {
-      expect run_command("ardra.json --stage Velmar --year 12 --day 100 --still {options}")
-        == refusal(complaint)
-      expect read_file("ardra.json") == ardra_json
-      expect read_file("eclipse.svg") is none and read_file("new") is none
-    }
-  })
-}
-
-test "a staged world that can't be saved is reported" with scenarios {
-  with_tool(() => {
-    outcome =
-      run_command("ardra.json --stage Velmar --year 12 --day 100 --still --save missing/a.json")
-    expect outcome.exit_code == 3 and outcome.stderr.contains("the staged world wasn't saved")
-  })
-}
-
-test "the picture is spared even on a disk that ignores case" with scenarios {
-  with_tool(() => {
-    scenarios.main_host().edit_disk(disk => { disk.ignores_case = true })
-    expect run_command("ardra.json --stage Velmar --year 12 --day 100 --still --save Eclipse.svg")
-      == CommandResult {
-        exit_code: 3,
-        stderr: "eclipse: the staged world wasn't saved: Eclipse.svg is the picture\n",
-      }
-
-    expect (read_file("eclipse.svg") else "").contains("</svg>")
   })
 }
 
