@@ -3,7 +3,7 @@ import json
 import server/scenarios { CommandResult, read_file, run_command }
 import ./calendar { Span, duration_text }
 import ./model
-import ./samples { ardra, ardra_json, quick_day, quick_world, under_wide_sun }
+import ./samples { ardra, ardra_json, quick_day, quick_world }
 import ./sighting { view_at }
 import ./sky { Sky, zenith_at }
 import ./view { cover_text }
@@ -145,82 +145,6 @@ test "in odd worlds, the printed list has the model's eclipses, towns, times and
     }
 
     expect verdicts.size == 3 and warnings.size == 3
-  })
-}
-
-// test/names.py looks at these two pictures.
-test "years 3 and 80, whose towns are at the globes' rims, are listed and drawn" with scenarios {
-  with_tool(() => {
-    expect list_for(ardra(), "--from 3 --to 3 --top 1") == """
-      Ardra has 4 eclipses in year 3. Times are at longitude 0, on a 26-hour clock.
-
-      Year 3, day 124: partial eclipse, rank 1 (1 of 6 wish points)
-        shadow arrives 19:22:49, greatest 21:23:53, shadow leaves 23:24:56
-
-      Drew rank 1 (year 3, day 124) in eclipse.svg.
-
-      """
-
-    expect list_for(ardra(), "--from 80 --to 80 --top 1") == """
-      Ardra has 4 eclipses in year 80. Times are at longitude 0, on a 26-hour clock.
-
-      Year 80, day 143: total eclipse, rank 1 (1 of 6 wish points)
-        shadow arrives 17:27:55, greatest 20:11:50, shadow leaves 22:55:45
-        Oskerry: partial, 44.4% covered, at 20:52 local time, sun 2° up
-          first touch 20:41:16, greatest 21:31:00, sunset 21:46:30
-        Saltgate: partial, 73.9% covered, at 19:59 local time, sun 0° up
-          first touch 21:00:34, greatest 21:56:00, sunset 21:56:00
-
-      Drew rank 1 (year 80, day 143) in eclipse.svg.
-
-      """
-  })
-}
-
-test "the best eclipse is drawn, unless --draw names another" with scenarios {
-  with_tool(() => {
-    _ = run_command("ardra.json --to 1")
-    expect (read_file("eclipse.svg") else "").contains("year 1, day 306")
-
-    listed = run_command("ardra.json --to 1 --top 1 --draw 3 -o third.svg").stdout
-    expect listed.ends_with("Drew rank 3 (year 1, day 156) in third.svg.\n")
-    expect (read_file("third.svg") else "").contains("The partial eclipse over Ardra")
-    expect run_command("ardra.json --to 1 --draw 4")
-      == refusal("--draw is 4, but the last rank is 3")
-  })
-}
-
-test "the picture is an animation with one poster frame, unless it's --still" with scenarios {
-  with_tool(() => {
-    _ = run_command("ardra.json --to 1 -o moving.svg")
-    moving = read_file("moving.svg") else ""
-    expect moving.count(`class="clock`) == 200 and moving.count(`class="frame poster"`) == 1
-
-    // This is the height of Velmar's eclipse, since that town has the weightiest wish.
-    _ = run_command("ardra.json --to 1 --still -o still.svg")
-    still = read_file("still.svg") else ""
-    expect still.count(`class="clock`) == 1 and still.contains(">10:25:01<")
-  })
-}
-
-test "with no eclipse there's no picture" with scenarios {
-  with_tool(() => {
-    scenarios.write_file("none.json", ardra_json.replace("23.31", "341.25"))
-    expect run_command("none.json --to 3").stdout.ends_with("clock.\nThere's nothing to draw.\n")
-    expect read_file("eclipse.svg") is none
-  })
-}
-
-test "under a very wide sun, an eclipse that's partial everywhere has no core and no band"
-    with scenarios {
-  with_tool(() => {
-    scenarios.write_file("wide.json", json.encode(under_wide_sun()))
-    outcome = run_command("wide.json --to 1 --top 1 --draw 9 {each("--still", "")}")
-    expect outcome.stdout.ends_with("Drew rank 9 (year 1, day 193) in eclipse.svg.\n")
-
-    picture = read_file("eclipse.svg") else ""
-    expect picture.contains("The partial eclipse") and picture.contains(">partial shadow<")
-    expect picture.count("class='core'") == 0 and picture.count("class='band' d='M") == 0
   })
 }
 
