@@ -20,6 +20,20 @@ pub fn list_for(setting: World, options: Str) -> Text {
   outcome.stdout
 }
 
+// Runs a command, and checks that it leaves every file as it was and makes no new one.
+pub fn run_without_writing(command: Str) -> CommandResult {
+  before = all_files()
+  outcome = run_command(command)
+  expect not before.is_empty() and all_files() == before
+  outcome
+}
+
+fn all_files() -> Map<Text, List<u8>> {
+  var files = Map<Text, List<u8>>()
+  scenarios.main_host().edit_disk(disk => { files = disk.files })
+  files
+}
+
 // Returns the entry for a date, such as "Year 1, day 306".
 pub fn entry_on(list: Str, date: Str) -> Text {
   list.split_text("\n\n").first_where(part => part.starts_with("{date}: "))

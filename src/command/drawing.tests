@@ -1,7 +1,7 @@
 // Which eclipse is drawn, and how. The scripts in test/ read the pictures more closely.
 import json
-import server/scenarios { read_file, run_command }
-import ../main { list_for, pinned, refusal, with_tool }
+import server/scenarios { CommandResult, read_file, run_command }
+import ../main { list_for, pinned, refusal, run_without_writing, with_tool }
 import ../samples { ardra, ardra_json, under_wide_sun }
 
 test "the best eclipse is drawn, unless --draw names another" with scenarios {
@@ -12,7 +12,7 @@ test "the best eclipse is drawn, unless --draw names another" with scenarios {
     listed = run_command("ardra.json --to 1 --top 1 --draw 3 -o third.svg").stdout
     expect listed.ends_with("Drew rank 3 (year 1, day 156) in third.svg.\n")
     expect (read_file("third.svg") else "").contains("The partial eclipse over Ardra")
-    expect run_command("ardra.json --to 1 --draw 4")
+    expect run_without_writing("ardra.json --to 1 --draw 4")
       == refusal("--draw is 4, but the last rank is 3")
   })
 }
@@ -33,7 +33,11 @@ test "the picture is an animation with one poster frame, unless it's --still" wi
 test "with no eclipse there's no picture" with scenarios {
   with_tool(() => {
     scenarios.write_file("none.json", ardra_json.replace("23.31", "341.25"))
-    expect run_command("none.json --to 3").stdout.ends_with("clock.\nThere's nothing to draw.\n")
+    expect run_without_writing("none.json --to 3") == CommandResult {
+      stdout: "Ardra has 0 eclipses in years 1 to 3. Times are at longitude 0, on a 26-hour clock.\n"
+        + "There's nothing to draw.\n",
+    }
+
     expect read_file("eclipse.svg") is none
   })
 }

@@ -1,13 +1,13 @@
 // No output may replace the world or another output, and one that's lost is reported. test/run.sh
 // tries links, pipes and devices on the real disk.
 import server/scenarios { CommandResult, read_file, run_command }
-import ../main { refusal, with_tool }
+import ../main { refusal, run_without_writing, with_tool }
 import ../samples { ardra_json }
 
 test "the world file is never overwritten" with scenarios {
   with_tool(() => {
     scenarios.write_file("eclipse.svg", ardra_json)
-    expect run_command(each("ardra.json --to 1 -o ./ardra.json", "eclipse.svg --to 1"))
+    expect run_without_writing(each("ardra.json --to 1 -o ./ardra.json", "eclipse.svg --to 1"))
       == refusal("the picture would overwrite the world file: choose another --out")
     expect read_file("ardra.json") == ardra_json and read_file("eclipse.svg") == ardra_json
   })
@@ -34,7 +34,7 @@ test "the staged world can't replace the world or the picture, and a refusal wri
         "the picture would overwrite the world file: choose another --out",
       ),
     ] {
-      expect run_command("ardra.json --stage Velmar --year 12 --day 100 --still {options}")
+      expect run_without_writing("ardra.json --stage Velmar --year 12 --day 100 --still {options}")
         == refusal(complaint)
       expect read_file("ardra.json") == ardra_json
       expect read_file("eclipse.svg") is none and read_file("new") is none

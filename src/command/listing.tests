@@ -1,10 +1,10 @@
 // The eclipses, dates and times that a search lists.
 import json
-import server/scenarios { CommandResult, run_command }
+import server/scenarios { CommandResult, read_file, run_command }
 import ../calendar { Span, duration_text }
 import ../main { entry_on, list_for, pinned, with_tool }
 import ../model
-import ../samples { ardra_json, quick_day, quick_world }
+import ../samples { ardra, ardra_json, quick_day, quick_world }
 import ../sighting { view_at }
 import ../sky { Sky, zenith_at }
 import ../view { cover_text }
@@ -116,6 +116,21 @@ test "in odd worlds, the printed list has the model's eclipses, towns, times and
   })
 }
 
+test "the last year is listed and animated, with a backward spin and a backward moon"
+    with scenarios {
+  var setting = ardra()
+  setting.planet.tilt_degrees = 150.0
+  setting.moon.tilt_degrees = 176.0
+
+  with_tool(() => {
+    scenarios.write_file("world.json", json.encode(setting))
+    outcome = run_command("world.json --from 100000 --to 100000 -o last.svg")
+    expect outcome.stdout.starts_with("Ardra has 4 eclipses in year 100000.")
+    expect outcome == CommandResult { stdout: pinned("last-year") }
+    expect (read_file("last.svg") else "").count(`class="clock`) == 200
+  })
+}
+
 test "of two deep bites in one visit, the deeper is the greatest" with scenarios {
   setting = World {
     sun: Sun { radius_km: 979_633.0 },
@@ -159,5 +174,18 @@ test "three years of 341.33333333333334 days have a leap day" with scenarios {
     list = run_command("third.json --from 4 --to 4 --still").stdout
     expect list.contains("Year 4, day 132: total eclipse")
     expect list == pinned("after-leap-day")
+  })
+}
+
+test "a year's length is rounded at 14 places, here up to a leap day, in a world with no towns"
+    with scenarios {
+  source = json.encode(World { ..ardra(), towns: [], wishes: [] })
+  written = json.encode(ardra().planet.year_days)
+
+  with_tool(() => {
+    scenarios.write_file("third.json", source.replace(written, "3.41333333333333335e2"))
+    outcome = run_command("third.json --from 4 --to 4 --still")
+    expect outcome.stdout.contains("Year 4, day 132: total eclipse, rank 1\n")
+    expect outcome == CommandResult { stdout: pinned("no-towns") }
   })
 }

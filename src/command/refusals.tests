@@ -1,6 +1,6 @@
 // Mistakes in the options or the world, which exit with 2. files.tests has those in a file's name.
 import server/scenarios { read_file, run_command }
-import ../main { refusal, with_tool }
+import ../main { refusal, run_without_writing, with_tool }
 import ../samples { ardra_json }
 
 test "years out of order or out of range are refused" with scenarios {
@@ -58,7 +58,7 @@ test "an eclipse that never ends is reported" with scenarios {
   with_tool(() => {
     locked = ardra_json.replace("23.31", "341.25").replace("4.2", "0").replace("140", "215")
     scenarios.write_file("locked.json", locked)
-    expect run_command("locked.json --to 1")
+    expect run_without_writing("locked.json --to 1")
       == refusal("the moon stays in front of the sun for over a year: check orbit_days")
   })
 }

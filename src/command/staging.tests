@@ -97,3 +97,19 @@ test "wishes that aren't granted are numbered, with their towns' own spelling" w
     ]
   })
 }
+
+test "a wish that isn't granted can fail on its length or on its cover" with scenarios {
+  wishes = [
+    Wish { town: "velmar", sees: :total, min_minutes: 30.0 },
+    Wish { town: "OSKERRY", sees: :partial, min_cover_percent: 95.0, weight: 2 },
+    Wish { town: "Saltgate", sees: :something, weight: 4 },
+  ]
+
+  with_tool(() => {
+    options = "--stage Velmar --year 12 --day 100 --at 9:54-10:00"
+    list = list_for(World { ..ardra(), wishes }, options)
+    expect list.contains("Not granted: wish 1 (Velmar), which fails on min_minutes.")
+    expect list.contains("Not granted: wish 2 (Oskerry), which fails on min_cover_percent.")
+    expect list == pinned("staged-two-unmet")
+  })
+}
