@@ -1,8 +1,8 @@
 // Finds the eclipses in a span of time, for the planet as a whole.
 import ./calendar { Span }
-import ./ceiling
 import ./shadow
 import ./sky { Sky, Snapshot, Vector, angle_between }
+import ./speed_limits
 import ./timeline { Reading }
 import ./view { Phase, View, angular_radius }
 
@@ -31,8 +31,8 @@ fn longest_eclipse(system: Sky) -> Int {
   system.calendar.year_seconds().ceil().to_int(1, Int.max_value()) else panic("a year has a length")
 }
 
-// The shadow never comes or goes faster than `is_shadowed` allows for.
-pub spec fn keeps_speed_limit(system: Sky, years: Span) -> Bool {
+// The shadow never comes or goes sooner than `is_shadowed` promised. See speed_limits.stet.
+pub spec fn keeps_promises(system: Sky, years: Span) -> Bool {
   timeline.keeps_promises(window_around(system, years), at => is_shadowed(system, at))
 }
 
@@ -55,7 +55,7 @@ pub fn eclipses(system: Sky, years: Span) -> List<Eclipse> {
   }
 
   // None is missed, and none is made up, cut short or run together with another.
-  claim if succeeds and keeps_speed_limit(system, years) {
+  claim if succeeds and keeps_promises(system, years) {
     every at in years.first..=years.last {
       if shadow_arrives(system, at) {
         any eclipse in result { eclipse.span.first == at }
@@ -63,11 +63,11 @@ pub fn eclipses(system: Sky, years: Span) -> List<Eclipse> {
     }
   }
 
-  claim if succeeds and keeps_speed_limit(system, years) {
+  claim if succeeds and keeps_promises(system, years) {
     every eclipse in result { is_whole_eclipse(system, eclipse.span) }
   }
 
-  claim if fails and keeps_speed_limit(system, years) {
+  claim if fails and keeps_promises(system, years) {
     any span: Span {
       span.last - span.first >= longest_eclipse(system)
         and every at in span.first..=span.last { is_shadowed(system, at).state }
@@ -75,7 +75,7 @@ pub fn eclipses(system: Sky, years: Span) -> List<Eclipse> {
   }
 
   stretches = timeline.stretches(window_around(system, years), at => is_shadowed(system, at))
-  prove if keeps_speed_limit(system, years) {
+  prove if keeps_promises(system, years) {
     every at in years.first..=years.last {
       if shadow_arrives(system, at) {
         any stretch in stretches { stretch.state and stretch.span.first == at }
@@ -115,7 +115,7 @@ pub fn is_under_way(system: Sky, at: Int) -> Bool {
 // looks only a little past its ends, where `eclipses` looks a year each way.
 pub fn span_around(system: Sky, at: Int) -> Span? {
   claim if succeeds and result is some(span) { span.has(at) }
-  claim if succeeds and keeps_speed_limit(system, Span { first: at, last: at }) {
+  claim if succeeds and keeps_promises(system, Span { first: at, last: at }) {
     if result is some(span) {
       is_whole_eclipse(system, span)
     } else {
@@ -123,7 +123,7 @@ pub fn span_around(system: Sky, at: Int) -> Span? {
     }
   }
 
-  claim if fails and keeps_speed_limit(system, Span { first: at, last: at }) {
+  claim if fails and keeps_promises(system, Span { first: at, last: at }) {
     any span: Span {
       span.has(at)
         and span.last - span.first >= longest_eclipse(system)
@@ -138,7 +138,7 @@ pub fn span_around(system: Sky, at: Int) -> Span? {
 
     window = Span { first: max(at - reach, widest.first), last: min(at + reach, widest.last) }
     stretches = timeline.stretches(window, second => is_shadowed(system, second))
-    prove if keeps_speed_limit(system, Span { first: at, last: at }) {
+    prove if keeps_promises(system, Span { first: at, last: at }) {
       timeline.keeps_promises(window, second => is_shadowed(system, second))
     }
 
@@ -162,7 +162,7 @@ fn Eclipse.new(system: Sky, span: Span) -> Eclipse {
     span,
     at => misalignment(system.snapshot(at)),
     angle => -angle,
-    (from, to, seconds) => -ceiling.least_misalignment(system, from, to, seconds),
+    (from, to, seconds) => -speed_limits.least_misalignment(system, from, to, seconds),
   )
 
   Eclipse { span, greatest, kind: best_phase(system.snapshot(greatest)) }

@@ -2,10 +2,10 @@
 part proofs/sighting
 
 import ./calendar { Span }
-import ./ceiling { Ceiling }
-import ./sky { Orbit, Sky, Vector }
+import ./sky { Sky, Vector }
+import ./speed_limits { SpeedLimits }
 import ./timeline { Reading, Stretch }
-import ./view { Phase, View, angular_radius, is_wholly_covered, is_wholly_risen }
+import ./view { Phase, View, is_wholly_covered, is_wholly_risen }
 
 pub table Event   | label: Str {
   first_touch     | "first touch"
@@ -46,9 +46,11 @@ pub fn Sighting.kind(self) -> Phase { @view.phase() }
 
 pub fn view_at(system: Sky, zenith: Vector, at: Int) -> View { View(system.snapshot(at), zenith) }
 
-// The town's sky never changes faster than its `Rates` allow for.
-pub spec fn keeps_speed_limit(system: Sky, zenith: Vector, eclipse: Span) -> Bool {
-  timeline.keeps_promises(eclipse, at => Rates(system, zenith).reading(view_at(system, zenith, at)))
+// The town's phase never changes sooner than a reading promised. See speed_limits.stet.
+pub spec fn keeps_promises(system: Sky, zenith: Vector, eclipse: Span) -> Bool {
+  timeline.keeps_promises(eclipse, at => {
+    read_phase(SpeedLimits(system, zenith), view_at(system, zenith, at))
+  })
 }
 
 // The sky counts as clear before the shadow reaches the planet, and after it has left.
@@ -121,7 +123,7 @@ pub fn follow(system: Sky, zenith: Vector, eclipse: Span) -> Sighting? {
   claim if result is some(seen) { identical(seen.view, view_at(system, zenith, seen.greatest)) }
 
   // No view is missed, and the town is judged by the deepest phase that it sees at any second.
-  claim if keeps_speed_limit(system, zenith, eclipse) {
+  claim if keeps_promises(system, zenith, eclipse) {
     if result is some(seen) {
       is_climax(system, zenith, eclipse, seen.climax, seen.kind())
     } else {
@@ -131,19 +133,19 @@ pub fn follow(system: Sky, zenith: Vector, eclipse: Span) -> Sighting? {
     }
   }
 
-  claim if keeps_speed_limit(system, zenith, eclipse) and result is some(seen) {
+  claim if keeps_promises(system, zenith, eclipse) and result is some(seen) {
     is_visit(system, zenith, eclipse, seen.visit)
   }
 
   // In the unbroken phase around the greatest moment, the moon never comes farther across the sun.
-  claim if result is some(seen) and keeps_under_ceiling(system, zenith, seen.climax) {
+  claim if result is some(seen) and stays_under_ceiling(system, zenith, seen.climax) {
     every at in seen.climax.first..=seen.climax.last {
       not (view_at(system, zenith, at).magnitude() > seen.view.magnitude())
     }
   }
 
   // Each contact is listed at the very second at which it happens, and at no other.
-  claim if keeps_speed_limit(system, zenith, eclipse) and result is some(seen) {
+  claim if keeps_promises(system, zenith, eclipse) and result is some(seen) {
     every contact in seen.contacts {
       if contact.event == :greatest {
         contact.at == seen.greatest
@@ -153,15 +155,15 @@ pub fn follow(system: Sky, zenith: Vector, eclipse: Span) -> Sighting? {
     }
   }
 
-  claim if keeps_speed_limit(system, zenith, eclipse) and result is some(seen) {
+  claim if keeps_promises(system, zenith, eclipse) and result is some(seen) {
     every contact: Contact {
       if happens_at(system, zenith, eclipse, contact) { seen.contacts.has(contact) }
     }
   }
 
-  rates = Rates(system, zenith)
-  stretches = timeline.stretches(eclipse, at => rates.reading(view_at(system, zenith, at)))
-  prove if keeps_speed_limit(system, zenith, eclipse) { is_sky(system, zenith, eclipse, stretches) }
+  limits = SpeedLimits(system, zenith)
+  stretches = timeline.stretches(eclipse, at => read_phase(limits, view_at(system, zenith, at)))
+  prove if keeps_promises(system, zenith, eclipse) { is_sky(system, zenith, eclipse, stretches) }
   proof all_marks_are_contacts(system, zenith, eclipse, stretches)
 
   best = try find_climax(system, zenith, stretches)
@@ -226,30 +228,30 @@ fn visit_around(stretches: [Stretch<Phase>], climax: Stretch<Phase>) -> Span {
   Span { first: stretches[first].span.first, last: stretches[last].span.last }
 }
 
-// The moon never comes farther across the town's sun than its `Ceiling` allows for.
-pub spec fn keeps_under_ceiling(system: Sky, zenith: Vector, span: Span) -> Bool {
+// The moon never comes farther across the town's sun than its ceiling allows for.
+pub spec fn stays_under_ceiling(system: Sky, zenith: Vector, span: Span) -> Bool {
   timeline.stays_under(
     span,
     at => view_at(system, zenith, at),
     seen => seen.magnitude(),
-    (from, to, seconds) => Ceiling(system, zenith).magnitude(from, to, seconds),
+    (from, to, seconds) => SpeedLimits(system, zenith).ceiling(from, to, seconds),
   )
 }
 
 fn deepest(system: Sky, zenith: Vector, span: Span) -> Int {
   claim span.has(result)
-  claim if keeps_under_ceiling(system, zenith, span) {
+  claim if stays_under_ceiling(system, zenith, span) {
     every at in span.first..=span.last {
       not (view_at(system, zenith, at).magnitude() > view_at(system, zenith, result).magnitude())
     }
   }
 
-  limit = Ceiling(system, zenith)
+  limits = SpeedLimits(system, zenith)
   timeline.peak(
     span,
     at => view_at(system, zenith, at),
     seen => seen.magnitude(),
-    (from, to, seconds) => limit.magnitude(from, to, seconds),
+    (from, to, seconds) => limits.ceiling(from, to, seconds),
   )
 }
 
@@ -365,7 +367,7 @@ fn contacts_of(
   contacts
 }
 
-// The same as `keeps_speed_limit`, for the strides that `uncounted` takes.
+// The same as `keeps_promises`, for the strides that `uncounted` takes.
 pub spec fn keeps_horizon_limit(
   system: Sky,
   zenith: Vector,
@@ -373,7 +375,7 @@ pub spec fn keeps_horizon_limit(
   credited: Phase,
 ) -> Bool {
   timeline.keeps_promises(eclipse, at => {
-    Rates(system, zenith).horizon_reading(view_at(system, zenith, at), credited)
+    horizon_reading(SpeedLimits(system, zenith), view_at(system, zenith, at), credited)
   })
 }
 
@@ -396,9 +398,9 @@ pub fn uncounted(system: Sky, zenith: Vector, eclipse: Span, credited: Phase) ->
     }
   }
 
-  rates = Rates(system, zenith)
+  limits = SpeedLimits(system, zenith)
   stretches = timeline.stretches(eclipse, at => {
-    rates.horizon_reading(view_at(system, zenith, at), credited)
+    horizon_reading(limits, view_at(system, zenith, at), credited)
   })
 
   phases = stretches.filter_map(stretch => stretch.state)
@@ -408,7 +410,7 @@ pub fn uncounted(system: Sky, zenith: Vector, eclipse: Span, credited: Phase) ->
 
   prove if keeps_horizon_limit(system, zenith, eclipse, credited) {
     every at in eclipse.first..=eclipse.last {
-      if rates.horizon_reading(view_at(system, zenith, at), credited).state is some(phase) {
+      if horizon_reading(limits, view_at(system, zenith, at), credited).state is some(phase) {
         phases.has(phase)
       }
     }
@@ -417,34 +419,16 @@ pub fn uncounted(system: Sky, zenith: Vector, eclipse: Span, credited: Phase) ->
   phases.max_by(phase => phase.depth)
 }
 
-// The fastest that a town can see the gap between two edges change, in radians a second: between
-// the sun's and the moon's, and between the sun's and the horizon. A rate that's too high only
-// costs time, but one that's too low could skip a contact.
-data Rates { disks: F64, horizon: F64 }
-
-fn Rates.new(system: Sky, zenith: Vector) -> Rates {
-  turning = system.fastest_spin() * zenith.xy().length()
-  sun = edge_rate(system.sun, system.planet_radius, turning)
-  moon = edge_rate(system.moon, system.planet_radius, turning)
-  Rates { disks: sun + moon, horizon: sun + turning }
-}
-
-// A body's edge moves against the stars as the body drifts, and as it swells with nearness.
-fn edge_rate(orbit: Orbit, planet_radius: F64, turning: F64) -> F64 {
-  speed = orbit.radius * orbit.cycle.radians_per_second() + planet_radius * turning
-  nearest = orbit.radius - planet_radius
-  speed / nearest / angular_radius(orbit.body_radius, nearest).cos()
-}
-
-fn Rates.reading(self, seen: View) -> Reading<Phase> {
+// Returns the town's phase, with a promise of how long it will last.
+fn read_phase(limits: SpeedLimits, seen: View) -> Reading<Phase> {
   state = seen.phase()
-  to_horizon = (seen.altitude - seen.sun_radius).abs() / @horizon
+  to_horizon = (seen.altitude - seen.sun_radius).abs() / limits.horizon
   if state == :sun_down { return Reading { state, steady_seconds: to_horizon } }
-  Reading { state, steady_seconds: min(to_horizon, @to_contact(seen)) }
+  Reading { state, steady_seconds: min(to_horizon, limits.seconds_to_contact(seen)) }
 }
 
 // The state is the disks' phase, if the horizon cuts the sun and that's deeper than `credited`.
-fn Rates.horizon_reading(self, seen: View, credited: Phase) -> Reading<Phase?> {
+fn horizon_reading(limits: SpeedLimits, seen: View, credited: Phase) -> Reading<Phase?> {
   claim result.state
     == if seen.is_cut() and seen.overlap().depth > credited.depth {
       some(seen.overlap())
@@ -452,19 +436,12 @@ fn Rates.horizon_reading(self, seen: View, credited: Phase) -> Reading<Phase?> {
       none
     }
 
-  to_horizon = (seen.altitude.abs() - seen.sun_radius).abs() / @horizon
-  to_contact = @to_contact(seen)
+  to_horizon = (seen.altitude.abs() - seen.sun_radius).abs() / limits.horizon
+  to_contact = limits.seconds_to_contact(seen)
   match (seen.is_cut(), seen.overlap().depth > credited.depth) {
     (true, true) => Reading { state: seen.overlap(), steady_seconds: min(to_horizon, to_contact) }
     (true, false) => Reading { state: none, steady_seconds: to_contact }
     (false, true) => Reading { state: none, steady_seconds: to_horizon }
     (false, false) => Reading { state: none, steady_seconds: max(to_horizon, to_contact) }
   }
-}
-
-// Returns the seconds that it would take for the disks' edges to meet.
-fn Rates.to_contact(self, seen: View) -> F64 {
-  outer_gap = (seen.separation - (seen.sun_radius + seen.moon_radius)).abs()
-  inner_gap = (seen.separation - (seen.sun_radius - seen.moon_radius).abs()).abs()
-  min(outer_gap, inner_gap) / @disks
 }

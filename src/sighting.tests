@@ -1,4 +1,3 @@
-import random
 import ./model
 import ./samples {
   aligned_at_start, ardra, lingering_world, looming_world, quick_world, wide_world,
@@ -59,23 +58,6 @@ test "in the example, every contact is the model's, to the second" {
   each_visit(setting, 12, (town, span, seen) => expect_as_modeled(setting, town, span, seen))
 }
 
-// The proofs that no view and no contact is missed assume this, and the next test.
-test "no edge in a town's sky moves faster than its rates allow for" {
-  seed = each(0..300)
-  system = Sky(wide_world(seed))
-  var rng = random.new(seed)
-  for _ in 0..200 {
-    zenith = sky.zenith_at(rng.float() * 180.0 - 90.0, rng.float() * 360.0)
-    rates = Rates(system, zenith)
-    at = rng.below(system.calendar.years(1, 100_000).last)
-    (now, next) = (view_at(system, zenith, at), view_at(system, zenith, at + 1))
-    (sun, moon) = (next.sun_radius - now.sun_radius, next.moon_radius - now.moon_radius)
-
-    expect (next.separation - now.separation).abs() + sun.abs() + moon.abs() <= rates.disks
-    expect (next.altitude - now.altitude).abs() + sun.abs() <= rates.horizon
-  }
-}
-
 test "a reading promises no more than the time to the nearest edge" {
   seen = View {
     sun_radius: 1.0,
@@ -84,15 +66,15 @@ test "a reading promises no more than the time to the nearest edge" {
     altitude: each(-3.0, 0.9, 1.2, 9.0),
   }
 
-  rates = Rates { disks: 0.002, horizon: 0.005 }
-  reading = rates.reading(seen)
+  limits = speed_limits.round_limits()
+  reading = read_phase(limits, seen)
   seconds = F64(reading.sure_seconds())
   expect reading.state == seen.phase() and seconds > 0.0
   for (apart, higher) in [(1.0, 1.0), (1.0, -1.0), (-1.0, 1.0), (-1.0, -1.0)] {
     later = View {
       ..seen,
-      separation: max(seen.separation + apart * rates.disks * seconds, 0.0),
-      altitude: seen.altitude + higher * rates.horizon * seconds,
+      separation: max(seen.separation + apart * limits.disks * seconds, 0.0),
+      altitude: seen.altitude + higher * limits.horizon * seconds,
     }
 
     expect later.phase() == reading.state
@@ -107,20 +89,20 @@ test "a reading of the horizon promises no more than the time to a change" {
     altitude: each(-3.0, -1.1, -0.9, 0.0, 0.9, 1.2, 9.0),
   }
 
-  rates = Rates { disks: 0.002, horizon: 0.005 }
+  limits = speed_limits.round_limits()
   for credited in Phase.all {
-    reading = rates.horizon_reading(seen, credited)
+    reading = horizon_reading(limits, seen, credited)
     expect reading.sure_seconds() > 0
     for step in 1..=20 {
       seconds = F64(reading.sure_seconds() * step / 20)
       for (apart, higher) in [(1.0, 1.0), (1.0, -1.0), (-1.0, 1.0), (-1.0, -1.0)] {
         later = View {
           ..seen,
-          separation: max(seen.separation + apart * rates.disks * seconds, 0.0),
-          altitude: seen.altitude + higher * rates.horizon * seconds,
+          separation: max(seen.separation + apart * limits.disks * seconds, 0.0),
+          altitude: seen.altitude + higher * limits.horizon * seconds,
         }
 
-        expect rates.horizon_reading(later, credited).state == reading.state
+        expect horizon_reading(limits, later, credited).state == reading.state
       }
     }
   }

@@ -1,8 +1,18 @@
 import random
-import ./samples { lingering_world, looming_world, quick_world, wide_world }
+import ./samples { ardra, lingering_world, looming_world, quick_world, wide_world }
 import ./search
 import ./sighting { view_at }
 import ./timeline
+
+// Returns limits with round numbers, for the tests of promises. Their ceiling is no use.
+pub fn round_limits() -> SpeedLimits {
+  SpeedLimits { ..SpeedLimits(Sky(ardra()), sky.zenith_at(0.0, 0.0)), disks: 0.002, horizon: 0.005 }
+}
+
+// The limits depend on the latitude, so a place near a pole is as likely as any other.
+fn any_latitude(edit rng: random.Rng) -> Vector {
+  sky.zenith_at(rng.float() * 180.0 - 90.0, rng.float() * 360.0)
+}
 
 // Calls `check` with three seconds in order, from 2 seconds to years apart, in and around eclipses.
 fn each_gap(seed: Int, check: fn(Sky, Vector, Int, Int, Int)) {
@@ -16,12 +26,29 @@ fn each_gap(seed: Int, check: fn(Sky, Vector, Int, Int, Int)) {
       for _ in 0..100 {
         // Half of the places are under the shadow, where the separation bends most sharply.
         at = timeline.part_way(eclipse.span, rng.below(1001), 1000)
-        anywhere = sky.zenith_at(rng.float() * 180.0 - 90.0, rng.float() * 360.0)
-        zenith = if rng.chance(0.5) { anywhere } else { search.under_shadow(system.snapshot(at)) }
+        place = any_latitude(edit rng)
+        zenith = if rng.chance(0.5) { place } else { search.under_shadow(system.snapshot(at)) }
         reach = 1 << rng.below(26)
         check(system, zenith, at - 1 - rng.below(reach), at, at + 1 + rng.below(reach))
       }
     }
+  }
+}
+
+// The proofs that no view, contact or warning is missed assume this, and the tests of the readings.
+test "no edge in a town's sky moves faster than its speed limits allow for" {
+  seed = each(0..300)
+  system = Sky(wide_world(seed))
+  var rng = random.new(seed)
+  for _ in 0..200 {
+    zenith = any_latitude(edit rng)
+    limits = SpeedLimits(system, zenith)
+    at = rng.below(system.calendar.years(1, 100_000).last)
+    (now, next) = (view_at(system, zenith, at), view_at(system, zenith, at + 1))
+    (sun, moon) = (next.sun_radius - now.sun_radius, next.moon_radius - now.moon_radius)
+
+    expect (next.separation - now.separation).abs() + sun.abs() + moon.abs() <= limits.disks
+    expect (next.altitude - now.altitude).abs() + sun.abs() <= limits.horizon
   }
 }
 
@@ -30,7 +57,7 @@ test "between two views, the moon comes no farther across the sun than their cei
   each_gap(each(0..300), (system, zenith, first, at, last) => {
     (from, to) = (view_at(system, zenith, first), view_at(system, zenith, last))
     expect view_at(system, zenith, at).magnitude()
-      <= Ceiling(system, zenith).magnitude(from, to, last - first)
+      <= SpeedLimits(system, zenith).ceiling(from, to, last - first)
   })
 }
 
