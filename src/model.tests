@@ -4,8 +4,8 @@
 import math { tau }
 import vectors { vec3 }
 import ./calendar { Span }
+import ./contacts { Contact, Event }
 import ./samples { quick_day }
-import ./sighting { Contact, Event }
 import ./view { Phase }
 import ./world { Town, World }
 

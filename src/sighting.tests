@@ -1,3 +1,4 @@
+import ./contacts { Event }
 import ./model
 import ./samples {
   aligned_at_start, ardra, lingering_world, looming_world, quick_world, wide_world,
