@@ -2,11 +2,14 @@
 import cli
 import file_details
 import io
-import system
+import system { unquoted_line }
 import ./almanac { Entry }
 import ./calendar { Calendar, Date, Times, Year, minute_text }
+import ./horizon
 import ./picture
 import ./report
+import ./search
+import ./sky { Sky }
 import ./staging { Request }
 import ./world { World }
 
@@ -149,16 +152,20 @@ fn print_list(setting: World, heading: Str, entries: [Entry], ending: Str) {
   proved require almanac.are_in_date_order(entries)
   proved require every entry in entries { almanac.is_true_to(setting, entry) }
 
+  system = Sky(setting)
   io.with_stdout(add => {
     add(heading)
-    for entry in entries { add(report.entry_text(setting, entry)) }
+    for entry in entries {
+      add(report.entry_text(setting, entry, horizon.warnings(system, setting.towns, entry)))
+    }
+
     add(ending)
   }) catch e {
     fail Failure.lost_output("the list is incomplete: {e}")
   }
 }
 
-fn search(options: Options) {
+fn run_search(options: Options) {
   claim never uses files except [io.read_text, save_picture]
   claim before picture.draw(_, entry, _) { entry.rank == (options.draw else 1) }
 
@@ -183,7 +190,8 @@ fn search(options: Options) {
     fail Failure.bad_input("the moon stays in front of the sun for over a year: check orbit_days")
   }
 
-  heading = report.heading(setting, entries.size, from, to)
+  is_under_way = search.is_under_way(Sky(setting), years.first)
+  heading = report.heading(setting, entries.size, from, to, is_under_way)
   if entries.is_empty() {
     return print_list(setting, heading, [], "There's nothing to draw.\n")
   }
@@ -222,7 +230,7 @@ fn read_request(options: Options, setting: World) -> Request {
   Request { town: setting.towns[town], date: Date { year, day }, times }
 }
 
-fn stage(options: Options) {
+fn run_staging(options: Options) {
   // The picture, the list and the saved file are all of the one eclipse that was staged.
   claim before picture.draw(drawn_world, entry, _) {
     any staging.stage(_, _) returned staged {
@@ -267,11 +275,11 @@ fn run(options: Options) {
   // A run that exits 2 writes nothing.
   claim if fails Failure.bad_input(_) { io.save_or_print never called and print_list never called }
 
-  if options.stage is none { search(options) } else { stage(options) }
+  if options.stage is none { run_search(options) } else { run_staging(options) }
 }
 
 fn report_error(exit_code: u8, message: Str) -> u8 {
-  io.report(exit_code, "eclipse: {system.unquoted_line(message)}")
+  io.report(exit_code, "eclipse: {unquoted_line(message)}")
 }
 
 fn main() -> u8 {

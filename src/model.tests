@@ -148,7 +148,7 @@ fn cone_at(setting: World, at: Int, point: Point) -> Phase {
 
 // Returns the deepest phase while the plane of a town's horizon passes through the sun, if that's
 // deeper than any that it has while the whole sun is up.
-pub fn uncounted(setting: World, town: Town, span: Span) -> Phase? {
+pub fn warning(setting: World, town: Town, span: Span) -> Phase? {
   var counted = Phase.clear, cut = Phase.clear
   for at in span.first..=span.last {
     zenith = town_zenith(setting, town, at)

@@ -8,7 +8,7 @@ import ./report
 import ./sighting { Sighting }
 import ./sky { Snapshot, Vector, away_from, unit }
 import ./svg { Point, px }
-import ./view { View, cover_text, is_wholly_covered, is_wholly_risen }
+import ./view { Phase, View, cover_text, is_wholly_covered, is_wholly_risen }
 
 // The room that a panel takes, with its caption and margins.
 pub const cell: Point = vec2(286.0, 226.0)
@@ -137,10 +137,11 @@ fn bar(eclipse: Span, first: Int, last: Int, color: Str) -> Html {
 
 // Draws the town's name, what it sees in the end, and when on the bar it sees it. A warning only
 // shows if there's no sighting.
-pub fn caption(name: Str, sighting: Sighting?, warning: Text?, eclipse: Span) -> Html {
+pub fn caption(name: Str, sighting: Sighting?, warning: Phase?, eclipse: Span) -> Html {
   var visits: List<Html> = [bar(eclipse, eclipse.first, eclipse.last, "#1c2545")]
   var cores = List<Html>()
-  var verdict: Text = warning else "sees no eclipse", class = "muted"
+  var verdict: Text = warning.map(phase => report.warning_text(phase)) else "sees no eclipse"
+  var class = "muted"
   if sighting is some(seen) {
     verdict = report.verdict(seen) + if seen.kind() == :partial { " at greatest" } else { "" }
     if seen.kind() != :partial { class = "gold" }

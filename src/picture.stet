@@ -5,12 +5,12 @@ import ./almanac { Entry }
 import ./calendar
 import ./film
 import ./globe { Globe }
+import ./horizon
 import ./key
 import ./labels { Area, Box }
 import ./lettering
 import ./map
 import ./panel
-import ./report
 import ./search
 import ./shadow
 import ./sky { Sky, Vector, zenith_at }
@@ -134,16 +134,25 @@ fn Scene.backdrop(self) -> Html {
     span == @entry.eclipse.span and any town in @setting.towns {
       town.name == name
         and identical(sighting, almanac.seen_from(@system, town, @entry.eclipse))
-        and warning == report.warning(@system, town, span, sighting)
+        and warning == horizon.warning(
+          @system,
+          zenith_at(town.latitude, town.longitude),
+          span,
+          sighting?.kind() else :clear,
+        )
     }
   }
 
   eclipse = @entry.eclipse
   air: Html = "<circle r='{px(globe.radius * 1.1)}' fill='url(#air)'/>"
+  warnings = horizon.warnings(@system, @setting.towns, @entry)
   captions = @on_panels(index => {
-    (town, sighting) = (@setting.towns[index], @entry.sightings[index])
-    warning = report.warning(@system, town, eclipse.span, sighting)
-    panel.caption(town.name, sighting, warning, eclipse.span)
+    panel.caption(
+      @setting.towns[index].name,
+      @entry.sightings[index],
+      warnings[index],
+      eclipse.span,
+    )
   })
 
   title_room = Grid(@zeniths.size).right_edge() - 2.0 * 28.0

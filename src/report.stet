@@ -1,21 +1,19 @@
 // The list of eclipses, in words.
 import ./almanac { Entry }
-import ./calendar { Calendar, Span, Year, duration_text, minute_text }
-import ./search
+import ./calendar { Calendar, Year, duration_text, minute_text }
 import ./sighting { Sighting }
-import ./sky { Sky, zenith_at }
 import ./staging { Request, Staged }
-import ./view { cover_text, is_wholly_covered, is_wholly_risen }
+import ./view { Phase, cover_text, is_wholly_covered, is_wholly_risen }
 import ./wishes { Outcome }
-import ./world { Town, World }
+import ./world { World }
 
-pub fn heading(setting: World, count: Int, from: Year, to: Year) -> Text {
+// `is_under_way` says whether an earlier eclipse is still on the planet as the years begin.
+pub fn heading(setting: World, count: Int, from: Year, to: Year, is_under_way: Bool) -> Text {
   years = if from == to { "year {from}" } else { "years {from} to {to}" }
   var text = "{setting.planet.name} has {count.with_noun("eclipse", "eclipses")} in {years}. "
     + clock_note(setting)
 
-  system = Sky(setting)
-  if search.is_under_way(system, system.calendar.years(from, to).first) {
+  if is_under_way {
     text.add("An eclipse is already under way as year {from} begins, and isn't listed.\n")
   }
 
@@ -52,9 +50,9 @@ pub fn drawn(setting: World, entry: Entry, file: Str) -> Text {
   "Drew rank {entry.rank} ({date}) in {file}.\n"
 }
 
-pub fn entry_text(setting: World, entry: Entry) -> Text {
-  system = Sky(setting)
-  dates = system.calendar
+// Like the entry's sightings, `warnings` has one item for each town.
+pub fn entry_text(setting: World, entry: Entry, warnings: [Phase?]) -> Text {
+  dates = Calendar(setting.planet)
   eclipse = entry.eclipse
   start = eclipse.span.first
   date = dates.date(start)
@@ -77,19 +75,16 @@ pub fn entry_text(setting: World, entry: Entry) -> Text {
       text.add("    {contacts.join(", ")}\n")
     }
 
-    if warning(system, town, eclipse.span, entry.sightings[index]) is some(words) {
-      text.add("  {town.name}: {words}, not counted\n")
+    if warnings[index] is some(warning) {
+      text.add("  {town.name}: {warning_text(warning)}, not counted\n")
     }
   }
 
   text
 }
 
-// Says how the sun looks on a town's horizon, if that's darker than its sighting. This is only
-// worked out for what's printed or drawn, so it can have no say in points, ranks or staging.
-pub fn warning(system: Sky, town: Town, eclipse: Span, credit: Sighting?) -> Text? {
-  zenith = zenith_at(town.latitude, town.longitude)
-  word = match try sighting.uncounted(system, zenith, eclipse, credit?.kind() else :clear) {
+pub fn warning_text(warning: Phase) -> Text {
+  word = match warning {
     :total => "black"
     :annular => "ringed"
     :partial => "bitten"

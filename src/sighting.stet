@@ -220,81 +220,10 @@ fn deepest(system: Sky, zenith: Vector, span: Span) -> Int {
   )
 }
 
-// The same as `keeps_promises`, for the strides that `uncounted` takes.
-pub spec fn keeps_horizon_limit(
-  system: Sky,
-  zenith: Vector,
-  eclipse: Span,
-  credited: Phase,
-) -> Bool {
-  timeline.keeps_promises(eclipse, at => {
-    horizon_reading(SpeedLimits(system, zenith), view_at(system, zenith, at), credited)
-  })
-}
-
-// Returns the deepest phase that the disks reach while the horizon cuts the sun, even under the
-// ground, or none if that's no deeper than what the town is credited with. It's only for warnings.
-pub fn uncounted(system: Sky, zenith: Vector, eclipse: Span, credited: Phase) -> Phase? {
-  // No warning is made up.
-  claim if result is some(phase) {
-    phase.depth > credited.depth and any at in eclipse.first..=eclipse.last {
-      view_at(system, zenith, at).is_cut() and view_at(system, zenith, at).overlap() == phase
-    }
-  }
-
-  // The sun on the horizon is never darker than the town is told.
-  claim if keeps_horizon_limit(system, zenith, eclipse, credited) {
-    every at in eclipse.first..=eclipse.last {
-      if view_at(system, zenith, at).is_cut() {
-        view_at(system, zenith, at).overlap().depth <= (result else credited).depth
-      }
-    }
-  }
-
-  limits = SpeedLimits(system, zenith)
-  stretches = timeline.stretches(eclipse, at => {
-    horizon_reading(limits, view_at(system, zenith, at), credited)
-  })
-
-  phases = stretches.filter_map(stretch => stretch.state)
-  prove every stretch in stretches {
-    if stretch.state is some(phase) { phases.has(phase) }
-  }
-
-  prove if keeps_horizon_limit(system, zenith, eclipse, credited) {
-    every at in eclipse.first..=eclipse.last {
-      if horizon_reading(limits, view_at(system, zenith, at), credited).state is some(phase) {
-        phases.has(phase)
-      }
-    }
-  }
-
-  phases.max_by(phase => phase.depth)
-}
-
 // Returns the town's phase, with a promise of how long it will last.
 fn read_phase(limits: SpeedLimits, seen: View) -> Reading<Phase> {
   state = seen.phase()
   to_horizon = (seen.altitude - seen.sun_radius).abs() / limits.horizon
   if state == :sun_down { return Reading { state, steady_seconds: to_horizon } }
   Reading { state, steady_seconds: min(to_horizon, limits.seconds_to_contact(seen)) }
-}
-
-// The state is the disks' phase, if the horizon cuts the sun and that's deeper than `credited`.
-fn horizon_reading(limits: SpeedLimits, seen: View, credited: Phase) -> Reading<Phase?> {
-  claim result.state
-    == if seen.is_cut() and seen.overlap().depth > credited.depth {
-      some(seen.overlap())
-    } else {
-      none
-    }
-
-  to_horizon = (seen.altitude.abs() - seen.sun_radius).abs() / limits.horizon
-  to_contact = limits.seconds_to_contact(seen)
-  match (seen.is_cut(), seen.overlap().depth > credited.depth) {
-    (true, true) => Reading { state: seen.overlap(), steady_seconds: min(to_horizon, to_contact) }
-    (true, false) => Reading { state: none, steady_seconds: to_contact }
-    (false, true) => Reading { state: none, steady_seconds: to_horizon }
-    (false, false) => Reading { state: none, steady_seconds: max(to_horizon, to_contact) }
-  }
 }

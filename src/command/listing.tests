@@ -92,7 +92,7 @@ test "in odd worlds, the printed list has the model's eclipses, towns, times and
             next += 2
           }
 
-          phase = model.uncounted(setting, town, eclipse) else continue
+          phase = model.warning(setting, town, eclipse) else continue
           word = ["bitten", "ringed", "black"][phase.depth - 1]
           expect lines.get(next) == "  {town.name}: sun {word} on the horizon, not counted"
           warnings.add(word)
