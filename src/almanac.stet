@@ -26,7 +26,7 @@ pub spec fn is_true_to(setting: World, entry: Entry) -> Bool {
 }
 
 pub spec fn seen_from(system: Sky, town: Town, eclipse: Eclipse) -> Sighting? {
-  sighting.follow(system, sky.zenith_at(town.latitude, town.longitude), eclipse.span)
+  sighting.follow(system, sky.zenith_of(town), eclipse.span)
 }
 
 // A wish earns its weight if it comes true in the town that it names.
@@ -39,7 +39,7 @@ spec fn points(setting: World, wish: Wish, sightings: [Sighting?]) -> Int {
 spec fn points_during(setting: World, wish: Wish, system: Sky, eclipse: Span) -> Int {
   index = setting.find_town(wish.town) else return 0
   town = setting.towns.get(index) else return 0
-  seen = sighting.follow(system, sky.zenith_at(town.latitude, town.longitude), eclipse)
+  seen = sighting.follow(system, sky.zenith_of(town), eclipse)
   if wishes.is_granted(wish, Outcome(seen)) { wish.weight } else { 0 }
 }
 
@@ -138,7 +138,7 @@ pub fn compile(setting: World, years: Span) -> List<Entry> {
   }
 
   system = Sky(setting)
-  zeniths = setting.towns.map(town => sky.zenith_at(town.latitude, town.longitude))
+  zeniths = setting.towns.map(town => sky.zenith_of(town))
   wished_towns = setting.wishes.map(wish => setting.wished_town(wish))
 
   eclipses = search.eclipses(system, years)
@@ -201,8 +201,7 @@ pub type Jury { pub readonly setting: read World, wished_towns: List<Size>, zeni
 
   claim every index, town in @setting.towns {
     if @wished_towns.has(index) {
-      @zeniths[index] is some(zenith)
-        and identical(zenith, sky.zenith_at(town.latitude, town.longitude))
+      @zeniths[index] is some(zenith) and identical(zenith, sky.zenith_of(town))
     }
   }
 
@@ -212,7 +211,7 @@ pub fn Jury.new(setting: World) -> Jury {
   wished_towns = setting.wishes.map(wish => setting.wished_town(wish))
   zeniths = List.filled_by(setting.towns.size, index => {
     town = setting.towns[index]
-    if wished_towns.has(index) { sky.zenith_at(town.latitude, town.longitude) } else { none }
+    if wished_towns.has(index) { sky.zenith_of(town) } else { none }
   })
 
   Jury { setting, wished_towns, zeniths }

@@ -3,7 +3,7 @@
 import ./almanac { Entry }
 import ./calendar { Span }
 import ./sighting { view_at }
-import ./sky { Sky, Vector, zenith_at }
+import ./sky { Sky, Vector, zenith_of }
 import ./speed_limits { SpeedLimits }
 import ./timeline { Reading }
 import ./view { Phase, View }
@@ -13,8 +13,7 @@ import ./world { Town }
 pub fn warnings(system: Sky, towns: [Town], entry: Entry) -> List<Phase?> {
   List.filled_by(towns.size, index => {
     credited = entry.sightings[index]?.kind() else :clear
-    town = towns[index]
-    warning(system, zenith_at(town.latitude, town.longitude), entry.eclipse.span, credited)
+    warning(system, zenith_of(towns[index]), entry.eclipse.span, credited)
   })
 }
 

@@ -33,7 +33,7 @@ test "in odd worlds and the example, every warning is the model's" {
   for setting in List.filled_by(100, seed => quick_world(seed)) + [ardra()] {
     sighting.each_visit(setting, 3, (town, span, seen) => {
       credited = seen?.kind() else :clear
-      found = warning(Sky(setting), sky.zenith_at(town.latitude, town.longitude), span, credited)
+      found = warning(Sky(setting), sky.zenith_of(town), span, credited)
       expect found == model.warning(setting, town, span)
       if found is some(phase) { pairs.add((credited, phase)) }
     })

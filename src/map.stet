@@ -3,7 +3,7 @@ import markup
 import ./globe { Globe }
 import ./labels { Area, Dot }
 import ./shadow { Outline }
-import ./sky { Snapshot, Vector, zenith_at }
+import ./sky { Snapshot, Vector, zenith_at, zenith_of }
 import ./svg { Point, px }
 import ./track { Track }
 import ./world { Town }
@@ -72,7 +72,7 @@ fn parallel(latitude: F64) -> List<Vector> {
 }
 
 fn find(view: Globe, town: Town) -> Point? {
-  place = zenith_at(town.latitude, town.longitude)
+  place = zenith_of(town)
   if view.shows(place) { view.project(place) } else { none }
 }
 

@@ -13,7 +13,7 @@ import ./map
 import ./panel
 import ./search
 import ./shadow
-import ./sky { Sky, Vector, zenith_at }
+import ./sky { Sky, Vector, zenith_of }
 import ./svg { px }
 import ./track { Track }
 import ./world { World }
@@ -23,16 +23,15 @@ const style: Html = embed "style.html"
 // What stays the same through the eclipse.
 type Scene { setting: World, system: Sky, entry: Entry, zeniths: List<Vector>, globe: Globe }
   claim almanac.is_true_to(@setting, @entry) and identical(@system, Sky(@setting))
-  claim @zeniths.size == @setting.towns.size and every index, town in @setting.towns {
-    identical(@zeniths[index], zenith_at(town.latitude, town.longitude))
-  }
+  claim @zeniths.size == @setting.towns.size
+    and every index, town in @setting.towns { identical(@zeniths[index], zenith_of(town)) }
 
 fn Scene.new(setting: World, entry: Entry) -> Scene {
   proved require almanac.is_true_to(setting, entry)
   claim identical(result.setting, setting) and identical(result.entry, entry)
 
   system = Sky(setting)
-  zeniths = setting.towns.map(town => zenith_at(town.latitude, town.longitude))
+  zeniths = setting.towns.map(town => zenith_of(town))
 
   // The globe faces halfway between the middle of the track and the towns that see the eclipse.
   middle = search.under_shadow(system.snapshot(entry.eclipse.greatest))
@@ -134,12 +133,7 @@ fn Scene.backdrop(self) -> Html {
     span == @entry.eclipse.span and any town in @setting.towns {
       town.name == name
         and identical(sighting, almanac.seen_from(@system, town, @entry.eclipse))
-        and warning == horizon.warning(
-          @system,
-          zenith_at(town.latitude, town.longitude),
-          span,
-          sighting?.kind() else :clear,
-        )
+        and warning == horizon.warning(@system, zenith_of(town), span, sighting?.kind() else :clear)
     }
   }
 
@@ -176,7 +170,7 @@ fn Scene.frame(self, at: Int) -> Html {
   claim before panel.sky(drawn, _, _, _) { identical(drawn, @system.snapshot(at)) }
   claim before panel.sky(_, zenith, index, local_time) {
     @setting.towns.get(index) is some(town)
-      and identical(zenith, zenith_at(town.latitude, town.longitude))
+      and identical(zenith, zenith_of(town))
       and local_time == @system.calendar.local_clock(at, town.longitude)
   }
 

@@ -11,7 +11,7 @@ pub fn each_visit(setting: World, years: Int, check: fn(Town, Span, Sighting?)) 
   system = Sky(setting)
   for eclipse in search.eclipses(system, system.calendar.years(1, years)) {
     for town in setting.towns {
-      zenith = sky.zenith_at(town.latitude, town.longitude)
+      zenith = sky.zenith_of(town)
       check(town, eclipse.span, follow(system, zenith, eclipse.span))
     }
   }
@@ -87,7 +87,7 @@ test "no second of the climax is deeper than the greatest" {
   system = Sky(setting)
   each_visit(setting, 2, (town, _, sighting) => {
     seen = sighting else return
-    zenith = sky.zenith_at(town.latitude, town.longitude)
+    zenith = sky.zenith_of(town)
     for at in seen.climax.first..=seen.climax.last {
       expect view_at(system, zenith, at).magnitude() <= seen.view.magnitude()
     }
@@ -101,7 +101,7 @@ test "however many times the moon comes on and backs off, it's farthest across a
     system = Sky(setting)
     each_visit(setting, 1, (town, _, sighting) => {
       seen = sighting else return
-      zenith = sky.zenith_at(town.latitude, town.longitude)
+      zenith = sky.zenith_of(town)
       heights = List.filled_by(seen.climax.seconds(), second => {
         view_at(system, zenith, seen.climax.first + second).magnitude()
       })
@@ -127,7 +127,7 @@ test "in a polar day that lasts for weeks, the greatest is on the darkest of its
   each_visit(setting, 1, (town, _, sighting) => {
     seen = sighting else return
     longest = max(longest, seen.climax.seconds())
-    zenith = sky.zenith_at(town.latitude, town.longitude)
+    zenith = sky.zenith_of(town)
     for step in 0..=2000 {
       at = timeline.part_way(seen.climax, step, 2000)
       expect view_at(system, zenith, at).magnitude() <= seen.view.magnitude()
@@ -144,7 +144,7 @@ test "a town that the shadow visits more than once is judged by its deepest visi
     system = Sky(setting)
     each_visit(setting, 2, (town, span, sighting) => {
       seen = sighting else return
-      zenith = sky.zenith_at(town.latitude, town.longitude)
+      zenith = sky.zenith_of(town)
       views = List.filled_by(span.seconds(), second => view_at(system, zenith, span.first + second))
       var covers = List<Int>()
       for run in views.chunks_by(sight => sight.phase()) {

@@ -2,7 +2,7 @@
 import math { pi, tau }
 import vectors { vec3 }
 import ./calendar { Calendar }
-import ./world { Angle, Moon, Placement, World }
+import ./world { Angle, Moon, Placement, Town, World }
 
 // Vectors start at the planet's center and turn with it: z points to the north pole, and x to
 // latitude 0, longitude 0. So a town is a fixed vector.
@@ -169,6 +169,8 @@ pub fn zenith_at(latitude_degrees: F64, longitude_degrees: F64) -> Vector {
   latitude = Turn(latitude_degrees.to_radians())
   Turn(longitude_degrees.to_radians()).about_z(vec3(latitude.cos, 0.0, latitude.sin))
 }
+
+pub fn zenith_of(town: Town) -> Vector { zenith_at(town.latitude, town.longitude) }
 
 // Unlike an arccosine, this stays precise for the tiny angles that decide an eclipse.
 pub fn angle_between(a: Vector, b: Vector) -> F64 { a.cross(b).length().atan2(a.dot(b)) }

@@ -42,7 +42,7 @@ test "in odd worlds, an aimed moon puts the town on the shadow's axis, wherever 
     at = Calendar(setting.planet).years(1, [1, 77, 100_000][seed % 3]).last - 97 * seed
     for town in setting.towns {
       for way in Way.all {
-        aimed = aim(setting, zenith_at(town.latitude, town.longitude), at, way)
+        aimed = aim(setting, zenith_of(town), at, way)
         expect (aimed is not none) == model.can_reach(setting, town, at)
         placement = aimed else {
           missed += 1

@@ -4,13 +4,11 @@ import ./almanac { Entry, Jury }
 import ./calendar { Calendar, Date, Span, Times, Year }
 import ./search
 import ./sighting { view_at }
-import ./sky { Sky, Vector, Way, zenith_at }
+import ./sky { Sky, Way, zenith_of }
 import ./world { Placement, Town, World }
 
 // The date and the times are the town's own.
 pub data Request { town: Town, date: Date, times: Times }
-
-fn Request.zenith(self) -> Vector { zenith_at(@town.latitude, @town.longitude) }
 
 // Returns the first second of a minute on the town's date.
 fn Request.moment(self, setting: World, minute: Int) -> Int {
@@ -163,9 +161,9 @@ fn judge(jury: Jury, request: Request, minute: Int, way: Way) -> Verdict {
 
   // A try counts just if the town sees its eclipse, and that arrives within the calendar.
   claim if request.moment(jury.setting, minute) returns at {
-    if sky.aim(jury.setting, request.zenith(), at, way) is some(placement) {
+    if sky.aim(jury.setting, zenith_of(request.town), at, way) is some(placement) {
       if Sky(jury.setting.staged(placement)) returns system {
-        if view_at(system, request.zenith(), at).phase().is_eclipse()
+        if view_at(system, zenith_of(request.town), at).phase().is_eclipse()
             and search.span_around(system, at) returns some(span)
             and 1 <= system.calendar.date(span.first).year <= 100_000 {
           result is :counts(counted) and counted.placement == placement and counted.span == span
@@ -180,7 +178,7 @@ fn judge(jury: Jury, request: Request, minute: Int, way: Way) -> Verdict {
 
   setting = jury.setting
   at = request.moment(setting, minute)
-  zenith = request.zenith()
+  zenith = zenith_of(request.town)
   placement = sky.aim(setting, zenith, at, way) else {
     is_night = view_at(Sky(setting), zenith, at).phase() == :sun_down
     return :misses(if is_night { :sun_down } else { :out_of_reach })

@@ -26,7 +26,7 @@ fn best_tries(setting: World, request: Request) -> (Int, List<(Int, Placement)>)
   for minute in request.times.first..=request.times.last {
     at = midnight + minute * 60
     for way in [Way.climbing, Way.descending] {
-      placement = sky.aim(setting, zenith_at(town.latitude, town.longitude), at, way) else continue
+      placement = sky.aim(setting, zenith_of(town), at, way) else continue
       staged = setting.staged(placement)
       if not model.phase(staged, town, at).is_eclipse() { continue }
 

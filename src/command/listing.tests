@@ -6,7 +6,7 @@ import ../main { entry_on, list_for, pinned, with_tool }
 import ../model
 import ../samples { ardra, ardra_json, quick_day, quick_world }
 import ../sighting { view_at }
-import ../sky { Sky, zenith_at }
+import ../sky { Sky, zenith_of }
 import ../view { cover_text }
 import ../world { Moon, Planet, Sun, Town, Wish, World, YearLength }
 
@@ -38,7 +38,7 @@ fn expect_town(setting: World, town: Town, eclipse: Span, summary: Str, times: S
   length = if phase == :partial { "" } else { " for {duration_text(last - first + 1)}" }
 
   // The model has no measure of cover, which view.tests checks by counting points.
-  seen = view_at(Sky(setting), zenith_at(town.latitude, town.longitude), greatest)
+  seen = view_at(Sky(setting), zenith_of(town), greatest)
   cover = if phase == :total { "" } else { ", {cover_text(seen.cover())} covered" }
   expect summary.starts_with("  {town.name}: {phase.name}{length}{cover}, at ")
 
