@@ -1,11 +1,12 @@
 // Puts each eclipse together with what every town sees of it, and with its rank.
 import parallel
 import ./calendar { Span }
+import ./scoring { Jury, is_darkest, is_seen, points, worth }
 import ./search { Eclipse }
 import ./sighting { Sighting }
-import ./sky { Sky, Vector }
-import ./wishes { Outcome, Score }
-import ./world { Town, Wish, World }
+import ./sky { Sky }
+import ./wishes { Score }
+import ./world { Town, World }
 
 // `sightings` has one item for each of the world's towns, in the same order.
 pub data Entry { eclipse: Eclipse, sightings: List<Sighting?>, score: Score, rank: Int }
@@ -29,51 +30,10 @@ pub spec fn seen_from(system: Sky, town: Town, eclipse: Eclipse) -> Sighting? {
   sighting.follow(system, sky.zenith_of(town), eclipse.span)
 }
 
-// A wish earns its weight if it comes true in the town that it names.
-spec fn points(setting: World, wish: Wish, sightings: [Sighting?]) -> Int {
-  town = setting.find_town(wish.town) else return 0
-  seen = sightings.get(town) else return 0
-  if wishes.is_granted(wish, Outcome(seen)) { wish.weight } else { 0 }
-}
-
-spec fn points_during(setting: World, wish: Wish, system: Sky, eclipse: Span) -> Int {
-  index = setting.find_town(wish.town) else return 0
-  town = setting.towns.get(index) else return 0
-  seen = sighting.follow(system, sky.zenith_of(town), eclipse)
-  if wishes.is_granted(wish, Outcome(seen)) { wish.weight } else { 0 }
-}
-
-// The points that the world's wishes earn in an eclipse under some sky, which needn't be its own.
-pub spec fn worth(setting: World, system: Sky, eclipse: Span) -> Int {
-  setting.wishes.sum(wish => points_during(setting, wish, system, eclipse))
-}
-
 pub proof fn points_are_worth(setting: World, entry: Entry) {
   require is_true_to(setting, entry) and Sky(setting) returns _
   claim setting.wishes.sum(wish => points(setting, wish, entry.sightings))
     == worth(setting, Sky(setting), entry.eclipse.span)
-}
-
-// A world's moon only changes the points through the sky.
-pub proof fn same_worth(a: World, b: World, system: Sky, eclipse: Span) {
-  require identical(a.towns, b.towns) and identical(a.wishes, b.wishes)
-  claim worth(a, system, eclipse) == worth(b, system, eclipse)
-}
-
-spec fn is_seen(sightings: [Sighting?]) -> Bool {
-  any seen in sightings { seen is not none }
-}
-
-// No town has more cover than this, and one has just this much, unless none sees the eclipse.
-spec fn is_darkest(cover: Int, sightings: [Sighting?]) -> Bool {
-  (every town in sightings {
-    if town is some(seen) { seen.view.cover() <= cover }
-  })
-    and if is_seen(sightings) {
-      any town in sightings { town is some(seen) and seen.view.cover() == cover }
-    } else {
-      cover == 0
-    }
 }
 
 pub fn compile(setting: World, years: Span) -> List<Entry> {
@@ -138,15 +98,10 @@ pub fn compile(setting: World, years: Span) -> List<Entry> {
   }
 
   system = Sky(setting)
-  zeniths = setting.towns.map(town => sky.zenith_of(town))
-  wished_towns = setting.wishes.map(wish => setting.wished_town(wish))
-
+  jury = Jury(setting)
   eclipses = search.eclipses(system, years)
-  sightings = parallel.map(eclipses, eclipse => {
-    zeniths.map(zenith => sighting.follow(system, zenith, eclipse.span))
-  })
-
-  scores = sightings.map(seen => score(setting, wished_towns, seen))
+  sightings = parallel.map(eclipses, eclipse => jury.sightings(system, eclipse.span))
+  scores = sightings.map(seen => jury.score(seen))
   ranks = wishes.ranks(scores)
 
   List.filled_by(eclipses.size, index => Entry {
@@ -155,73 +110,6 @@ pub fn compile(setting: World, years: Span) -> List<Entry> {
     score: scores[index],
     rank: ranks[index],
   })
-}
-
-fn score(setting: World, wished_towns: [Size], sightings: [Sighting?]) -> Score {
-  proved require wished_towns.size == setting.wishes.size
-  proved require every index, wish in setting.wishes {
-    setting.find_town(wish.town) == wished_towns[index]
-  }
-
-  claim result.granted == setting.wishes.sum(wish => points(setting, wish, sightings))
-  claim result.is_seen == is_seen(sightings) and is_darkest(result.darkest, sightings)
-  claim result.granted >= 0
-  claim if result.granted > 0 and not result.is_seen {
-    any wish in setting.wishes { wish.sees == :nothing }
-  }
-
-  darkest = sightings.filter_map(seen => seen?.view.cover()).max()
-  Score {
-    ..score_wishes(setting, wished_towns, sightings),
-    is_seen: darkest is not none,
-    darkest: darkest else 0,
-  }
-}
-
-// This only looks at the towns that have wishes.
-fn score_wishes(setting: World, wished_towns: [Size], sightings: [Sighting?]) -> Score {
-  proved require wished_towns.size == setting.wishes.size
-  proved require every index, wish in setting.wishes {
-    setting.find_town(wish.town) == wished_towns[index]
-  }
-
-  claim result.granted == setting.wishes.sum(wish => points(setting, wish, sightings))
-
-  var total = Score {}
-  for index, wish in setting.wishes { total.add(wish, Outcome(sightings[wished_towns[index]])) }
-  total
-}
-
-// Counts an eclipse's points, and spends no time on the towns that no wish names.
-pub type Jury { pub readonly setting: read World, wished_towns: List<Size>, zeniths: List<Vector?> }
-  claim @wished_towns.size == @setting.wishes.size and @zeniths.size == @setting.towns.size
-  claim every index, wish in @setting.wishes {
-    @setting.find_town(wish.town) == @wished_towns[index]
-  }
-
-  claim every index, town in @setting.towns {
-    if @wished_towns.has(index) {
-      @zeniths[index] is some(zenith) and identical(zenith, sky.zenith_of(town))
-    }
-  }
-
-pub fn Jury.new(setting: World) -> Jury {
-  claim identical(result.setting, setting)
-
-  wished_towns = setting.wishes.map(wish => setting.wished_town(wish))
-  zeniths = List.filled_by(setting.towns.size, index => {
-    town = setting.towns[index]
-    if wished_towns.has(index) { sky.zenith_of(town) } else { none }
-  })
-
-  Jury { setting, wished_towns, zeniths }
-}
-
-pub fn Jury.points(self, system: Sky, eclipse: Span) -> Int {
-  claim result == worth(@setting, system, eclipse)
-
-  sightings = @zeniths.map(zenith => sighting.follow(system, try zenith, eclipse))
-  score_wishes(@setting, @wished_towns, sightings).granted
 }
 
 // Keeps the best `count` entries, without reordering them.

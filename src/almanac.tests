@@ -2,7 +2,8 @@ import ./calendar { Calendar }
 import ./model
 import ./samples { ardra, quick_world }
 import ./view { Phase }
-import ./world { Sight }
+import ./wishes { Outcome }
+import ./world { Sight, Wish }
 
 fn two_centuries(setting: World) -> List<Entry> {
   compile(setting, Calendar(setting.planet).years(1, 200))
@@ -104,6 +105,14 @@ fn most_cover(entry: Entry) -> Int {
 
 fn expect_best_first(entries: [Entry]) {
   expect entries.map(entry => entry.rank) == List.filled_by(entries.size, index => index + 1)
+}
+
+test "a score adds up the closeness of every wish, granted or not" {
+  setting = ardra()
+  for entry in two_centuries(setting) {
+    expect entry.score.closeness
+      == 3 * cover_in(entry, 0) + 2 * cover_in(entry, 1) + (1000 - cover_in(entry, 5))
+  }
 }
 
 test "of two near misses, the darker ranks higher, then the darker in any town, and then the earlier" {

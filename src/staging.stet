@@ -1,7 +1,8 @@
 // Chooses the moon's node and start, so that one town has an eclipse on a given date.
 import parallel
-import ./almanac { Entry, Jury }
+import ./almanac { Entry }
 import ./calendar { Calendar, Date, Span, Times, Year }
+import ./scoring { Jury }
 import ./search
 import ./sighting { view_at }
 import ./sky { Sky, Way, zenith_of }
@@ -33,7 +34,7 @@ data Try { minute: Int, way: Way, placement: Placement, year: Year, span: Span, 
 // A try has the points that its eclipse earns under its own moon.
 spec fn is_fair(setting: World, counted: Try) -> Bool {
   system = Sky.with_moon(setting, setting.moon.placed(counted.placement))
-  counted.points == almanac.worth(setting, system, counted.span)
+  counted.points == scoring.worth(setting, system, counted.span)
 }
 
 type Verdict = counts(Try) | misses(Miss)
@@ -204,7 +205,7 @@ fn show(setting: World, chosen: Try) -> Staged {
     else panic("a search finds every eclipse of its year")
 
   proof almanac.points_are_worth(staged, entry)
-  prove entry.score.granted == almanac.worth(staged, Sky(staged), chosen.span)
-  proof almanac.same_worth(setting, staged, Sky(staged), chosen.span)
+  prove entry.score.granted == scoring.worth(staged, Sky(staged), chosen.span)
+  proof scoring.same_worth(setting, staged, Sky(staged), chosen.span)
   Staged { minute: chosen.minute, placement: chosen.placement, setting: staged, entry }
 }

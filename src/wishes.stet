@@ -80,18 +80,19 @@ pub proof fn any_kind_is_something(wish: Wish, sighting: Sighting?) {
 // Each field breaks the ties of those above it. Points come first even if no town sees the eclipse,
 // since a wish for nothing earns it some, and more points never rank lower.
 pub data Score {
-  granted: Int = 0,       // the weights of the wishes that come true
-  is_seen: Bool = false,  // by any town, with a wish or without
-  closeness: Int = 0,     // darker where an eclipse is wished for, and brighter where it isn't
-  darkest: Cover = 0,     // the most cover in any town, with a wish or without
+  granted: Int,    // the sum of what the wishes have `earned`
+  is_seen: Bool,   // by any town, with a wish or without
+  closeness: Int,  // the sum of the wishes' `closeness`
+  darkest: Cover,  // the most cover in any town, with a wish or without
 }
 
-pub fn Score.add(edit self, wish: Wish, outcome: Outcome) {
-  claim @granted == old @granted + if is_granted(wish, outcome) { wish.weight } else { 0 }
+pub fn earned(wish: Wish, outcome: Outcome) -> Int {
+  if is_granted(wish, outcome) { wish.weight } else { 0 }
+}
 
-  if is_granted(wish, outcome) { @granted += wish.weight }
-  @closeness += wish.weight
-    * if wish.sees == :nothing { 1000 - outcome.cover } else { outcome.cover }
+// This is higher for a darker sky where an eclipse is wished for, and a brighter where it isn't.
+pub fn closeness(wish: Wish, outcome: Outcome) -> Int {
+  wish.weight * if wish.sees == :nothing { 1000 - outcome.cover } else { outcome.cover }
 }
 
 pub spec fn beats(a: Score, b: Score) -> Bool {

@@ -53,12 +53,11 @@ test "a wish that isn't granted fails on the first of its fields that isn't met"
 }
 
 test "a near miss scores closeness but no weight" {
-  var score = Score {}
-  score.add(Wish { town: "A", sees: :total, weight: 3 }, outcome(:partial, 999))
-  expect score == Score { granted: 0, closeness: 2997 }
+  (totality, near_miss) = (Wish { town: "A", sees: :total, weight: 3 }, outcome(:partial, 999))
+  expect earned(totality, near_miss) == 0 and closeness(totality, near_miss) == 2997
 
-  score.add(Wish { town: "B", sees: :nothing, weight: 2 }, Outcome(none))
-  expect score == Score { granted: 2, closeness: 4997 }
+  nothing = Wish { town: "B", sees: :nothing, weight: 2 }
+  expect earned(nothing, Outcome(none)) == 2 and closeness(nothing, Outcome(none)) == 2000
 }
 
 type Small = Int where 0 <= it <= 2
