@@ -114,8 +114,6 @@ pub fn compile(setting: World, years: Span) -> List<Entry> {
 
 // Keeps the best `count` entries, without reordering them.
 pub fn keep_best(edit entries: List<Entry>, count: Int) {
-  claim entries.all(entry => entry.rank <= count)
-  claim entries.size == (old entries).count(entry => entry.rank <= count)
   claim identical(entries, (old entries).filter(entry => entry.rank <= count))
   claim if are_in_date_order(old entries) { are_in_date_order(entries) }
 

@@ -105,12 +105,21 @@ pub fn stage(setting: World, request: Request) -> Staged {
     if verdict is :counts(other) { show(setting, other) fails }
   }
 
-  misses = verdicts.map(verdict => if verdict is :misses(miss) { miss } else { Miss.endless })
+  misses = verdicts.map(verdict => verdict.miss())
   fail misses.max_by(miss => Int(miss)) else panic("a range of times has a minute")
 }
 
 fn Verdict.counted(self) -> Try? {
   if self is :counts(counted) { counted } else { none }
+}
+
+// Says why a try wasn't staged, once none has been. One that counted was passed over, and the only
+// reason for that is an endless eclipse in its year.
+fn Verdict.miss(self) -> Miss {
+  match self {
+    :misses(miss) => miss
+    :counts(_) => :endless
+  }
 }
 
 // The best try has the least of these.
@@ -144,10 +153,6 @@ fn list_aims(times: Times) -> List<(Int, Way)> {
 
   var aims = List<(Int, Way)>()
   for minute in times.first..times.last + 1 {
-    invariant every done in times.first..minute {
-      aims.has((done, :climbing)) and aims.has((done, :descending))
-    }
-
     aims.push((minute, :climbing))
     aims.push((minute, :descending))
   }
@@ -205,7 +210,6 @@ fn show(setting: World, chosen: Try) -> Staged {
     else panic("a search finds every eclipse of its year")
 
   proof almanac.points_are_worth(staged, entry)
-  prove entry.score.granted == scoring.worth(staged, Sky(staged), chosen.span)
   proof scoring.same_worth(setting, staged, Sky(staged), chosen.span)
   Staged { minute: chosen.minute, placement: chosen.placement, setting: staged, entry }
 }
