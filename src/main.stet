@@ -80,28 +80,36 @@ fn read_world(path: Path) -> (World, Text) {
   (setting, source)
 }
 
-// A terminal or /dev/null can take both outputs, since neither is kept.
-fn holds_list(out: Path) -> Bool {
-  io.stat(out)?.kind != :char_device and io.is_same_file(out, "/dev/stdout")
+// The files that a run can save, in the order that it saves them. It calls `check_output` for each
+// before it calls `save_output` for any, so that a refusal writes nothing.
+//
+// Neither may go where the list is printed, but a terminal or /dev/null keeps nothing that could be
+// spoiled. The picture can share those, since every run has to put one somewhere. The staged world
+// is only asked for to be kept, so it can't.
+table Output   | noun: Str          | option: Str | can_share_device: Bool | if_check_fails: Str {
+  picture      | "the picture"      | "--out"     | true                   | "the picture wasn't saved"
+  staged_world | "the staged world" | "--save"    | false                  | "nothing was saved"
 }
 
-fn save_picture(world_path: Path, out: Path, svg: Str) {
-  claim before io.save_or_print(target, _) {
-    target is some(path) and io.is_same_file(world_path, path) returned false
-  }
-
+// Refuses a path that's the world file, the picture's or the list's. `picture_path` is none for
+// the picture itself.
+fn check_output(output: Output, path: Path, world_path: Path, picture_path: Path? = none) {
   {
-    if io.is_same_file(world_path, out) {
-      fail Failure.bad_input("the picture would overwrite the world file: choose another --out")
+    advice = "choose another {output.option}"
+    if io.is_same_file(world_path, path) {
+      fail Failure.bad_input("{output.noun} would overwrite the world file: {advice}")
     }
 
-    if holds_list(out) {
-      fail Failure.bad_input("the picture can't go to {out}, since the list is printed there")
+    if picture_path is some(other) and is_same_place(other, path) {
+      fail Failure.bad_input("{output.noun} would overwrite the picture: {advice}")
     }
 
-    io.save_or_print(out, add => add(svg))
+    is_shared = output.can_share_device and io.stat(path)?.kind == :char_device
+    if not is_shared and io.is_same_file(path, "/dev/stdout") {
+      fail Failure.bad_input("{output.noun} can't go to {path}, since the list is printed there")
+    }
   } catch io.Error(e) {
-    fail Failure.lost_output("the picture wasn't saved: {e.unquoted()}")
+    fail Failure.lost_output("{output.if_check_fails}: {e.unquoted()}")
   }
 }
 
@@ -115,36 +123,16 @@ fn is_same_place(a: Path, b: Path) -> Bool {
   io.is_within(first, second) and io.is_within(second, first)
 }
 
-fn check_save(world_path: Path, out: Path, save: Path) {
-  {
-    if io.is_same_file(world_path, save) {
-      fail Failure.bad_input(
-        "the staged world would overwrite the world file: choose another --save"
-      )
-    }
-
-    if is_same_place(out, save) {
-      fail Failure.bad_input("the staged world would overwrite the picture: choose another --save")
-    }
-
-    if io.is_same_file(save, "/dev/stdout") {
-      fail Failure.bad_input("the staged world can't go to {save}, since the list is printed there")
-    }
-  } catch io.Error(e) {
-    fail Failure.lost_output("nothing was saved: {e.unquoted()}")
-  }
-}
-
-fn save_world(out: Path, save: Path, source: Str) {
+fn save_output(output: Output, path: Path, contents: Str, picture_path: Path? = none) {
   {
     // On a disk that ignores case, two new names only prove to be one once the picture is there.
-    if io.is_same_file(out, save) {
-      fail Failure.lost_output("the staged world wasn't saved: {save} is the picture")
+    if picture_path is some(other) and io.is_same_file(other, path) {
+      fail Failure.lost_output("{output.noun} wasn't saved: {path} is the picture")
     }
 
-    io.save_or_print(save, add => add(source))
+    io.save_or_print(path, add => add(contents))
   } catch io.Error(e) {
-    fail Failure.lost_output("the staged world wasn't saved: {e.unquoted()}")
+    fail Failure.lost_output("{output.noun} wasn't saved: {e.unquoted()}")
   }
 }
 
@@ -166,7 +154,7 @@ fn print_list(setting: World, heading: Str, entries: [Entry], ending: Str) {
 }
 
 fn run_search(options: Options) {
-  claim never uses files except [io.read_text, save_picture]
+  claim never uses files except [io.read_text, check_output, save_output]
   claim before picture.draw(_, entry, _) { entry.rank == (options.draw else 1) }
 
   // Only --top keeps an eclipse off the list.
@@ -201,7 +189,8 @@ fn run_search(options: Options) {
 
   // The picture comes first, so that it's saved even if the list is piped to `head`.
   out = options.picture_path()
-  save_picture(options.world.path(), out, picture.draw(setting, chosen, options.still))
+  check_output(:picture, out, options.world.path())
+  save_output(:picture, out, picture.draw(setting, chosen, options.still))
   ending = "\n" + report.drawn(setting, chosen, "{out}")
 
   if options.top is some(count) { almanac.keep_best(edit entries, count) }
@@ -256,15 +245,18 @@ fn run_staging(options: Options) {
     fail Failure.bad_input("no eclipse can be staged over {request.town.name}: {miss.reason}")
   }
 
-  // A refusal has to come before the first write.
   out = options.picture_path()
-  if options.save is some(file) { check_save(options.world.path(), out, file.path()) }
-  save_picture(options.world.path(), out, picture.draw(staged.setting, staged.entry, options.still))
+  if options.save is some(file) {
+    check_output(:staged_world, file.path(), options.world.path(), out)
+  }
+
+  check_output(:picture, out, options.world.path())
+  save_output(:picture, out, picture.draw(staged.setting, staged.entry, options.still))
   var ending = "\n" + report.unmet_wishes(staged.setting, staged.entry)
   ending.add(report.drawn(staged.setting, staged.entry, "{out}"))
 
   if options.save is some(file) {
-    save_world(out, file.path(), world.staged_source(source, staged.placement))
+    save_output(:staged_world, file.path(), world.staged_source(source, staged.placement), out)
     ending.add("Saved the staged world in {file.path()}.\n")
   }
 
@@ -274,6 +266,9 @@ fn run_staging(options: Options) {
 fn run(options: Options) {
   // A run that exits 2 writes nothing.
   claim if fails Failure.bad_input(_) { io.save_or_print never called and print_list never called }
+  claim before io.save_or_print(target, _) {
+    target is some(path) and io.is_same_file(options.world.path(), path) returned false
+  }
 
   if options.stage is none { run_search(options) } else { run_staging(options) }
 }

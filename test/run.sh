@@ -90,6 +90,10 @@ done <<END
 --save new.json -o /dev/stdout|the list is printed there
 END
 
+# Unlike the picture, it can't share a device with the list.
+expect_exit 2 sh -c '"$PROGRAM" "$@" --save /dev/null > /dev/null' sh $stage
+expect_text err 'the list is printed there'
+
 expect_exit 0 "$PROGRAM" $stage --save dangling
 expect_text new.svg '"node_degrees": 15.202324'
 cat ardra.json | "$PROGRAM" /dev/stdin ${stage#* } --save /dev/fd/3 3>&1 > out | cmp - new.svg
