@@ -4,57 +4,15 @@ import file_details
 import io
 import system { unquoted_line }
 import ./almanac { Entry }
-import ./calendar { Calendar, Date, Times, Year, minute_text }
+import ./calendar { Calendar, Date, minute_text }
 import ./horizon
+import ./options { Command, Options, Search, Staging }
 import ./picture
 import ./report
 import ./search
 import ./sky { Sky }
 import ./staging { Request }
 import ./world { World }
-
-type Ordinal = Int where it >= 1, "must be at least 1"
-
-// Finds the eclipses of an invented world, ranks them by your wishes, and draws one.
-data Options {
-  world: cli.File,  // the JSON file that describes the world
-  from: Year?,      // the first year to search (1 by default)
-  to: Year?,        // the last year to search (required, unless you stage)
-  top: Ordinal?,    // list only the best N eclipses
-  draw: Ordinal?,   // draw the eclipse of this rank (1 by default)
-  still: Bool,      // draw one moment, and not an animation
-  out: cli.File?,   // where to save the picture (eclipse.svg by default)
-  stage: Text?,     // don't search, but move the moon so that this town has an eclipse
-  year: Year?,      // the year to stage it in
-  day: Ordinal?,    // the day to stage it on, by the town's local time
-  at: Times?,       // its local time, as 08:15 or 19:10-22:00 (any by default)
-  save: cli.File?,  // where to save the staged world
-}
-  where stage is none or (from is none and to is none and top is none and draw is none),
-    "--from, --to, --top and --draw can't be used with --stage",
-    stage is not none or (year is none and day is none and at is none and save is none),
-    "--year, --day, --at and --save can only be used with --stage",
-    stage is none or (year is not none and day is not none), "--stage needs --year and --day",
-    stage is not none or to is not none, "--to is needed",
-    to is none or (from else 1) <= (to else 1), "--from is after --to"
-
-Options is cli.Cli {
-  world as "WORLD",
-  from as "--from YEAR",
-  to as "--to YEAR",
-  top as "--top N",
-  draw as "--draw RANK",
-  out as "-o --out FILE",
-  stage as "--stage TOWN",
-  year as "--year YEAR",
-  day as "--day DAY",
-  at as "--at TIME",
-  save as "--save FILE"
-}
-
-fn Options.picture_path(self) -> Path {
-  if @out is some(file) { file.path() } else { "eclipse.svg" }
-}
 
 // The program has one way to write a file, and never uses it on a file that it has read.
 claim never uses files except [
@@ -153,14 +111,14 @@ fn print_list(setting: World, heading: Str, entries: [Entry], ending: Str) {
   }
 }
 
-fn run_search(options: Options) {
+fn run_search(command: Command, job: Search) {
   claim never uses files except [io.read_text, check_output, save_output]
-  claim before picture.draw(_, entry, _) { entry.rank == (options.draw else 1) }
+  claim before picture.draw(_, entry, _) { entry.rank == job.draw }
 
   // Only --top keeps an eclipse off the list.
   claim before print_list(_, _, listed, _) {
     any almanac.compile(_, _) returned all {
-      if options.top is some(count) {
+      if job.top is some(count) {
         identical(listed, all.filter(entry => entry.rank <= count))
       } else {
         identical(listed, all)
@@ -168,42 +126,36 @@ fn run_search(options: Options) {
     }
   }
 
-  from = options.from else 1
-  to = options.to else panic("a search needs --to")
-  rank = options.draw else 1
-
-  (setting, _) = read_world(options.world.path())
-  years = Calendar(setting.planet).years(from, to)
+  (setting, _) = read_world(command.world_path)
+  years = Calendar(setting.planet).years(job.from, job.to)
   var entries = almanac.compile(setting, years) catch _ {
     fail Failure.bad_input("the moon stays in front of the sun for over a year: check orbit_days")
   }
 
   is_under_way = search.is_under_way(Sky(setting), years.first)
-  heading = report.heading(setting, entries.size, from, to, is_under_way)
+  heading = report.heading(setting, entries.size, job.from, job.to, is_under_way)
   if entries.is_empty() {
     return print_list(setting, heading, [], "There's nothing to draw.\n")
   }
 
-  chosen = entries.first_where(entry => entry.rank == rank)
-    else fail Failure.bad_input("--draw is {rank}, but the last rank is {entries.size}")
+  chosen = entries.first_where(entry => entry.rank == job.draw)
+    else fail Failure.bad_input("--draw is {job.draw}, but the last rank is {entries.size}")
 
   // The picture comes first, so that it's saved even if the list is piped to `head`.
-  out = options.picture_path()
-  check_output(:picture, out, options.world.path())
-  save_output(:picture, out, picture.draw(setting, chosen, options.still))
+  out = command.picture_path
+  check_output(:picture, out, command.world_path)
+  save_output(:picture, out, picture.draw(setting, chosen, command.is_still))
   ending = "\n" + report.drawn(setting, chosen, "{out}")
 
-  if options.top is some(count) { almanac.keep_best(edit entries, count) }
+  if job.top is some(count) { almanac.keep_best(edit entries, count) }
   print_list(setting, heading, entries, ending)
 }
 
 // Checks the town, the day and the times against the world.
-fn read_request(options: Options, setting: World) -> Request {
-  (some(name), some(year), some(day)) =
-    (options.stage, options.year, options.day) else panic("--stage needs --year and --day")
-
-  town = setting.find_town(name)
-    else fail Failure.bad_input("--stage names {name}, which isn't one of the towns")
+fn read_request(job: Staging, setting: World) -> Request {
+  (year, day) = (job.year, job.day)
+  town = setting.find_town(job.town)
+    else fail Failure.bad_input("--stage names {job.town}, which isn't one of the towns")
 
   dates = Calendar(setting.planet)
   if day > dates.days_in(year) {
@@ -211,7 +163,7 @@ fn read_request(options: Options, setting: World) -> Request {
   }
 
   whole_day = dates.whole_day()
-  times = options.at else whole_day
+  times = job.times else whole_day
   if times.last > whole_day.last {
     fail Failure.bad_input("--at is past the clock's last minute, {minute_text(whole_day.last)}")
   }
@@ -219,7 +171,7 @@ fn read_request(options: Options, setting: World) -> Request {
   Request { town: setting.towns[town], date: Date { year, day }, times }
 }
 
-fn run_staging(options: Options) {
+fn run_staging(command: Command, job: Staging) {
   // The picture, the list and the saved file are all of the one eclipse that was staged.
   claim before picture.draw(drawn_world, entry, _) {
     any staging.stage(_, _) returned staged {
@@ -239,38 +191,39 @@ fn run_staging(options: Options) {
     any staging.stage(_, _) returned staged { placement == staged.placement }
   }
 
-  (setting, source) = read_world(options.world.path())
-  request = read_request(options, setting)
+  (setting, source) = read_world(command.world_path)
+  request = read_request(job, setting)
   staged = staging.stage(setting, request) catch miss {
     fail Failure.bad_input("no eclipse can be staged over {request.town.name}: {miss.reason}")
   }
 
-  out = options.picture_path()
-  if options.save is some(file) {
-    check_output(:staged_world, file.path(), options.world.path(), out)
-  }
+  out = command.picture_path
+  if job.save_path is some(path) { check_output(:staged_world, path, command.world_path, out) }
 
-  check_output(:picture, out, options.world.path())
-  save_output(:picture, out, picture.draw(staged.setting, staged.entry, options.still))
+  check_output(:picture, out, command.world_path)
+  save_output(:picture, out, picture.draw(staged.setting, staged.entry, command.is_still))
   var ending = "\n" + report.unmet_wishes(staged.setting, staged.entry)
   ending.add(report.drawn(staged.setting, staged.entry, "{out}"))
 
-  if options.save is some(file) {
-    save_output(:staged_world, file.path(), world.staged_source(source, staged.placement), out)
-    ending.add("Saved the staged world in {file.path()}.\n")
+  if job.save_path is some(path) {
+    save_output(:staged_world, path, world.staged_source(source, staged.placement), out)
+    ending.add("Saved the staged world in {path}.\n")
   }
 
   print_list(staged.setting, report.staged_heading(request, staged), [staged.entry], ending)
 }
 
-fn run(options: Options) {
+fn run(command: Command) {
   // A run that exits 2 writes nothing.
   claim if fails Failure.bad_input(_) { io.save_or_print never called and print_list never called }
   claim before io.save_or_print(target, _) {
-    target is some(path) and io.is_same_file(options.world.path(), path) returned false
+    target is some(path) and io.is_same_file(command.world_path, path) returned false
   }
 
-  if options.stage is none { run_search(options) } else { run_staging(options) }
+  match command.job {
+    :search(job) => run_search(command, job)
+    :stage(job) => run_staging(command, job)
+  }
 }
 
 fn report_error(exit_code: u8, message: Str) -> u8 {
@@ -278,8 +231,8 @@ fn report_error(exit_code: u8, message: Str) -> u8 {
 }
 
 fn main() -> u8 {
-  options = cli.read<Options>("eclipse") catch e { return cli.report(e) }
-  run(options) catch failure {
+  command = cli.read<Options>("eclipse").command() catch e { return cli.report(e) }
+  run(command) catch failure {
     return match failure {
       :bad_input(message) => report_error(2, message)
       :lost_output(message) => report_error(3, message)
