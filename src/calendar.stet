@@ -1,6 +1,7 @@
 // The planet's calendar. A time is a count of seconds from midnight at longitude 0 on the first day
 // of year 1.
-import ./world { Degrees, ExactDays, Planet }
+import ./world { Degrees, Planet }
+import ./year_length { YearLength }
 
 pub type Year = Int where 1 <= it <= 100_000, "must be from 1 to 100000"
 
@@ -11,21 +12,19 @@ pub fn Span.seconds(self) -> Int { @last - @first + 1 }
 
 pub fn Span.has(self, at: Int) -> Bool { @first <= at <= @last }
 
-pub type Calendar { pub readonly day_seconds: Int, year_days: ExactDays } where day_seconds > 0
+pub type Calendar { pub readonly day_seconds: Int, year_days: YearLength } where day_seconds > 0
 
 pub data Date { year: Int, day: Int }
 
 pub fn Calendar.new(planet: Planet) -> Calendar {
   day_seconds = (planet.day_hours * 3600.0).round().to_int() else panic("a day's length is finite")
-  Calendar { day_seconds, year_days: planet.year_days.days }
+  Calendar { day_seconds, year_days: planet.year_days }
 }
 
 pub fn Calendar.year_seconds(self) -> F64 { F64(@year_days) * F64(@day_seconds) }
 
 // Every year starts at midnight, so a fraction of a day adds up to a leap day now and then.
-fn Calendar.days_before(self, year: Int) -> Int {
-  @year_days.units.mul_div(year - 1, ExactDays(1).units, :floor) else panic("a count of days fits")
-}
+fn Calendar.days_before(self, year: Int) -> Int { @year_days.whole_days_in(year - 1) }
 
 pub fn Calendar.years(self, from: Year, to: Year) -> Span {
   require from <= to

@@ -21,7 +21,7 @@ fn days(setting: World, at: Int) -> F64 { F64(at) / (setting.planet.day_hours * 
 
 fn season(setting: World, at: Int) -> F64 {
   setting.planet.start_degrees.to_radians()
-    + tau * days(setting, at) / F64(setting.planet.year_days.days)
+    + tau * days(setting, at) / F64(setting.planet.year_days)
 }
 
 fn planet_center(setting: World, at: Int) -> Point {
@@ -66,7 +66,7 @@ pub fn quick_year(setting: World, year: Int) -> Span {
 }
 
 fn quick_start(setting: World, year: Int) -> Int {
-  whole_days = (F64(year - 1) * F64(setting.planet.year_days.days)).floor()
+  whole_days = (F64(year - 1) * F64(setting.planet.year_days)).floor()
   (whole_days.to_int() else panic("it's finite")) * quick_day
 }
 

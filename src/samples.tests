@@ -2,7 +2,8 @@
 import random
 import vectors { vec3 }
 import ./sky { Vector, unit }
-import ./world { ExactDays, Moon, Planet, Sun, Town, Wish, World, YearLength }
+import ./world { Moon, Planet, Sun, Town, Wish, World }
+import ./year_length { year_of }
 
 pub const ardra_json: Str = embed "../examples/ardra.json"
 
@@ -36,10 +37,6 @@ pub fn aligned_at_start() -> World {
 }
 
 fn between(edit rng: random.Rng, low: F64, high: F64) -> F64 { low + (high - low) * rng.float() }
-
-fn year_of(days: F64) -> YearLength {
-  YearLength { days: ExactDays.from_float(days, :half_even) else panic("a year's length fits") }
-}
 
 // A day is an hour long in the quick worlds, so their clocks are simple.
 pub const quick_day = 3600
@@ -130,7 +127,7 @@ pub fn lingering_world(seed: Int) -> World {
   var rng = random.new(seed + 2_000_000), setting = quick_world(seed)
   setting.sun.radius_km = 1.5e8 * between(edit rng, 0.004, 0.012)
   setting.planet.orbit_radius_km = 1.5e8
-  setting.planet.year_days.days = 400
+  setting.planet.year_days = 400
   setting.planet.tilt_degrees = between(edit rng, 0.0, 35.0)
   setting.moon.radius_km = between(edit rng, 1000.0, 3000.0)
   setting.moon.orbit_radius_km = 240_000.0
@@ -153,7 +150,7 @@ pub fn earth() -> World {
       name: "Earth",
       radius_km: 6371.0,
       orbit_radius_km: 149_600_000.0,
-      year_days: YearLength { days: 365.25 },
+      year_days: 365.25,
       day_hours: 24.0,
       tilt_degrees: 23.44,
     },

@@ -115,7 +115,7 @@ test "a moon with no tilt eclipses the sun at every new moon, in the last year a
 test "a moon that keeps pace with the sun eclipses it never or forever" {
   var setting = earth()
   setting.moon.tilt_degrees = 0.0
-  setting.moon.orbit_days = F64(setting.planet.year_days.days)
+  setting.moon.orbit_days = F64(setting.planet.year_days)
   expect find(setting, 1, 5) fails Endless {}
   expect span_around(Sky(setting), 0) fails Endless {}
 

@@ -1,7 +1,8 @@
-// The author's world, as her JSON file gives it. Every number's range is checked here.
+// The author's world, as her JSON file gives it. Every number's type checks its range.
 import json { Json }
 import scan
 import unicode
+import ./year_length { YearLength }
 
 pub type Kilometers = F64 where 0.001 <= it <= 1e13, "must be from 0.001 to 1e13"
 pub type Tilt = F64 where 0.0 <= it <= 180.0, "must be from 0 to 180"
@@ -12,51 +13,10 @@ pub type Percent = F64 where 0.0 <= it <= 100.0, "must be from 0 to 100"
 pub type Minutes = F64 where 0.0 <= it, "can't be negative"
 pub type Weight = Int where 1 <= it <= 1_000_000, "must be from 1 to 1000000"
 
-// A float would add up 45 years of 360.4 days to just under 16,218, and start the next a day early.
-pub type ExactDays = Decimal(14)
-
-// With calendar.Year, these keep every time below 2^53 seconds, where a float holds it exactly.
+// With calendar.Year and YearLength, these keep every time below 2^53 seconds, where a float holds
+// it exactly.
 pub type DayHours = F64 where 1.0 <= it <= 1000.0, "must be from 1 to 1000"
-pub type YearDays = ExactDays where 1 <= it <= 20_000
 pub type MonthDays = F64 where 0.01 <= it <= 20_000.0, "must be from 0.01 to 20000"
-
-// This is read from the file's own digits, since a float can't hold them all.
-pub data YearLength { days: YearDays }
-
-// A json.Number would do, but that only says "isn't valid" of anything else.
-type Written = json.RawJson
-  where it.text() != "null", "is null", json.Number.of(it.text()) is not none, "must be a number"
-
-pub YearLength is StandIn {
-  rejection = "must be from 1 to 20000"
-
-  fn stand_in(self) -> Written { json.encode_raw(@days) }
-
-  fn from_stand_in(take number: Written) -> YearLength? {
-    YearLength { days: try YearDays.of(try rounded_days(number.text())) }
-  }
-}
-
-// Reads a JSON number that isn't negative. Unlike `ExactDays.read`, this rounds any further places,
-// with a half going to the even digit.
-fn rounded_days(number: Str) -> ExactDays? {
-  lower = number.lower_ascii()
-  (mantissa, exponent) = lower.cut('e')
-  (whole, fraction) = mantissa.cut('.')
-  digits = whole + (fraction else "")
-
-  power = try (exponent else "0").to_int()
-  cut = try Size.of(try power.checked_add(whole.size + ExactDays.places))
-
-  // A count of units has at most 19 digits, so more zeros than that can't fit.
-  if cut > digits.size + 19 { return none }
-  padded = digits.pad_end(cut, '0')
-  units = try padded[..cut].parse_digits(10)
-  rest = padded[cut..]
-  half = "5".pad_end(rest.size, '0')
-  is_up = rest > half or (rest == half and units % 2 == 1)
-  ExactDays.units(try units.checked_add(if is_up { 1 } else { 0 }))
-}
 
 pub type Name = Text where is_name(it), "must be one line that isn't blank"
 

@@ -1,7 +1,7 @@
 import ./samples { ardra, ardra_json }
 
 // Returns what's wrong with the example once `before` is changed to `after`.
-fn complaint(before: Str, after: Str) -> Text {
+pub fn complaint(before: Str, after: Str) -> Text {
   _ = parse(ardra_json.replace(before, after)) catch e { return e.message }
   "accepted"
 }
@@ -17,45 +17,6 @@ test "a bad value is refused with its line and its field" {
   expect complaint("1850", "0") == `line 13: "moon.radius_km": must be from 0.001 to 1e13`
   expect complaint("Oskerry", each(" ", `a\nb`))
     == `line 22: "towns[1].name": must be one line that isn't blank`
-}
-
-test "a year's length is rounded to 14 places, however it's written" {
-  for (written, days) in [
-    ("3.4125E+2", "341.25"),
-    ("2e4", "20000"),
-    ("0.{"0".repeat(5000)}34125e5003", "341.25"),
-    ("341.25{"0".repeat(5000)}1", "341.25"),
-    ("341.6666666666666666", "341.66666666666667"),
-    ("341.333333333333334999", "341.33333333333333"),
-    ("341.3333333333333350", "341.33333333333334"),
-    ("341.3333333333333450", "341.33333333333334"),
-    ("341.3333333333333451", "341.33333333333335"),
-    ("0.999999999999999999", "1"),
-  ] {
-    expect parse(ardra_json.replace("341.25", written)).planet.year_days.days
-      == ExactDays.read(days)
-  }
-}
-
-test "a year's length that's out of range, or isn't a number, is refused" {
-  huge = "{Int.max_value()}"
-  for written in [
-    "0",
-    "0.5",
-    "-341",
-    "20000.00000000000001",
-    "1e6",
-    "1e-99",
-    "1e{huge}",
-    "1e{huge}0",
-    "{huge}0",
-  ] {
-    expect complaint("341.25", written) == `line 7: "planet.year_days": must be from 1 to 20000`
-  }
-
-  expect complaint("341.25", each(`"341.25"`, "true", "[1]"))
-    == `line 7: "planet.year_days": must be a number`
-  expect complaint("341.25", "null") == `line 7: "planet.year_days": is null`
 }
 
 test "a misspelled field is refused, and doesn't fall back on a default" {

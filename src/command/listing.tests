@@ -8,7 +8,7 @@ import ../samples { ardra, ardra_json, quick_day, quick_world }
 import ../sighting { view_at }
 import ../sky { Sky, zenith_of }
 import ../view { cover_text }
-import ../world { Moon, Planet, Sun, Town, Wish, World, YearLength }
+import ../world { Moon, Planet, Sun, Town, Wish, World }
 
 fn quick_clock(eclipse: Span, at: Int) -> Text {
   days = at / quick_day - eclipse.first / quick_day
@@ -138,7 +138,7 @@ test "of two deep bites in one visit, the deeper is the greatest" with scenarios
       name: "P",
       radius_km: 7826.0,
       orbit_radius_km: 159_627_222.0,
-      year_days: YearLength { days: 448.61 },
+      year_days: 448.61,
       day_hours: 24.0,
       tilt_degrees: 33.9943,
       start_degrees: 183.0388,

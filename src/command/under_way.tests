@@ -93,7 +93,7 @@ test "in odd worlds, no second of shadow goes unmentioned" with scenarios {
 test "no shadow goes unmentioned, though it comes or goes right at the start" with scenarios {
   var setting = aligned_at_start()
   setting.planet.day_hours = 1.0
-  setting.planet.year_days.days = 10
+  setting.planet.year_days = 10
   setting.moon.orbit_days = 2.0
   setting.moon.tilt_degrees = 0.0
   var half_length = 0

@@ -71,7 +71,7 @@ test "of two visits, only the one with the greatest moment is measured" with sce
     Wish { town: "Velmar", sees: :total, weight: 8 },
   ])
 
-  setting.planet.year_days.days = 2957.5
+  setting.planet.year_days = 2957.5
   setting.planet.day_hours = 3.0
   setting.moon.radius_km = 3000.0
   setting.moon.orbit_days = 202.0
