@@ -38,7 +38,7 @@ pub fn light(view: Globe, side: Side, now: Snapshot) -> Html {
     region(view, shadow.footprint(now, reach), "penumbra")
   })
 
-  core = region(view, shadow.footprint(now, 1.0), "core")
+  core = region(view, shadow.core(now), "core")
 
   """
     <g clip-path="url(#disk)"><circle class="night" r="{globe.radius}"/>{days}{penumbras}

@@ -217,7 +217,7 @@ fn Scene.flip_book(self) -> List<Html> {
 // Says whether any frame of the animation has the partial shadow on its map.
 fn Scene.has_shadow(self) -> Bool {
   times = film.instants(@entry.eclipse.span, @entry.sightings, @highlight())
-  times.any(at => not shadow.footprint(@system.snapshot(at), 0.0).is_empty())
+  times.any(at => not shadow.penumbra(@system.snapshot(at)).is_empty())
 }
 
 fn Scene.foreground(self) -> Html {

@@ -1,5 +1,5 @@
 // The outlines of daylight and of the moon's shadow on the ground, at one instant.
-import math { tau }
+import ./curve
 import ./sky { Snapshot, Vector, angle_between, away_from, frame_around, unit }
 import ./view { angular_radius }
 
@@ -13,7 +13,7 @@ pub fn daylight(now: Snapshot, altitude: F64) -> Outline {
   (across, up) = frame_around(noon)
   radius = day_radius(now) - altitude
   if radius <= 0.0 { return [] }
-  trace_ring(1.0, _ => true, angle => toward(noon, toward(across, up, angle), radius))
+  curve.points(curve.smooth(1.0, angle => toward(noon, toward(across, up, angle), radius)))
 }
 
 // Returns the angle from the place with the sun overhead to where the horizon starts to cut it.
@@ -27,109 +27,93 @@ pub fn nearest_in_daylight(now: Snapshot, place: Vector) -> Vector {
   if angle_between(place, noon) > day { toward(noon, away_from(noon, place), day) } else { place }
 }
 
-// Returns the part of the day side that's inside one cone of the shadow. `reach` says how far the
-// moon's edge has come across the sun there: 0 is the penumbra's rim, and 1 is the rim of totality
-// or of the ring.
+// Returns the part of the day side that sees totality or a ring.
+pub fn core(now: Snapshot) -> Outline { footprint(now, reach: 1.0) }
+
+// Returns the part of the day side that sees any bite at all.
+pub fn penumbra(now: Snapshot) -> Outline { footprint(now, reach: 0.0) }
+
+// Returns the part of the day side where the moon's edge has come at least `reach` of the way
+// across the sun, from 0 for the penumbra to 1 for the core.
 pub fn footprint(now: Snapshot, reach: F64) -> Outline {
-  // The ring starts on the planet's side of the cone, so even a rim that barely reaches it is seen.
-  axis = now.shadow_axis()
-  across = away_from(axis, -now.moon.center)
-  up = across.cross(axis)
-  off_axis = now.moon.center.cross(axis).length() / now.planet_radius
-
-  // The cone's rays graze the moon, and come from this far out on the opposite side of the sun.
-  sun_offset = now.sun.radius * (1.0 - 2.0 * reach)
-  spread = angular_radius(now.moon.radius + sun_offset, (now.moon.center - now.sun.center).length())
-
-  noon = unit(now.sun.center)
-  day = day_radius(now)
-  ring = trace_ring(
-    1.0 + off_axis,
-    place => is_within(place, noon, day),
-    angle => {
-      side = toward(across, up, angle)
-      graze = now.moon.center + toward(side, -axis, spread) * now.moon.radius
-      ray = toward(axis, side, spread)
-      place = now.landing(graze, ray)
-
-      // Where the cone leaves the day side, the outline follows the edge of the day instead.
-      if not now.is_hit(graze, ray) or angle_between(place, noon) > day {
-        return toward(noon, away_from(noon, place), day)
-      }
-
-      place
-    },
+  cone = Cone(now, reach)
+  samples = curve.smooth(cone.size(), angle => cone.rim_at(angle))
+  ring = curve.points_with_corners(
+    samples,
+    angle => cone.rim_at(angle),
+    place => cone.is_short_of_day_edge(place),
   )
 
-  // That can take it past the cone and back, and those parts are left out.
-  ring.filter(place => is_within(place, noon, day) or is_inside(now, place, sun_offset))
+  // The edge of the day can take the ring past the cone and back, and those parts are left out.
+  ring.filter(place => cone.is_short_of_day_edge(place) or cone.covers(place))
 }
 
-// A place that was put on the circle isn't within it, however that was rounded.
-fn is_within(place: Vector, center: Vector, radius: F64) -> Bool {
-  angle_between(place, center) < radius - 1e-9
+// The rays that graze the moon, and come from `sun_offset` out on the opposite side of the sun.
+// They lean out from the axis by `spread`. The day reaches `day_radius` from the place at `noon`.
+data Cone {
+  now: Snapshot,
+  axis: Vector,
+  across: Vector,
+  up: Vector,
+  sun_offset: F64,
+  spread: F64,
+  noon: Vector,
+  day_radius: F64,
 }
 
-fn is_inside(now: Snapshot, zenith: Vector, sun_offset: F64) -> Bool {
-  to_sun = now.sun.center - zenith * now.planet_radius
-  to_moon = now.moon.center - zenith * now.planet_radius
-  width =
-    angular_radius(now.moon.radius, to_moon.length()) + angular_radius(sun_offset, to_sun.length())
+fn Cone.new(now: Snapshot, reach: F64) -> Cone {
+  // Angle 0 is on the planet's side of the cone, so even a rim that barely reaches it is seen.
+  axis = now.shadow_axis()
+  across = away_from(axis, -now.moon.center)
+  sun_offset = now.sun.radius * (1.0 - 2.0 * reach)
+  sun_to_moon = (now.moon.center - now.sun.center).length()
+
+  Cone {
+    now,
+    axis,
+    across,
+    up: across.cross(axis),
+    sun_offset,
+    spread: angular_radius(now.moon.radius + sun_offset, sun_to_moon),
+    noon: unit(now.sun.center),
+    day_radius: day_radius(now),
+  }
+}
+
+// Returns the widest that the cone can be while its rim is on the planet, in planet radii.
+fn Cone.size(self) -> F64 {
+  1.0 + @now.moon.center.cross(@axis).length() / @now.planet_radius
+}
+
+// Returns where one of the rays lands. Where the cone leaves the day side, this follows the edge of
+// the day instead.
+fn Cone.rim_at(self, angle: F64) -> Vector {
+  side = toward(@across, @up, angle)
+  graze = @now.moon.center + toward(side, -@axis, @spread) * @now.moon.radius
+  ray = toward(@axis, side, @spread)
+  place = @now.landing(graze, ray)
+  if not @now.is_hit(graze, ray) or angle_between(place, @noon) > @day_radius {
+    return toward(@noon, away_from(@noon, place), @day_radius)
+  }
+
+  place
+}
+
+// Says whether a place is in the day, and not on its edge. The margin is for a place that `rim_at`
+// put on the edge, which rounding may have left just inside it.
+fn Cone.is_short_of_day_edge(self, place: Vector) -> Bool {
+  angle_between(place, @noon) < @day_radius - 1e-9
+}
+
+// Says whether a place is inside the cone, going by its own view of the two disks.
+fn Cone.covers(self, zenith: Vector) -> Bool {
+  to_sun = @now.sun.center - zenith * @now.planet_radius
+  to_moon = @now.moon.center - zenith * @now.planet_radius
+  width = angular_radius(@now.moon.radius, to_moon.length())
+    + angular_radius(@sun_offset, to_sun.length())
 
   angle_between(to_sun, to_moon) <= width.abs()
 }
 
 // Turns the unit vector `from` by an angle, toward a unit vector that's at right angles to it.
 fn toward(from: Vector, to: Vector, angle: F64) -> Vector { from * angle.cos() + to * angle.sin() }
-
-const first_sides = 16
-pub const tolerance = 0.002  // This is in planet radii, and comes to about half a pixel.
-
-// Follows a closed curve, with more points where it bends or hurries. It's cast by a circle of
-// about `size` planet radii, and the larger that is, the smaller the share of it that meets the
-// ground. It has a corner wherever it leaves that circle's rim or rejoins it.
-fn trace_ring(size: F64, is_on_rim: fn(Vector) -> Bool, point_at: fn(F64) -> Vector) -> Outline {
-  halvings = 10 + size.log2().ceil().to_int_clamped(0, 36)
-  steps = first_sides << halvings
-  var here = point_at(0.0), outline = List<Vector>(), step = 0
-  while step < steps {
-    // Each side starts as long as it can be without passing a coarser side's end.
-    var stride = step.gcd(1 << halvings)
-    var next = point_at(tau * F64(step + stride) / F64(steps))
-    while stride > 1 {
-      // A side that cuts a corner can still meet the curve halfway, so that isn't enough to look
-      // at.
-      is_straight = [0.5, 0.25].all(share => {
-        between = point_at(tau * (F64(step) + F64(stride) * share) / F64(steps))
-        (between - here.mix(next, share)).length() <= tolerance
-      })
-
-      if is_straight { break }
-      stride /= 2
-      next = point_at(tau * F64(step + stride) / F64(steps))
-    }
-
-    outline.push(here)
-    if is_on_rim(here) != is_on_rim(next) {
-      (from, to) = (tau * F64(step) / F64(steps), tau * F64(step + stride) / F64(steps))
-      (on, off) = if is_on_rim(here) { (from, to) } else { (to, from) }
-      outline.push(point_at(last_where(on, off, angle => is_on_rim(point_at(angle)))))
-    }
-
-    here = next
-    step += stride
-  }
-
-  outline
-}
-
-// Closes in on the last angle that `holds`, between one that does and one that doesn't.
-fn last_where(does: F64, does_not: F64, holds: fn(F64) -> Bool) -> F64 {
-  var last = does, step = does_not - does
-  for _ in 0..16 {
-    step /= 2.0
-    if holds(last + step) { last += step }
-  }
-
-  last
-}

@@ -1,4 +1,6 @@
+import math { tau }
 import random
+import ./curve { tolerance }
 import ./samples { anywhere, ardra, looming_world, quick_world, random_step }
 import ./search
 import ./sighting
@@ -43,13 +45,13 @@ fn is_on_edge(outline: Outline, place: Vector) -> Bool {
 // Checks that each place is inside the day, the penumbra and the core just when its own sky says
 // so.
 fn expect_true_outlines(now: Snapshot, places: [Vector]) {
-  (day, penumbra, core) = (daylight(now, 0.0), footprint(now, 0.0), footprint(now, 1.0))
+  (day, outer, inner) = (daylight(now, 0.0), penumbra(now), core(now))
   for place in places {
     phase = View(now, place).phase()
     for (outline, is_expected) in [
       (day, phase != :sun_down),
-      (penumbra, phase.is_eclipse()),
-      (core, phase is :total | :annular),
+      (outer, phase.is_eclipse()),
+      (inner, phase is :total | :annular),
     ] {
       expect turns_around(outline, place) == (if is_expected { 1 } else { 0 })
         or is_on_edge(outline, place)
@@ -93,7 +95,7 @@ test "under any sun, an outline holds just the places that see its phase" {
       noon = unit(now.sun.center)
       places = List.filled_by(30, _ => unit(noon + random_step(edit rng) * rng.float()))
       expect_true_outlines(now, places.filter(place => place.dot(noon) >= 0.0))
-      if not footprint(now, 1.0).is_empty() { cores += 1 }
+      if not core(now).is_empty() { cores += 1 }
     })
   }
 
@@ -103,8 +105,8 @@ test "under any sun, an outline holds just the places that see its phase" {
 // The line around the core is drawn, and the key names it, even if it holds no ground.
 test "under any sun, every corner of an outline sees its phase, but for rounding" {
   each_looming_moment(each(0..300), now => {
-    for (reach, sign) in [(0.0, 1.0), (1.0, -1.0)] {
-      for corner in footprint(now, reach) {
+    for (outline, sign) in [(penumbra(now), 1.0), (core(now), -1.0)] {
+      for corner in outline {
         seen = View(now, corner)
         expect seen.separation <= (seen.moon_radius + sign * seen.sun_radius).abs() + 1e-9
         expect seen.altitude >= seen.sun_radius - 1e-9
@@ -158,8 +160,8 @@ test "an outline goes nowhere that its cone doesn't" {
   each_crossing(setting, (now, _) => {
     // A step on the ground shifts the moon in the sky by no more than this.
     slack = 2.0 * tolerance * now.planet_radius / (now.moon.center.length() - now.planet_radius)
-    for (reach, sign) in [(0.0, 1.0), (1.0, -1.0)] {
-      for corner in footprint(now, reach) {
+    for (outline, sign) in [(penumbra(now), 1.0), (core(now), -1.0)] {
+      for corner in outline {
         seen = View(now, corner)
         expect seen.separation <= (seen.moon_radius + sign * seen.sun_radius).abs() + slack
       }
@@ -176,6 +178,6 @@ test "a shadow that's wider than the planet covers the day side, and one that mi
     else panic("a moon so large gives totality")
 
   now = system.snapshot(eclipse.greatest)
-  expect turns_around(footprint(now, 1.0), unit(now.sun.center)) == 1
-  expect footprint(system.snapshot(eclipse.span.first - 60), 0.0).is_empty()
+  expect turns_around(core(now), unit(now.sun.center)) == 1
+  expect penumbra(system.snapshot(eclipse.span.first - 60)).is_empty()
 }

@@ -1,7 +1,8 @@
 // Follows the shadow's core over the ground, through a whole eclipse.
 import ./calendar { Span }
+import ./curve { tolerance }
 import ./search
-import ./shadow { Outline, tolerance }
+import ./shadow { Outline }
 import ./sighting { Sighting }
 import ./sky { Sky, Snapshot, Vector }
 import ./timeline { part_way }
@@ -15,13 +16,13 @@ pub fn Track.new(system: Sky, eclipse: Span, sightings: [Sighting?]) -> Track {
   // The band has the core's footprint from the very second at which a town is credited with it.
   claim every sighting in sightings {
     if sighting is some(seen) and seen.kind() != :partial {
-      core = shadow.footprint(system.snapshot(seen.greatest), 1.0)
+      core = shadow.core(system.snapshot(seen.greatest))
       core.is_empty() or any footprint in result.footprints { identical(footprint, core) }
     }
   }
 
   times = instants(system, eclipse, sightings)
-  footprints = times.map(at => shadow.footprint(system.snapshot(at), 1.0))
+  footprints = times.map(at => shadow.core(system.snapshot(at)))
   var phases = Set<Phase>()
   for index, at in times {
     phases.extend(phases_in(system.snapshot(at), footprints[index]))
