@@ -26,8 +26,9 @@ pub spec fn is_true_to(setting: World, entry: Entry) -> Bool {
   }
 }
 
+// This spells out the town's place, so that a slip in `sky.zenith_of` can't hide in the claims too.
 pub spec fn seen_from(system: Sky, town: Town, eclipse: Eclipse) -> Sighting? {
-  sighting.follow(system, sky.zenith_of(town), eclipse.span)
+  sighting.follow(system, sky.zenith_at(town.latitude, town.longitude), eclipse.span)
 }
 
 pub proof fn points_are_worth(setting: World, entry: Entry) {

@@ -80,7 +80,7 @@ fn Cone.new(now: Snapshot, reach: F64) -> Cone {
   }
 }
 
-// Returns the widest that the cone can be while its rim is on the planet, in planet radii.
+// Returns the most that the cone's radius can be while its rim is on the planet, in planet radii.
 fn Cone.size(self) -> F64 {
   1.0 + @now.moon.center.cross(@axis).length() / @now.planet_radius
 }
